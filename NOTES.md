@@ -1,0 +1,27 @@
+# Notes
+
+## Open questions
+SPEC.md is a short brief. These are the answers that the program gives until the owner says
+otherwise.
+
+- **Is there more than one booklet?** No. SPEC.md says "one folded booklet", so a server keeps one.
+- **How are the sheets bound?** They're nested inside each other and folded once. Page 1 is a
+  right-hand page, so a spread starts on an even page.
+- **Does a color item hold up the items behind it?** No. If its turn falls on a black-and-white
+  page, it alone moves on to the next color page, and the others flow around it. Keeping strict
+  order would let one color request push most of the booklet into the waiting list.
+- **What becomes of a pin that can't be printed,** because its page is gone or isn't in color? The
+  item waits and keeps its pin. It's never printed somewhere else.
+- **Who may do what?** Editors look after the paper, the features and the running order. Sales
+  staff look after the advertisements. An admin says who works at which desk.
+
+## What must always hold
+1. The page count is a multiple of four, and every page is printed on exactly one side of one sheet.
+2. The two pages of a spread face each other.
+3. A color item is only on sheet sides that are printed in color.
+4. A pinned item is on its page or it waits, and no page is given or promised to two items.
+5. Nothing disappears: an item is on its pages or in the waiting list, and it waits only if it
+   doesn't fit.
+6. My change doesn't undo a colleague's, and a change that was acknowledged survives a crash.
+7. Only sales staff change an advertisement, only editors change a feature or the paper, and nobody
+   else sees the booklet.
