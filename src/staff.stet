@@ -5,7 +5,10 @@ import server/http { Request, Response, Staff }
 import server/verbs { Verbs }
 import ./state { database, Desk }
 
-pub fn add_routes(edit router: http.Router<Text>) { router.write("PUT /staff/:name", assign_desk) }
+pub fn add_routes(edit router: http.Router<Text>) {
+  router.write("PUT /staff/:name", assign_desk)
+  router.write("DELETE /staff/:name", dismiss)
+}
 
 data Assignment is Json { desk: Desk }
 
@@ -13,6 +16,15 @@ fn assign_desk(admin: Staff<Text>, request: Request, name: Str, given: Assignmen
   database.write(request, admin, (state, tx) => {
     member = error.found(tx.members.by_name(name))
     state.desks.put(member.id, given.desk)
+    http.empty(204)
+  })
+}
+
+fn dismiss(admin: Staff<Text>, request: Request, name: Str) -> Response {
+  database.write(request, admin, (state, tx) => {
+    member = error.found(tx.members.by_name(name))
+    state.desks.remove(member.id)
+    tx.withhold_stored_responses(member.id)  // Otherwise a repeated write would show them a plan.
     http.empty(204)
   })
 }

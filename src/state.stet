@@ -2,6 +2,7 @@
 import json { Json }
 import server/saved_state { Tx }
 import server/store
+import ./booklet { Booklet }
 
 pub type Desk = editorial | sales
 pub Desk is Json
@@ -11,6 +12,7 @@ pub const admin_role = 1
 
 pub type State {
   pub desks: store.Table<Text, Desk> = store.Table(),  // by member id
+  pub booklet: Booklet = Booklet(),
 }
 
 pub State is store.Tables
@@ -22,9 +24,13 @@ pub State is saved_state.Stored {
 
   // This runs after every change, whichever route made it. If a rule is broken, nothing is saved.
   fn rules(before: State, after: State, edit tx: Tx) {
-    State { desks } = after  // A new field won't compile until it's listed here.
+    State { desks, booklet } = after  // A new field won't compile until it's listed here.
 
     by_admin = desks.all_changes(before.desks, (_, _, _) => tx.role >= admin_role)
     tx.guard_rule("only an admin says who works at which desk", by_admin)
+
+    desk = before.desks.get(tx.user_id)
+    paper_by_editor = desk == :editorial or booklet.paper == before.booklet.paper
+    tx.guard_rule("only an editor changes the paper", paper_by_editor)
   }
 }

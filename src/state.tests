@@ -20,3 +20,8 @@ test "only an admin says who works at which desk" {
   expect is_allowed(who, state => state.desks.put("stranger", :sales)) == (who == "admin")
   expect is_allowed(who, state => state.desks.remove("sal")) == (who == "admin")
 }
+
+test "only an editor changes the paper" {
+  who = each("admin", "ed", "sal", "stranger")
+  expect is_allowed(who, state => state.booklet.paper.resize(8)) == (who == "ed")
+}

@@ -1,0 +1,20 @@
+// Who may do what. Handlers ask here, and don't test the caller themselves.
+import error
+import ./state { Desk, State }
+
+pub type Action = see_plan | change_paper
+
+table may(desk: Desk, action: Action) -> Bool {
+  _          | :see_plan     => true
+  :editorial | :change_paper => true
+  :sales     | :change_paper => false
+}
+
+// Fails with 403 unless the member's desk may do this.
+pub fn permit(state: State, member_id: Str, action: Action) {
+  desk = state.desks.get(member_id)
+    else fail error.forbidden("Ask an admin to give you a desk.", code: "no_desk")
+  if not may(desk, action) {
+    fail error.forbidden("That's the other desk's job.", code: "wrong_desk")
+  }
+}
