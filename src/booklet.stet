@@ -1,8 +1,88 @@
 // What the staff have asked for. Where each item lands is worked out from this, and isn't stored.
+//
+// Changes name items by id, and never by their position, so one that was chosen from an older plan
+// still means the same after a colleague's.
 import server/store
+import ./item { Details, Item }
 import ./paper { Paper }
 
-pub type Booklet { pub paper: Paper = Paper() }
+pub const max_items = 1_000
+
+pub type Booklet {
+  pub paper: Paper = Paper(),
+  pub readonly items: List<Item> = [],  // in running order
+}
+  claim @items.size <= max_items
+  // allow(slow-guard): The claim above keeps the list short.
+  claim every a in 0..@items.size {
+    every b in 0..a { @items[a].id != @items[b].id }
+  }
+
 pub Booklet is store.Row
 
+// An anchor is the item that another is to go in front of.
+pub type Refusal = no_such_item | no_such_anchor | too_many_items
+
 pub fn Booklet.new() -> Booklet { Booklet {} }
+
+fn Booklet.position(self, id: Str) -> Size? { @items.find_where(each => each.id == id) }
+
+pub fn Booklet.get(self, id: Str) -> Item { @items[@position(id) else fail Refusal.no_such_item] }
+
+// Returns the position in front of `anchor`, or the end if there's none.
+fn Booklet.position_before(self, anchor: Str?) -> Size {
+  id = anchor else return @items.size
+  @position(id) else fail Refusal.no_such_anchor
+}
+
+spec fn others(items: [Item], id: Str) -> [Item] { items.filter(each => each.id != id) }
+
+spec fn is_just_before(items: [Item], wanted: Item, anchor: Str?) -> Bool {
+  any at in 0..items.size {
+    items[at] == wanted and match anchor {
+      some(id) => at + 1 < items.size and items[at + 1].id == id
+      none => at + 1 == items.size
+    }
+  }
+}
+
+pub fn Booklet.add(edit self, take new: Item, anchor: Str?) {
+  require @items.all(each => each.id != new.id)
+  claim @paper == old @paper and others(@items, new.id) == old @items
+  claim if succeeds { is_just_before(@items, new, anchor) } else { @items == old @items }
+
+  if @items.size >= max_items { fail Refusal.too_many_items }
+  @items.insert(@position_before(anchor), new)
+}
+
+pub fn Booklet.remove(edit self, id: Str) {
+  claim @paper == old @paper and @items == others(old @items, id)
+
+  _ = @items.remove(@position(id) else fail Refusal.no_such_item)
+}
+
+pub fn Booklet.move(edit self, id: Str, anchor: Str?) {
+  claim @paper == old @paper and others(@items, id) == others(old @items, id)
+  claim if succeeds and anchor != id {
+    is_just_before(@items, (old self).get(id), anchor)
+  } else {
+    @items == old @items
+  }
+
+  from = @position(id) else fail Refusal.no_such_item
+  to = @position_before(anchor)
+  if to == from { return }
+  moved = @items.remove(from)
+  prove others(@items, id) == others(old @items, id)
+  @items.insert(if to > from { to - 1 } else { to }, moved)
+}
+
+pub fn Booklet.revise(edit self, id: Str, take details: Details) {
+  claim @paper == old @paper and @items.size == (old @items).size
+  claim every at, was in old @items {
+    @items[at] == if succeeds and was.id == id { Item { ..was, details } } else { was }
+  }
+
+  at = @position(id) else fail Refusal.no_such_item
+  @items[at].details = details
+}

@@ -1,0 +1,48 @@
+fn feature(id: Str) -> Item {
+  Item { id, kind: :feature, details: Details { title: "Untitled" } }
+}
+
+fn booklet_of(ids: [Str]) -> Booklet {
+  var booklet = Booklet()
+  for id in ids { booklet.add(feature(id), none) }
+  booklet
+}
+
+fn Booklet.order(self) -> Text { @items.map(each => copy each.id).join("") }
+
+test "an item is added in front of its anchor, or at the end" {
+  var booklet = booklet_of(["a", "b"])
+  booklet.add(feature("c"), "a")
+  booklet.add(feature("d"), "b")
+  booklet.add(feature("e"), none)
+  expect booklet.order() == "cadbe"
+}
+
+fn moved(id: Str, anchor: Str?) -> Text {
+  var booklet = booklet_of(["a", "b", "c"])
+  booklet.move(id, anchor)
+  booklet.order()
+}
+
+expect moved("c", "a") == "cab"
+expect moved("a", "c") == "bac"
+expect moved("a", none) == "bca"
+expect moved("a", "b") == "abc"
+expect moved("b", "b") == "abc"
+
+test "a change that names a removed item is refused" {
+  var booklet = booklet_of(["a", "b"])
+  booklet.remove("b")
+  expect booklet.remove("b") fails :no_such_item
+  expect booklet.move("b", none) fails :no_such_item
+  expect booklet.revise("b", Details { title: "New" }) fails :no_such_item
+  expect booklet.move("a", "b") fails :no_such_anchor
+  expect booklet.add(feature("c"), "b") fails :no_such_anchor
+  expect booklet.order() == "a"
+}
+
+test "a booklet has at most 1,000 items" {
+  var booklet = Booklet()
+  for number in 0..1_000 { booklet.add(feature("{number}"), none) }
+  expect booklet.add(feature("extra"), none) fails :too_many_items
+}
