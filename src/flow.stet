@@ -1,0 +1,67 @@
+// Decides which pages each item gets. In running order, each takes the first empty pages that suit
+// it, and any empty pages that it passes over become filler, so that nothing behind it gets ahead.
+import json { Json }
+import ./booklet { Booklet }
+import ./item { Details, Length }
+import ./paper { Page }
+
+// Why an item is in the waiting list.
+pub type Reason = no_room | no_facing_pages
+pub Reason is Json
+
+// What became of an item. A spread's page is its left one.
+pub type Spot = in_order(Page) | waiting(Reason)
+
+// An item is given by its position in the running order.
+pub type Content = item(Size) | filler | empty
+
+pub data Layout {
+  spots: List<Spot>,     // one for each item, in running order
+  pages: List<Content>,  // in reading order, so page 1 is at 0
+}
+
+pub fn lay_out(booklet: Booklet) -> Layout {
+  var pages = List.filled(booklet.paper.page_count(), Content.empty), spots = List<Spot>()
+  for at, each in booklet.items {
+    spot = find_spot(pages, each.details)
+    if spot is :in_order(page) {
+      occupy(edit pages, page, each.details.pages, at)
+      add_filler(edit pages, before: page)
+    }
+
+    spots.push(spot)
+  }
+
+  Layout { spots, pages }
+}
+
+fn find_spot(pages: [Content], details: Details) -> Spot {
+  page = first_page(pages.size, start => has_room(pages, start, details.pages))
+    else return :waiting(if pages.has(:empty) { :no_facing_pages } else { :no_room })
+  :in_order(page)
+}
+
+fn first_page(page_count: Int, suits: fn(Page) -> Bool) -> Page? {
+  for page in 1..page_count + 1 {
+    if suits(page) { return page }
+  }
+
+  none
+}
+
+// Page 1 is on the right, so pages face each other only if the first is even.
+fn has_room(pages: [Content], start: Page, length: Length) -> Bool {
+  if length == 1 { return pages[start - 1] is :empty }
+  start % 2 == 0 and start < pages.size and pages[start - 1] is :empty and pages[start] is :empty
+}
+
+fn occupy(edit pages: List<Content>, start: Page, length: Length, position: Size) {
+  pages[start - 1] = :item(position)
+  if length == 2 { pages[start] = :item(position) }
+}
+
+fn add_filler(edit pages: List<Content>, before: Page) {
+  for at in 0..before - 1 {
+    if pages[at] is :empty { pages[at] = :filler }
+  }
+}
