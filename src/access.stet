@@ -1,13 +1,15 @@
 // Who may do what. Handlers ask here, and don't test the caller themselves.
 import error
+import ./item { Kind }
 import ./state { Desk, State }
 
-pub type Action = see_plan | change_paper
+pub type Action = see_plan | change_paper | change(Kind) | move(Kind)
 
 table may(desk: Desk, action: Action) -> Bool {
-  _          | :see_plan     => true
-  :editorial | :change_paper => true
-  :sales     | :change_paper => false
+  _          | :see_plan => true
+  :editorial | :change_paper or :change(:feature) or :move(_) => true
+  :sales     | :change(:advertisement) or :move(:advertisement) => true
+  _          | _         => false
 }
 
 // Fails with 403 unless the member's desk may do this.

@@ -12,6 +12,13 @@ pub Reason is Json
 // What became of an item. A spread's page is its left one.
 pub type Spot = in_order(Page) | waiting(Reason)
 
+pub fn Spot.page(self) -> Page? {
+  match self {
+    :in_order(page) => page
+    :waiting(_) => none
+  }
+}
+
 // An item is given by its position in the running order.
 pub type Content = item(Size) | filler | empty
 

@@ -2,7 +2,8 @@
 import json
 import server/access_test { Customer }
 import server/request_search
-import server/scenarios { TestClient, anonymous, as_user }
+import server/scenarios { Reply, TestClient, anonymous, as_user }
+import ./plan { Plan }
 
 with scenarios
 
@@ -69,6 +70,67 @@ test "an editor chooses the page count and the color sides" {
   })
 }
 
+// Adds an item with these fields, and returns its id.
+fn add(client: TestClient, body: Str) -> Text {
+  reply = client.post("/items", body)
+  expect reply.status() == 201
+  reply.text_at("id")
+}
+
+fn move(client: TestClient, id: Str, before: Str) -> Reply {
+  client.post("/items/{id}/move", json.object().put("before", before).finish())
+}
+
+// Draws each page's title, + for filler and . for an empty page, and then lists those that wait.
+fn drawn(reply: Reply) -> Text {
+  expect reply.status() == 200
+  plan = json.decode<Plan>(reply.body)
+  pages =
+    plan.reading_order.map(page => page.title else if page.content is :filler { "+" } else { "." })
+  pages.join("") + plan.waiting.map(each => " {each.title}:{each.reason.name}").join("")
+}
+
+test "an editor inserts, moves, lengthens and removes features" {
+  with_server(() => {
+    ed = hire("ed", "editorial")
+    spread = add(ed, `{"kind":"feature","title":"S","pages":2}`)
+    expect drawn(ed.get("/booklet")) == "+SS."
+
+    single =
+      add(ed, json.object().put("kind", "feature").put("title", "a").put("before", spread).finish())
+    expect drawn(ed.get("/booklet")) == "aSS."
+    expect drawn(ed.post("/items/{single}/move", `{"before":null}`)) == "+SSa"
+    expect drawn(ed.patch("/items/{single}", `{"pages":2}`)) == "+SS. a:no_facing_pages"
+    expect drawn(move(ed, single, before: spread)) == "+aa. S:no_facing_pages"
+    expect drawn(ed.patch("/booklet", `{"page_count":8}`)) == "+aaSS..."
+    expect drawn(ed.delete("/items/{single}")) == "+SS....."
+
+    expect ed.delete("/items/{single}").status() == 404
+    expect move(ed, spread, before: single).text_at("error") == "no_such_anchor"
+    expect ed.post("/items/{spread}/move", `{}`).status() == 400
+    for body in [`{"pages":3}`, `{"pages":0}`, `{"title":""}`, `{"kind":"advertisement"}`] {
+      expect ed.patch("/items/{spread}", body).status() == 400
+    }
+  })
+}
+
+test "each desk changes only its own items, but an editor may move an advertisement" {
+  with_server(() => {
+    (ed, sal) = (hire("ed", "editorial"), hire("sal", "sales"))
+    (story, soap) = (`{"kind":"feature","title":"f"}`, `{"kind":"advertisement","title":"a"}`)
+    (feature, advertisement) = (add(ed, story), add(sal, soap))
+    for (client, body, id) in [(sal, story, feature), (ed, soap, advertisement)] {
+      expect client.post("/items", body).text_at("error") == "wrong_desk"
+      expect client.patch("/items/{id}", `{"title":"x"}`).text_at("error") == "wrong_desk"
+      expect client.delete("/items/{id}").text_at("error") == "wrong_desk"
+    }
+
+    expect move(sal, feature, before: advertisement).text_at("error") == "wrong_desk"
+    expect drawn(move(ed, advertisement, before: feature)) == "af.."
+    expect drawn(sal.post("/items/{advertisement}/move", `{"before":null}`)) == "fa.."
+  })
+}
+
 // The next two tests find each route by themselves. Everyone works on the same booklet, so there
 // are no customers to keep apart, only roles.
 fn set_up_staff(name: Str) -> Customer {
@@ -77,6 +139,11 @@ fn set_up_staff(name: Str) -> Customer {
   _ = boss.delete("/staff/{name}-temp")
   _ = editor.patch("/booklet", `{"page_count":8}`)
   _ = editor.put("/sheets/1/inside", `{"color":true}`)
+  feature = add(editor, json.object().put("kind", "feature").put("title", name).finish())
+  advertisement =
+    add(seller, json.object().put("kind", "advertisement").put("title", name).finish())
+  _ = editor.patch("/items/{feature}", `{"pages":2}`)
+  _ = move(editor, advertisement, before: feature)
   Customer {
     people: [boss, editor, seller, stranger],
     refused: [

@@ -1,16 +1,93 @@
 // The page plan, as it's sent to clients.
 import json { Json }
 import ./booklet { Booklet }
+import ./flow { Content, Reason, Spot }
+import ./item { Item, Kind, Length }
 import ./paper { Page, PageCount, Paper, SheetSide }
 
-pub data Plan { page_count: PageCount, sheets: List<PlannedSheet> }
-pub Plan is Json { writes_null = true }
+pub data Plan {
+  page_count: PageCount,
+  reading_order: List<PlannedPage>,
+  sheets: List<PlannedSheet>,
+  waiting: List<WaitingItem>,
+  items: List<PlannedItem>,  // in running order
+}
+
+pub data PlannedPage { page: Page, color: Bool, content: ContentKind, id: Text?, title: Text? }
+pub type ContentKind = item | filler | empty
 
 pub data PlannedSheet { sheet: Int, outside: PlannedSide, inside: PlannedSide }
 pub data PlannedSide { left: Page, right: Page, color: Bool }
 
+pub data WaitingItem { id: Text, title: Text, reason: Reason }
+
+pub data PlannedItem {
+  id: Text,
+  kind: Kind,
+  title: Text,
+  pages: Length,
+  status: Status,
+  page: Page?,
+}
+
+pub type Status = in_order | waiting
+
+pub Plan is Json
+pub PlannedPage is Json { writes_null = true }
+pub PlannedItem is Json { writes_null = true }
+
 pub fn Plan.of(booklet: Booklet) -> Plan {
-  Plan { page_count: booklet.paper.page_count(), sheets: planned_sheets(booklet.paper) }
+  layout = flow.lay_out(booklet)
+  Plan {
+    page_count: booklet.paper.page_count(),
+    reading_order: List.filled_by(
+      layout.pages.size,
+      at => planned_page(booklet, at + 1, layout.pages[at]),
+    ),
+    sheets: planned_sheets(booklet.paper),
+    waiting: waiting_list(booklet.items, layout.spots),
+    items: List.filled_by(
+      booklet.items.size,
+      at => planned_item(booklet.items[at], layout.spots[at]),
+    ),
+  }
+}
+
+fn planned_page(booklet: Booklet, page: Page, content: Content) -> PlannedPage {
+  color = booklet.paper.is_color_page(page)
+  match content {
+    :item(at) => {
+      shown = booklet.items[at]
+      PlannedPage { page, color, content: :item, id: shown.id, title: shown.details.title }
+    }
+    :filler => PlannedPage { page, color, content: :filler, id: none, title: none }
+    :empty => PlannedPage { page, color, content: :empty, id: none, title: none }
+  }
+}
+
+fn waiting_list(items: [Item], spots: [Spot]) -> List<WaitingItem> {
+  var waiting = List<WaitingItem>()
+  for at, each in items {
+    if spots[at] is :waiting(reason) {
+      waiting.push(WaitingItem { id: each.id, title: each.details.title, reason })
+    }
+  }
+
+  waiting
+}
+
+fn planned_item(shown: Item, spot: Spot) -> PlannedItem {
+  PlannedItem {
+    id: shown.id,
+    kind: shown.kind,
+    title: shown.details.title,
+    pages: shown.details.pages,
+    status: match spot {
+      :in_order(_) => :in_order
+      :waiting(_) => :waiting
+    },
+    page: spot.page(),
+  }
 }
 
 fn planned_sheets(sheets: Paper) -> List<PlannedSheet> {

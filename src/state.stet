@@ -3,6 +3,7 @@ import json { Json }
 import server/saved_state { Tx }
 import server/store
 import ./booklet { Booklet }
+import ./item { Item }
 
 pub type Desk = editorial | sales
 pub Desk is Json
@@ -32,5 +33,21 @@ pub State is saved_state.Stored {
     desk = before.desks.get(tx.user_id)
     paper_by_editor = desk == :editorial or booklet.paper == before.booklet.paper
     tx.guard_rule("only an editor changes the paper", paper_by_editor)
+
+    features_by_editor = desk == :editorial or features(booklet) == features(before.booklet)
+    tx.guard_rule("only an editor changes or reorders features", features_by_editor)
+
+    sold_by_sales = desk == :sales or advertisements(booklet) == advertisements(before.booklet)
+    tx.guard_rule("only sales staff change advertisements", sold_by_sales)
+
+    moved_by_staff = desk is not none or booklet.items == before.booklet.items
+    tx.guard_rule("only those with a desk move items", moved_by_staff)
   }
+}
+
+fn features(booklet: Booklet) -> List<Item> { booklet.items.filter(each => each.kind is :feature) }
+
+// This is a set because editors may reorder advertisements.
+fn advertisements(booklet: Booklet) -> Set<Item> {
+  Set.of(booklet.items.filter(each => each.kind is :advertisement))
 }
