@@ -15,13 +15,15 @@ pub type Booklet {
   claim @items.size <= max_items
   // allow(slow-guard): The claim above keeps the list short.
   claim every a in 0..@items.size {
-    every b in 0..a { @items[a].id != @items[b].id }
+    every b in 0..a {
+      @items[a].id != @items[b].id and not @items[a].details.clashes_with(@items[b].details)
+    }
   }
 
 pub Booklet is store.Row
 
 // An anchor is the item that another is to go in front of.
-pub type Refusal = no_such_item | no_such_anchor | too_many_items
+pub type Refusal = no_such_item | no_such_anchor | too_many_items | page_pinned
 
 pub fn Booklet.new() -> Booklet { Booklet {} }
 
@@ -33,6 +35,13 @@ pub fn Booklet.get(self, id: Str) -> Item { @items[@position(id) else fail Refus
 fn Booklet.position_before(self, anchor: Str?) -> Size {
   id = anchor else return @items.size
   @position(id) else fail Refusal.no_such_anchor
+}
+
+// A pin holds its page even while its item waits, so that the page isn't promised twice.
+fn Booklet.check_pin(self, id: Str, details: Details) {
+  if @items.any(each => each.id != id and each.details.clashes_with(details)) {
+    fail Refusal.page_pinned
+  }
 }
 
 spec fn others(items: [Item], id: Str) -> [Item] { items.filter(each => each.id != id) }
@@ -52,6 +61,7 @@ pub fn Booklet.add(edit self, take new: Item, anchor: Str?) {
   claim if succeeds { is_just_before(@items, new, anchor) } else { @items == old @items }
 
   if @items.size >= max_items { fail Refusal.too_many_items }
+  @check_pin(new.id, new.details)
   @items.insert(@position_before(anchor), new)
 }
 
@@ -84,5 +94,6 @@ pub fn Booklet.revise(edit self, id: Str, take details: Details) {
   }
 
   at = @position(id) else fail Refusal.no_such_item
+  @check_pin(id, details)
   @items[at].details = details
 }

@@ -46,3 +46,15 @@ test "a booklet has at most 1,000 items" {
   for number in 0..1_000 { booklet.add(feature("{number}"), none) }
   expect booklet.add(feature("extra"), none) fails :too_many_items
 }
+
+test "a page is promised to only one item" {
+  var booklet = booklet_of(["a", "b"])
+  booklet.revise("a", Details { title: "Spread", pages: 2, pin: 2 })
+  clashing = Details { title: "Late", pin: each(2, 3) }
+  expect booklet.revise("b", clashing) fails :page_pinned
+  expect booklet.add(Item { ..feature("c"), details: clashing }, none) fails :page_pinned
+
+  // An item isn't in its own way, and its neighbors' pages are free.
+  booklet.revise("b", Details { title: "Neighbor", pin: each(1, 4) })
+  booklet.revise("a", clashing)
+}

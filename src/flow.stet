@@ -1,20 +1,21 @@
-// Decides which pages each item gets. In running order, each takes the first empty pages that suit
-// it, and any empty pages that it passes over become filler, so that nothing behind it gets ahead.
+// Decides which pages each item gets. Pinned items go first. Then, in running order, each of the
+// others takes the first empty pages that suit it, and any empty pages that it passes over become
+// filler, so that nothing behind it gets ahead.
 import json { Json }
 import ./booklet { Booklet }
 import ./item { Details, Length }
-import ./paper { Page }
+import ./paper { Page, Paper }
 
 // Why an item is in the waiting list.
-pub type Reason = no_room | no_facing_pages
+pub type Reason = no_room | no_facing_pages | pin_past_end
 pub Reason is Json
 
 // What became of an item. A spread's page is its left one.
-pub type Spot = in_order(Page) | waiting(Reason)
+pub type Spot = pinned(Page) | in_order(Page) | waiting(Reason)
 
 pub fn Spot.page(self) -> Page? {
   match self {
-    :in_order(page) => page
+    :pinned(page) | :in_order(page) => page
     :waiting(_) => none
   }
 }
@@ -28,9 +29,13 @@ pub data Layout {
 }
 
 pub fn lay_out(booklet: Booklet) -> Layout {
-  var pages = List.filled(booklet.paper.page_count(), Content.empty), spots = List<Spot>()
+  var pages = place_pins(booklet), spots = List<Spot>()
   for at, each in booklet.items {
-    spot = find_spot(pages, each.details)
+    spot = match each.details.pin {
+      some(pin) => pinned_spot(booklet.paper, each.details, pin)
+      none => find_spot(pages, each.details)
+    }
+
     if spot is :in_order(page) {
       occupy(edit pages, page, each.details.pages, at)
       add_filler(edit pages, before: page)
@@ -40,6 +45,23 @@ pub fn lay_out(booklet: Booklet) -> Layout {
   }
 
   Layout { spots, pages }
+}
+
+fn place_pins(booklet: Booklet) -> List<Content> {
+  var pages = List.filled(booklet.paper.page_count(), Content.empty)
+  for at, each in booklet.items {
+    if each.details.pin is some(pin)
+        and pinned_spot(booklet.paper, each.details, pin) is :pinned(_) {
+      occupy(edit pages, pin, each.details.pages, at)
+    }
+  }
+
+  pages
+}
+
+fn pinned_spot(sheets: Paper, details: Details, pin: Page) -> Spot {
+  if pin + details.pages - 1 > sheets.page_count() { return :waiting(:pin_past_end) }
+  :pinned(pin)
 }
 
 fn find_spot(pages: [Content], details: Details) -> Spot {

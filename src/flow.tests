@@ -44,3 +44,30 @@ test "what doesn't fit waits, and doesn't hold up what does" {
   expect drawn(4, [spread("A"), spread("B"), single("c"), single("d")])
     == "+AAc B:no_facing_pages d:no_room"
 }
+
+fn Details.pinned_to(self, pin: Page) -> Details { Details { ..self, pin } }
+
+test "items flow around pins, wherever those are in the running order" {
+  expect drawn(8, [
+    single("a"),
+    single("b"),
+    single("x").pinned_to(1),
+    spread("Y").pinned_to(4),
+    single("c"),
+    single("d"),
+  ]) == "xabYYcd."
+}
+
+test "a spread isn't split by a pin" {
+  expect drawn(8, [single("a"), spread("B"), single("c"), single("x").pinned_to(3)]) == "a+xBBc.."
+}
+
+test "a pin displaces the last item" {
+  expect drawn(4, [single("a"), single("b"), single("c"), single("d"), single("x").pinned_to(2)])
+    == "axbc d:no_room"
+}
+
+test "an item that's pinned past the end waits, and isn't put elsewhere" {
+  expect drawn(4, [single("x").pinned_to(6), spread("Y").pinned_to(4), single("a")])
+    == "a... x:pin_past_end Y:pin_past_end"
+}

@@ -1,5 +1,6 @@
 // A feature or an advertisement.
 import json { Json }
+import ./paper { Page }
 
 pub type Kind = feature | advertisement
 pub Kind is Json
@@ -9,8 +10,19 @@ pub type Title = Text where 1 <= it.char_count() <= 200
 // An item of two pages is a spread.
 pub type Length = Int where 1 <= it <= 2
 
-// The parts of an item that its desk can change.
-pub data Details { title: Title, pages: Length = 1 }
+// The parts of an item that its desk can change. `pin` is the page that it has to start on.
+pub data Details { title: Title, pages: Length = 1, pin: Page? = none }
+  where not (pages == 2 and pin is some(page) and page % 2 == 1),
+    "must pin a spread to an even page, which is on the left"
+
 pub Details is Json
 
 pub data Item { id: Text, kind: Kind, details: Details }
+
+// Returns whether both are pinned, and want the same page.
+pub fn Details.clashes_with(self, other: Details) -> Bool {
+  @pin is some(mine)
+    and other.pin is some(theirs)
+    and mine < theirs + other.pages
+    and theirs < mine + @pages
+}

@@ -131,6 +131,29 @@ test "each desk changes only its own items, but an editor may move an advertisem
   })
 }
 
+test "a pinned advertisement keeps its page, or waits for it" {
+  with_server(() => {
+    (ed, sal) = (hire("ed", "editorial"), hire("sal", "sales"))
+    _ = add(ed, `{"kind":"feature","title":"f"}`)
+    pinned = add(sal, `{"kind":"advertisement","title":"a","pin":1}`)
+    expect drawn(ed.post("/items/{pinned}/move", `{"before":null}`)) == "af.."
+    expect ed.post("/items", `{"kind":"feature","title":"g","pin":1}`).text_at("error")
+      == "page_pinned"
+
+    // A spread can't start on the right, whichever field would put it there.
+    expect sal.patch("/items/{pinned}", `{"pages":2}`).status() == 400
+    expect sal.post("/items", `{"kind":"advertisement","title":"b","pages":2,"pin":3}`).status()
+      == 400
+    for body in [`{"pin":0}`, `{"pin":513}`] {
+      expect sal.patch("/items/{pinned}", body).status() == 400
+    }
+
+    expect drawn(sal.patch("/items/{pinned}", `{"pin":7}`)) == "f... a:pin_past_end"
+    expect drawn(ed.patch("/booklet", `{"page_count":8}`)) == "f.....a."
+    expect drawn(sal.patch("/items/{pinned}", `{"pin":null}`)) == "fa......"
+  })
+}
+
 // The next two tests find each route by themselves. Everyone works on the same booklet, so there
 // are no customers to keep apart, only roles.
 fn set_up_staff(name: Str) -> Customer {
@@ -143,6 +166,9 @@ fn set_up_staff(name: Str) -> Customer {
   advertisement =
     add(seller, json.object().put("kind", "advertisement").put("title", name).finish())
   _ = editor.patch("/items/{feature}", `{"pages":2}`)
+  _ = seller.patch("/items/{advertisement}", `{"pin":3}`)
+  _ = seller.patch("/items/{advertisement}", `{"pin":null}`)
+  _ = seller.delete("/items/{add(seller, `{"kind":"advertisement","title":"a","pin":5}`)}")
   _ = move(editor, advertisement, before: feature)
   Customer {
     people: [boss, editor, seller, stranger],

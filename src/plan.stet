@@ -26,11 +26,12 @@ pub data PlannedItem {
   kind: Kind,
   title: Text,
   pages: Length,
+  pin: Page?,
   status: Status,
   page: Page?,
 }
 
-pub type Status = in_order | waiting
+pub type Status = pinned | in_order | waiting
 
 pub Plan is Json
 pub PlannedPage is Json { writes_null = true }
@@ -82,7 +83,9 @@ fn planned_item(shown: Item, spot: Spot) -> PlannedItem {
     kind: shown.kind,
     title: shown.details.title,
     pages: shown.details.pages,
+    pin: shown.details.pin,
     status: match spot {
+      :pinned(_) => :pinned
       :in_order(_) => :in_order
       :waiting(_) => :waiting
     },

@@ -116,6 +116,7 @@ fn error_for(refusal: Refusal) -> error.Error {
     :no_such_item => error.new(404, "There's no such item.")
     :no_such_anchor =>
       error.conflict("The item in `before` isn't in the booklet.", code: "{refusal}")
+    :page_pinned => error.conflict("Another item is pinned to that page.", code: "{refusal}")
     :too_many_items => error.conflict("A booklet has at most {max_items} items.", code: "{refusal}")
   }
 }
