@@ -1,21 +1,24 @@
 // Decides which pages each item gets. Pinned items go first. Then, in running order, each of the
 // others takes the first empty pages that suit it, and any empty pages that it passes over become
 // filler, so that nothing behind it gets ahead.
+//
+// A color item whose turn falls on a black-and-white page is the exception. It moves on to the next
+// color pages and leaves no filler, so that the items behind it flow around it as they do a pin.
 import json { Json }
 import ./booklet { Booklet }
 import ./item { Details, Length }
 import ./paper { Page, Paper }
 
 // Why an item is in the waiting list.
-pub type Reason = no_room | no_facing_pages | pin_past_end
+pub type Reason = no_room | no_facing_pages | no_color_pages | pin_past_end | pin_not_in_color
 pub Reason is Json
 
 // What became of an item. A spread's page is its left one.
-pub type Spot = pinned(Page) | in_order(Page) | waiting(Reason)
+pub type Spot = pinned(Page) | in_order(Page) | moved_for_color(Page) | waiting(Reason)
 
 pub fn Spot.page(self) -> Page? {
   match self {
-    :pinned(page) | :in_order(page) => page
+    :pinned(page) | :in_order(page) | :moved_for_color(page) => page
     :waiting(_) => none
   }
 }
@@ -33,12 +36,16 @@ pub fn lay_out(booklet: Booklet) -> Layout {
   for at, each in booklet.items {
     spot = match each.details.pin {
       some(pin) => pinned_spot(booklet.paper, each.details, pin)
-      none => find_spot(pages, each.details)
+      none => find_spot(booklet.paper, pages, each.details)
     }
 
-    if spot is :in_order(page) {
-      occupy(edit pages, page, each.details.pages, at)
-      add_filler(edit pages, before: page)
+    match spot {
+      :in_order(page) => {
+        occupy(edit pages, page, each.details.pages, at)
+        add_filler(edit pages, before: page)
+      }
+      :moved_for_color(page) => occupy(edit pages, page, each.details.pages, at)
+      :pinned(_) | :waiting(_) => {}
     }
 
     spots.push(spot)
@@ -61,13 +68,26 @@ fn place_pins(booklet: Booklet) -> List<Content> {
 
 fn pinned_spot(sheets: Paper, details: Details, pin: Page) -> Spot {
   if pin + details.pages - 1 > sheets.page_count() { return :waiting(:pin_past_end) }
+  if not has_ink(sheets, details, pin) { return :waiting(:pin_not_in_color) }
   :pinned(pin)
 }
 
-fn find_spot(pages: [Content], details: Details) -> Spot {
+fn find_spot(sheets: Paper, pages: [Content], details: Details) -> Spot {
   page = first_page(pages.size, start => has_room(pages, start, details.pages))
     else return :waiting(if pages.has(:empty) { :no_facing_pages } else { :no_room })
-  :in_order(page)
+  if has_ink(sheets, details, page) { return :in_order(page) }
+
+  color_page = first_page(
+    pages.size,
+    start => has_room(pages, start, details.pages) and has_ink(sheets, details, start),
+  ) else return :waiting(:no_color_pages)
+  :moved_for_color(color_page)
+}
+
+// Only the center spread is on one sheet, so a spread's pages are tested one by one.
+fn has_ink(sheets: Paper, details: Details, start: Page) -> Bool {
+  if not details.color { return true }
+  sheets.is_color_page(start) and (details.pages == 1 or sheets.is_color_page(start + 1))
 }
 
 fn first_page(page_count: Int, suits: fn(Page) -> Bool) -> Page? {

@@ -3,9 +3,10 @@ import ./paper { PageCount }
 
 // Lays out the items, and draws a character for each page: an item's title, + for filler and . for
 // an empty page. Then it lists those that wait.
-fn drawn(page_count: PageCount, items: [Details]) -> Text {
+fn drawn(page_count: PageCount, items: [Details], color_sides_with: [Page] = []) -> Text {
   var booklet = Booklet()
   booklet.paper.resize(page_count)
+  for page in color_sides_with { booklet.paper.set_color(booklet.paper.side_with(page), true) }
   for details in items {
     booklet.add(Item { id: details.title, kind: :feature, details }, none)
   }
@@ -70,4 +71,27 @@ test "a pin displaces the last item" {
 test "an item that's pinned past the end waits, and isn't put elsewhere" {
   expect drawn(4, [single("x").pinned_to(6), spread("Y").pinned_to(4), single("a")])
     == "a... x:pin_past_end Y:pin_past_end"
+}
+
+fn Details.in_color(self) -> Details { Details { ..self, color: true } }
+
+test "a color item moves on to a color page, and the rest flow around it" {
+  items = [single("a"), single("x").in_color(), single("b"), single("c"), single("d")]
+  expect drawn(8, items, color_sides_with: [2]) == "axbcd..."
+  expect drawn(8, items, color_sides_with: [4]) == "abcxd..."
+  expect drawn(8, items, color_sides_with: [1]) == "abcd...x"
+  expect drawn(8, items) == "abcd.... x:no_color_pages"
+}
+
+test "a color spread needs color on both of its pages" {
+  items = [spread("X").in_color()]
+  expect drawn(8, items, color_sides_with: [2]) == "........ X:no_color_pages"
+  expect drawn(8, items, color_sides_with: [2, 3]) == "+XX....."
+  expect drawn(8, items, color_sides_with: [4]) == "...XX..."
+}
+
+test "a color item that's pinned to a black-and-white page waits" {
+  items = [single("x").in_color().pinned_to(1), single("a")]
+  expect drawn(4, items) == "a... x:pin_not_in_color"
+  expect drawn(4, items, color_sides_with: [4]) == "xa.."
 }

@@ -11,7 +11,7 @@ pub type Title = Text where 1 <= it.char_count() <= 200
 pub type Length = Int where 1 <= it <= 2
 
 // The parts of an item that its desk can change. `pin` is the page that it has to start on.
-pub data Details { title: Title, pages: Length = 1, pin: Page? = none }
+pub data Details { title: Title, pages: Length = 1, color: Bool = false, pin: Page? = none }
   where not (pages == 2 and pin is some(page) and page % 2 == 1),
     "must pin a spread to an even page, which is on the left"
 

@@ -154,6 +154,31 @@ test "a pinned advertisement keeps its page, or waits for it" {
   })
 }
 
+test "a request for color waits until an editor prints that side in color" {
+  with_server(() => {
+    (ed, sal) = (hire("ed", "editorial"), hire("sal", "sales"))
+    id = add(sal, `{"kind":"advertisement","title":"a","pin":4}`)
+    expect drawn(sal.patch("/items/{id}", `{"color":true}`)) == ".... a:pin_not_in_color"
+    expect drawn(ed.put("/sheets/1/outside", `{"color":true}`)) == "...a"
+
+    // Page 4 is now on the second sheet.
+    expect drawn(ed.patch("/booklet", `{"page_count":8}`)) == "........ a:pin_not_in_color"
+    _ = add(ed, json.object().put("kind", "feature").put("title", "f").put("before", id).finish())
+    plan = sal.patch("/items/{id}", `{"pin":null}`)
+    expect drawn(plan) == "f......a"
+    expect plan.json_at("reading_order.7")
+      == json.object()
+        .put("page", 8)
+        .put("color", true)
+        .put("content", "item")
+        .put("id", id)
+        .put("title", "a")
+        .finish()
+    expect plan.text_at("items.1.status") == "moved_for_color" and plan.int_at("items.1.page") == 8
+    expect drawn(ed.put("/sheets/1/outside", `{"color":false}`)) == "f....... a:no_color_pages"
+  })
+}
+
 // The next two tests find each route by themselves. Everyone works on the same booklet, so there
 // are no customers to keep apart, only roles.
 fn set_up_staff(name: Str) -> Customer {

@@ -26,12 +26,13 @@ pub data PlannedItem {
   kind: Kind,
   title: Text,
   pages: Length,
+  color: Bool,
   pin: Page?,
   status: Status,
   page: Page?,
 }
 
-pub type Status = pinned | in_order | waiting
+pub type Status = pinned | in_order | moved_for_color | waiting
 
 pub Plan is Json
 pub PlannedPage is Json { writes_null = true }
@@ -83,10 +84,12 @@ fn planned_item(shown: Item, spot: Spot) -> PlannedItem {
     kind: shown.kind,
     title: shown.details.title,
     pages: shown.details.pages,
+    color: shown.details.color,
     pin: shown.details.pin,
     status: match spot {
       :pinned(_) => :pinned
       :in_order(_) => :in_order
+      :moved_for_color(_) => :moved_for_color
       :waiting(_) => :waiting
     },
     page: spot.page(),
