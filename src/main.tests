@@ -1,8 +1,9 @@
 // These tests run the real server on a simulated network, disk and clock.
 import json
+import tasks
 import server/access_test { Customer }
 import server/request_search
-import server/scenarios { Reply, TestClient, anonymous, as_user }
+import server/scenarios { Reply, TestClient, anonymous, as_user, power_loss, start }
 import ./plan { Plan }
 
 with scenarios
@@ -176,6 +177,84 @@ test "a request for color waits until an editor prints that side in color" {
         .finish()
     expect plan.text_at("items.1.status") == "moved_for_color" and plan.int_at("items.1.page") == 8
     expect drawn(ed.put("/sheets/1/outside", `{"color":false}`)) == "f....... a:no_color_pages"
+  })
+}
+
+// With `only: []` there are no faults, and just the order of the server's tasks changes.
+test "changes that colleagues make at the same time are all kept" {
+  with_server(() => {
+    (ed, eve, sal) = (hire("ed", "editorial"), hire("eve", "editorial"), hire("sal", "sales"))
+    first = add(ed, `{"kind":"feature","title":"f"}`)
+    second = add(ed, `{"kind":"feature","title":"g"}`)
+    sold = add(sal, `{"kind":"advertisement","title":"a"}`)
+    calls = [
+      (ed, "PATCH", "/booklet", `{"page_count":8}`),
+      (ed, "PATCH", "/items/{first}", `{"pages":2}`),
+      (eve, "PATCH", "/items/{first}", `{"title":"F"}`),
+      (eve, "POST", "/items/{second}/move", json.object().put("before", first).finish()),
+      (eve, "POST", "/items", `{"kind":"feature","title":"h"}`),
+      (ed, "PUT", "/sheets/1/inside", `{"color":true}`),
+      (sal, "PATCH", "/items/{sold}", `{"pin":2}`),
+      (sal, "PATCH", "/items/{sold}", `{"color":true}`),
+    ]
+
+    replies = simulate(only: [], () => tasks.map_index(calls.size, at => {
+      (client, method, path, body) = calls[at]
+      client.call(method, path, body)
+    }))
+
+    expect replies.all(reply => reply.status() is 200 | 201)
+    expect drawn(ed.get("/booklet")) == "ga+FFh.."
+    expect ed.get("/booklet").json_at("items.2.color") == "true"
+  })
+}
+
+test "when two people pin the same page at the same time, only one gets it" {
+  with_server(() => {
+    sellers = [hire("sal", "sales"), hire("sam", "sales")]
+    body = `{"kind":"advertisement","title":"a","pin":4}`
+    statuses =
+      simulate(only: [], () => tasks.map_index(2, at => sellers[at].post("/items", body).status()))
+    expect statuses.has(201) and statuses.has(409)
+    expect drawn(sellers[0].get("/booklet")) == "...a"
+  })
+}
+
+fn add_once(client: TestClient, number: Int) -> Reply {
+  client.with_header("idempotency-key", "key-{number}")
+    .post("/items", `{"kind":"feature","title":"f"}`)
+}
+
+// This runs many times, each with a different fault: a crash, a power loss, a full disk or a failed
+// sync, at each write and sync in turn.
+test "whatever fails, an acknowledged item is kept and a retry doesn't add it twice" {
+  with_server(() => {
+    ed = hire("ed", "editorial")
+    replies = simulate(() => tasks.map_index(3, number => add_once(ed, number)))
+
+    saved = ed.get("/booklet")
+    for reply in replies {
+      if reply.end is :status(201) { expect saved.contains(reply.text_at("id")) }
+    }
+
+    retries = tasks.map_index(3, number => add_once(ed, number))
+    expect retries.all(reply => reply.status() == 201)
+    expect drawn(ed.get("/booklet")) == "fff."
+  })
+}
+
+test "the whole plan outlasts a power loss" {
+  with_server(() => {
+    ed = hire("ed", "editorial")
+    _ = ed.patch("/booklet", `{"page_count":8}`)
+    _ = add(ed, `{"kind":"feature","title":"F","pages":2,"color":true,"pin":4}`)
+    _ = add(ed, `{"kind":"feature","title":"g","color":true,"pin":1}`)
+    acknowledged = ed.put("/sheets/2/inside", `{"color":true}`)
+    expect drawn(acknowledged) == "...FF... g:pin_not_in_color"
+
+    power_loss()
+    start([])
+    expect ed.get("/booklet").body == acknowledged.body
   })
 }
 
