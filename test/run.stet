@@ -1,34 +1,74 @@
-// Tries the built server, for what a simulation can't show: real sockets, files and speed. It's run
-// in an empty folder, with the program's path in PROGRAM, a free port in PORT and its address in
-// URL.
+// Fills the built server with the largest booklet that it allows, tries each route on it, and kills
+// the server to see that the booklet is on the disk. It's run in an empty folder, with the
+// program's path in PROGRAM, a free port in PORT and its address in URL.
 import exec
 import json { Json }
 import settings
 import web
 
-data Login is Json { name: Text, password: Text }
+const page_count = 512
+const item_count = 1_000
+const login = `{"name":"boss","password":"a long password"}`
+
 data Session is Json { token: Text }
+data Listed is Json { id: Text }
+data Plan is Json { page_count: Int, items: List<Listed>, waiting: List<Listed> }
 
 // Starts the server, and waits until it says that it's ready.
 fn start() -> exec.Child {
   program = settings.program("PROGRAM") else panic("PROGRAM isn't set")
-  options = exec.Start { output: :pipe, error: :inherit, overrides: exec.any_environment() }
+  options = exec.Start {
+    output: :pipe,
+    error: :inherit,
+    overrides: exec.any_environment(),
+    settings: [
+      exec.EnvVar { name: "ADMIN_NAME", value: "boss" },
+      exec.EnvVar { name: "ADMIN_PASSWORD", value: "a long password" },
+    ],
+  }
+
   :started(server) = exec.start(program, options) else panic("the server didn't start")
   if Exec.stream(server, :output)?.next() is none { panic("the server didn't start") }
   server
 }
 
+// Fails unless the server answers with a 2xx.
+fn send(api: web.Client, method: Str, path: Url, body: Str) {
+  _ = api.request(path, web.Request { method, body: :bytes("application/json", body) })
+}
+
+// Color spreads on black-and-white paper are the slowest to lay out, since each tries every page.
+fn color_spread(title: Str) -> Text {
+  json.object()
+    .put("kind", "feature")
+    .put("title", title)
+    .put("pages", 2)
+    .put("color", true)
+    .finish()
+}
+
 fn main() {
   url = settings.url("URL") else panic("URL isn't set")
-  api = web.Client { site: web.site(url) }
-  var server = start()
-  login = json.encode(Login { name: "ann", password: "a long password" })
-  _ = api.post_json<Session>("/join", login)
+  var api = web.Client { site: web.site(url) }, server = start()
+  api.auth = web.bearer_from_secret(api.post_json<Session>("/login", login).token, url)
+  send(api, "PUT", "/staff/boss", `{"desk":"editorial"}`)
+  send(api, "PATCH", "/booklet", json.object().put("page_count", page_count).finish())
+  for _ in 0..item_count { send(api, "POST", "/items", color_spread("📰".repeat(200))) }
 
-  // The account is really on the disk.
+  items = api.get_json<Plan>("/booklet").items
+  send(api, "PUT", "/sheets/128/inside", `{"color":true}`)
+  send(api, "PATCH", "/items/{items[0].id}", `{"color":false,"pin":2}`)
+  send(api, "POST", "/items/{items[1].id}/move", `{"before":null}`)
+  send(api, "DELETE", "/items/{items[2].id}", "")
+
+  // The pinned spread and the center spread have pages, and the rest wait.
+  plan = api.get_json<Plan>("/booklet")
+  if plan.items.size != item_count - 1 or plan.waiting.size != item_count - 3 {
+    panic("the plan is wrong")
+  }
+
   _ = exec.stop(server, :kill, 0s)
   server = start()
-  _ = api.post_json<Session>("/login", login)
-
+  if api.get_json<Plan>("/booklet") != plan { panic("the booklet is lost") }
   if exec.stop(server, :term, 10s) is not :exited(0) { panic("the server didn't stop cleanly") }
 }
