@@ -31,9 +31,116 @@ pub data Layout {
   pages: List<Content>,  // in reading order, so page 1 is at 0
 }
 
+// Whether the item may start on this page: all of it is in the booklet, a spread starts on the
+// left, and each page of a color item is in color.
+spec fn is_printable(sheets: Paper, details: Details, start: Int) -> Bool {
+  last = start + details.pages - 1
+  1 <= start
+    and last <= sheets.page_count()
+    and (details.pages == 1 or start % 2 == 0)
+    and (not details.color or (sheets.is_color_page(start) and sheets.is_color_page(last)))
+}
+
+// Whether the spot honors what was asked for. A pinned item waits only if its pin can't be printed.
+spec fn honors(sheets: Paper, details: Details, spot: Spot) -> Bool {
+  match spot {
+    :pinned(start) => details.pin == start and is_printable(sheets, details, start)
+    :in_order(start) => details.pin is none and is_printable(sheets, details, start)
+    :moved_for_color(start) =>
+      details.pin is none and details.color and is_printable(sheets, details, start)
+    :waiting(_) => not (details.pin is some(pin) and is_printable(sheets, details, pin))
+  }
+}
+
+spec fn covers(details: Details, spot: Spot, page: Int) -> Bool {
+  spot.page() is some(start) and start <= page < start + details.pages
+}
+
+spec fn could_go_at(sheets: Paper, pages: [Content], details: Details, start: Int) -> Bool {
+  is_printable(sheets, details, start)
+    and pages.get(start - 1) is some(:empty)
+    and pages.get(start + details.pages - 2) is some(:empty)
+}
+
+spec fn pin_covers(sheets: Paper, details: Details, page: Int) -> Bool {
+  details.pin is some(pin)
+    and is_printable(sheets, details, pin)
+    and pin <= page < pin + details.pages
+}
+
 pub fn lay_out(booklet: Booklet) -> Layout {
+  claim result.spots.size == booklet.items.size and result.pages.size == booklet.paper.page_count()
+  claim every at, each in booklet.items { honors(booklet.paper, each.details, result.spots[at]) }
+
+  // The reading order shows each item on its own pages and no others, so no two share a page.
+  claim every at, each in booklet.items {
+    every index, content in result.pages {
+      (content == :item(at)) == covers(each.details, result.spots[at], index + 1)
+    }
+  }
+
+  // A movable item waits only if no empty pages could take it.
+  claim every at, each in booklet.items {
+    if each.details.pin is none and result.spots[at] is :waiting(_) {
+      every start in 1..result.pages.size + 1 {
+        not could_go_at(booklet.paper, result.pages, each.details, start)
+      }
+    }
+  }
+
+  // No movable item gets ahead of one that's in order.
+  claim every later, spot in result.spots {
+    every earlier in 0..later {
+      if result.spots[earlier] is :in_order(first)
+          and spot is :in_order(second) | :moved_for_color(second) {
+        first < second
+      }
+    }
+  }
+
   var pages = place_pins(booklet), spots = List<Spot>()
   for at, each in booklet.items {
+    invariant spots.size == at and pages.size == booklet.paper.page_count()
+    invariant every done in 0..at {
+      honors(booklet.paper, booklet.items[done].details, spots[done])
+    }
+
+    invariant every done in 0..at {
+      every index, content in pages {
+        (content == :item(done)) == covers(booklet.items[done].details, spots[done], index + 1)
+      }
+    }
+
+    invariant every left in at..booklet.items.size {
+      every index, content in pages {
+        (content == :item(left))
+          == pin_covers(booklet.paper, booklet.items[left].details, index + 1)
+      }
+    }
+
+    invariant every done in 0..at {
+      if booklet.items[done].details.pin is none and spots[done] is :waiting(_) {
+        every start in 1..pages.size + 1 {
+          not could_go_at(booklet.paper, pages, booklet.items[done].details, start)
+        }
+      }
+    }
+
+    invariant every done in 0..at {
+      if spots[done] is :in_order(first) {
+        every index in 0..first { pages[index] is not :empty }
+      }
+    }
+
+    invariant every later, spot in spots {
+      every earlier in 0..later {
+        if spots[earlier] is :in_order(first)
+            and spot is :in_order(second) | :moved_for_color(second) {
+          first < second
+        }
+      }
+    }
+
     spot = match each.details.pin {
       some(pin) => pinned_spot(booklet.paper, each.details, pin)
       none => find_spot(booklet.paper, pages, each.details)
@@ -55,8 +162,23 @@ pub fn lay_out(booklet: Booklet) -> Layout {
 }
 
 fn place_pins(booklet: Booklet) -> List<Content> {
+  claim result.size == booklet.paper.page_count()
+  claim every at, each in booklet.items {
+    every index, content in result {
+      (content == :item(at)) == pin_covers(booklet.paper, each.details, index + 1)
+    }
+  }
+
   var pages = List.filled(booklet.paper.page_count(), Content.empty)
   for at, each in booklet.items {
+    invariant pages.size == booklet.paper.page_count()
+    invariant every other in 0..booklet.items.size {
+      every index, content in pages {
+        (content == :item(other))
+          == (other < at and pin_covers(booklet.paper, booklet.items[other].details, index + 1))
+      }
+    }
+
     if each.details.pin is some(pin)
         and pinned_spot(booklet.paper, each.details, pin) is :pinned(_) {
       occupy(edit pages, pin, each.details.pages, at)
@@ -67,12 +189,23 @@ fn place_pins(booklet: Booklet) -> List<Content> {
 }
 
 fn pinned_spot(sheets: Paper, details: Details, pin: Page) -> Spot {
+  require details.pin == pin
+  claim honors(sheets, details, result)
+
   if pin + details.pages - 1 > sheets.page_count() { return :waiting(:pin_past_end) }
   if not has_ink(sheets, details, pin) { return :waiting(:pin_not_in_color) }
   :pinned(pin)
 }
 
 fn find_spot(sheets: Paper, pages: [Content], details: Details) -> Spot {
+  require pages.size == sheets.page_count() and details.pin is none
+  claim honors(sheets, details, result)
+  claim if result.page() is some(start) {
+    could_go_at(sheets, pages, details, start)
+  } else {
+    every start in 1..pages.size + 1 { not could_go_at(sheets, pages, details, start) }
+  }
+
   page = first_page(pages.size, start => has_room(pages, start, details.pages))
     else return :waiting(if pages.has(:empty) { :no_facing_pages } else { :no_room })
   if has_ink(sheets, details, page) { return :in_order(page) }
@@ -110,6 +243,11 @@ fn occupy(edit pages: List<Content>, start: Page, length: Length, position: Size
 }
 
 fn add_filler(edit pages: List<Content>, before: Page) {
+  claim pages.size == (old pages).size
+  claim every at, was in old pages {
+    pages[at] == if at + 1 < before and was is :empty { :filler } else { was }
+  }
+
   for at in 0..before - 1 {
     if pages[at] is :empty { pages[at] = :filler }
   }
