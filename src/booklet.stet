@@ -44,6 +44,16 @@ fn Booklet.check_pin(self, id: Str, details: Details) {
   }
 }
 
+spec fn Booklet.has(self, id: Str) -> Bool { @items.any(each => each.id == id) }
+
+spec fn Booklet.has_anchor(self, anchor: Str?) -> Bool {
+  if anchor is some(id) { @has(id) } else { true }
+}
+
+spec fn Booklet.is_pin_free(self, id: Str, details: Details) -> Bool {
+  every each in @items { each.id == id or not each.details.clashes_with(details) }
+}
+
 spec fn others(items: [Item], id: Str) -> [Item] { items.filter(each => each.id != id) }
 
 spec fn is_just_before(items: [Item], wanted: Item, anchor: Str?) -> Bool {
@@ -57,6 +67,10 @@ spec fn is_just_before(items: [Item], wanted: Item, anchor: Str?) -> Bool {
 
 pub fn Booklet.add(edit self, take new: Item, anchor: Str?) {
   require @items.all(each => each.id != new.id)
+  claim succeeds
+    == ((old @items).size < 1_000
+      and (old self).has_anchor(anchor)
+      and (old self).is_pin_free(new.id, new.details))
   claim @paper == old @paper and others(@items, new.id) == old @items
   claim if succeeds { is_just_before(@items, new, anchor) } else { @items == old @items }
 
@@ -66,12 +80,14 @@ pub fn Booklet.add(edit self, take new: Item, anchor: Str?) {
 }
 
 pub fn Booklet.remove(edit self, id: Str) {
+  claim succeeds == (old self).has(id)
   claim @paper == old @paper and @items == others(old @items, id)
 
   _ = @items.remove(@position(id) else fail Refusal.no_such_item)
 }
 
 pub fn Booklet.move(edit self, id: Str, anchor: Str?) {
+  claim succeeds == ((old self).has(id) and (old self).has_anchor(anchor))
   claim @paper == old @paper and others(@items, id) == others(old @items, id)
   claim if succeeds and anchor != id {
     is_just_before(@items, (old self).get(id), anchor)
@@ -88,6 +104,7 @@ pub fn Booklet.move(edit self, id: Str, anchor: Str?) {
 }
 
 pub fn Booklet.revise(edit self, id: Str, take details: Details) {
+  claim succeeds == ((old self).has(id) and (old self).is_pin_free(id, details))
   claim @paper == old @paper and @items.size == (old @items).size
   claim every at, was in old @items {
     @items[at] == if succeeds and was.id == id { Item { ..was, details } } else { was }

@@ -19,8 +19,16 @@ pub Details is Json
 
 pub data Item { id: Text, kind: Kind, details: Details }
 
+spec fn Details.is_pinned_to(self, page: Int) -> Bool {
+  @pin is some(pin) and (page == pin or (@pages == 2 and page == pin + 1))
+}
+
 // Returns whether both are pinned, and want the same page.
 pub fn Details.clashes_with(self, other: Details) -> Bool {
+  claim result
+    == (@pin is some(pin)
+      and (other.is_pinned_to(pin) or (@pages == 2 and other.is_pinned_to(pin + 1))))
+
   @pin is some(mine)
     and other.pin is some(theirs)
     and mine < theirs + other.pages

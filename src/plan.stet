@@ -38,7 +38,38 @@ pub Plan is Json
 pub PlannedPage is Json { writes_null = true }
 pub PlannedItem is Json { writes_null = true }
 
+spec fn is_well_placed(pages: [PlannedPage], at: Int, shown: Item) -> Bool {
+  number = at + 1
+  facing = if number % 2 == 0 { number + 1 } else { number - 1 }
+  start = if shown.details.pages == 2 { min(number, facing) } else { number }
+  pages.get(at) is some(page)
+    and (page.color or not shown.details.color)
+    and (shown.details.pin is none or shown.details.pin == start)
+    and (shown.details.pages == 1
+      or (pages.get(facing - 1) is some(other) and other.id == shown.id))
+}
+
 pub fn Plan.of(booklet: Booklet) -> Plan {
+  claim result.page_count % 4 == 0 and result.reading_order.size == result.page_count
+
+  // No item disappears, and none is both printed and waiting.
+  claim every each in booklet.items {
+    result.waiting.any(listed => listed.id == each.id)
+      != result.reading_order.any(page => page.id == each.id)
+  }
+
+  // Wherever the reading order shows an item, it has its color, its pin and its facing page.
+  claim every each in booklet.items {
+    every at, page in result.reading_order {
+      if page.id == each.id { is_well_placed(result.reading_order, at, each) }
+    }
+  }
+
+  claim every at, page in result.reading_order {
+    page.page == at + 1
+      and page.color == booklet.paper.is_color_side(booklet.paper.side_with(at + 1))
+  }
+
   layout = flow.lay_out(booklet)
   Plan {
     page_count: booklet.paper.page_count(),
@@ -68,6 +99,15 @@ fn planned_page(booklet: Booklet, page: Page, content: Content) -> PlannedPage {
 }
 
 fn waiting_list(items: [Item], spots: [Spot]) -> List<WaitingItem> {
+  require spots.size == items.size
+  claim every at, each in items {
+    if spots[at] is :waiting(_) { result.any(listed => listed.id == each.id) }
+  }
+
+  claim every listed in result {
+    any at, each in items { spots[at] is :waiting(_) and listed.id == each.id }
+  }
+
   var waiting = List<WaitingItem>()
   for at, each in items {
     if spots[at] is :waiting(reason) {
