@@ -111,6 +111,7 @@ pub fn lay_out(booklet: Booklet) -> Layout {
       }
     }
 
+    // An item that's still to come has only the pages that it's pinned to.
     invariant every left in at..booklet.items.size {
       every index, content in pages {
         (content == :item(left))
@@ -118,26 +119,10 @@ pub fn lay_out(booklet: Booklet) -> Layout {
       }
     }
 
-    invariant every done in 0..at {
-      if booklet.items[done].details.pin is none and spots[done] is :waiting(_) {
-        every start in 1..pages.size + 1 {
-          not could_go_at(booklet.paper, pages, booklet.items[done].details, start)
-        }
-      }
-    }
-
+    // No page is left empty in front of an item that's in order, so no later item can get there.
     invariant every done in 0..at {
       if spots[done] is :in_order(first) {
         every index in 0..first { pages[index] is not :empty }
-      }
-    }
-
-    invariant every later, spot in spots {
-      every earlier in 0..later {
-        if spots[earlier] is :in_order(first)
-            and spot is :in_order(second) | :moved_for_color(second) {
-          first < second
-        }
       }
     }
 
@@ -171,7 +156,6 @@ fn place_pins(booklet: Booklet) -> List<Content> {
 
   var pages = List.filled(booklet.paper.page_count(), Content.empty)
   for at, each in booklet.items {
-    invariant pages.size == booklet.paper.page_count()
     invariant every other in 0..booklet.items.size {
       every index, content in pages {
         (content == :item(other))
