@@ -25,3 +25,19 @@ otherwise.
 6. My change doesn't undo a colleague's, and a change that was acknowledged survives a crash.
 7. Only sales staff change an advertisement, only editors change a feature or the paper, and nobody
    else sees the booklet.
+
+## Other rules
+- A new booklet is one black-and-white sheet with no items.
+- Anyone may join, but sees nothing until an admin gives them a desk. A member has one desk, and an
+  admin needs one too to see the booklet.
+- A title has 1 to 200 characters. An item's kind can't be changed.
+- A pin is a page number, so one on the back cover doesn't follow it when the page count changes.
+- A pin may name any page up to 512, even past the end. A spread's pin has to be even, or it gets 400.
+- A pin holds its page against other pins even while its item waits, but movable items may use it.
+- Color belongs to a sheet's side, so resizing changes which pages have it. A sheet that's removed
+  forgets its color, and a new one is black and white.
+- A black-and-white item may be on a color page. Color pages aren't saved for a later color item.
+- A movable item never goes back to use filler, even if it would otherwise wait.
+- If two people change the same field of one item, or move the same item, the later change wins.
+- A retry under the same idempotency key gets the plan as it was after the first try. If that was
+  over 1 MiB, it gets 409 `already_done`.
