@@ -66,6 +66,8 @@ fn add_item(caller: SignedIn<Text>, request: Request, new: NewItem) -> Response 
     access.permit(state, tx.user_id, :change(new.kind))
     id = tx.new_id()
     added = Item { id, kind: new.kind, details: new.details.value }
+
+    // allow(slow-guard): Checking that the id is new costs far less than the layout that follows.
     state.booklet.add(added, new.before) catch refusal { fail error_for(refusal) }
     Created(Added { id, plan: Plan.of(state.booklet) }).respond()
   })
