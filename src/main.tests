@@ -209,6 +209,17 @@ test "changes that colleagues make at the same time are all kept" {
   })
 }
 
+// This is shorter than the test above, so it gets through more orders.
+test "a pin and a request for color that arrive together are both kept" {
+  with_server(() => {
+    sal = hire("sal", "sales")
+    id = add(sal, `{"kind":"advertisement","title":"a"}`)
+    bodies = [`{"pin":2}`, `{"color":true}`]
+    _ = simulate(only: [], () => tasks.map_index(2, at => sal.patch("/items/{id}", bodies[at])))
+    expect drawn(sal.get("/booklet")) == ".... a:pin_not_in_color"
+  })
+}
+
 test "when two people pin the same page at the same time, only one gets it" {
   with_server(() => {
     sellers = [hire("sal", "sales"), hire("sam", "sales")]
