@@ -78,7 +78,8 @@ Proved, for every booklet:
   left `empty` could take it.
 - No movable item gets ahead of an earlier one, unless that one was moved for color.
 - Adding, changing, moving or removing an item leaves the paper, the other items and their order as
-  they were. It's refused only for a missing item, a page that's already pinned or a full booklet.
+  they were. Once its fields and its desk have been checked, it's refused only for a missing item, a
+  page that's already pinned or the limit of 1,000 items.
 
 Checked on every change as it's saved, and tested: who may change desks, paper, features and
 advertisements.
