@@ -1,12 +1,14 @@
 // Compares the plan that clients are sent with a plain model, which is written from README.md and
 // calls none of the code that it checks.
+import random
 import ./item { Details }
 import ./paper { Side }
 
 type SmallPage = Int where 1 <= it <= 18
-type SheetCount = Int where 1 <= it <= 4
+type FewSheets = Int where 1 <= it <= 4
 
-data Wish { is_spread: Bool, color: Bool, pin: SmallPage? }
+data Wish { kind: Kind, is_spread: Bool, color: Bool, pin: Page? }
+data SmallWish { kind: Kind, is_spread: Bool, color: Bool, pin: SmallPage? }
 
 // Stacks the sheets, folds them, and returns the side that each page is on, in reading order.
 fn folded(sheet_count: Int) -> List<(Int, Side)> {
@@ -66,7 +68,7 @@ fn Model.flow(edit self, movable: Item) -> Text {
   "in_order"
 }
 
-fn booklet_of(sheet_count: SheetCount, colors: [(Int, Side)], wishes: [Wish]) -> Booklet {
+fn booklet_of(sheet_count: Int, colors: [(Int, Side)], wishes: [Wish]) -> Booklet {
   var booklet = Booklet()
   booklet.paper.resize(4 * sheet_count)
   for (sheet, side) in colors { booklet.paper.set_color(SheetSide { sheet, side }, true) }
@@ -74,17 +76,14 @@ fn booklet_of(sheet_count: SheetCount, colors: [(Int, Side)], wishes: [Wish]) ->
     pin: Page? = wish.pin.map(page => if wish.is_spread { page.round_up(2) } else { page })
     pages = if wish.is_spread { 2 } else { 1 }
     details = Details { title: "Title {at}", pages, color: wish.color, pin }
-    booklet.add(Item { id: "{at}", kind: :feature, details }, none) catch :page_pinned {}
+    booklet.add(Item { id: "{at}", kind: wish.kind, details }, none) catch :page_pinned {}
   }
 
   booklet
 }
 
-test "the plan matches a plain model" (
-  sheet_count: SheetCount,
-  inks: [Bool; 8],
-  wishes: List<Wish>,
-) {
+// `inks` says if each sheet's outside and inside are in color, starting with the cover.
+fn expect_plan_to_match_model(sheet_count: Int, inks: [Bool], wishes: [Wish]) {
   sides = folded(sheet_count)
   colors = sides.filter(((sheet, side)) => inks[2 * sheet - if side is :outside { 2 } else { 1 }])
   booklet = booklet_of(sheet_count, colors, wishes)
@@ -109,6 +108,7 @@ test "the plan matches a plain model" (
     is_passed_over = model.pages[at] == "empty" and at + 1 < model.next
     expect (page.id else page.content.name)
       == if is_passed_over { "filler" } else { model.pages[at] }
+    expect (page.content is :item) == (page.id is not none)
     expect page.title == page.id.map(id => "Title {id}")
     expect page.page == at + 1 and page.color == model.is_color[at]
   }
@@ -124,12 +124,45 @@ test "the plan matches a plain model" (
   }
 
   expect plan.items.map(each => copy each.id) == booklet.items.map(each => copy each.id)
-  for each in plan.items {
-    expect each.page == model.pages.find(each.id).map(at => at + 1)
+  for at, each in plan.items {
+    Item { kind, details, .. } = booklet.items[at]
+    expect each.kind == kind and each.title == details.title and each.pages == details.pages
+    expect each.color == details.color and each.pin == details.pin
+    expect each.page == model.pages.find(each.id).map(index => index + 1)
     expect each.status.name == if each.page is none { "waiting" } else { outcomes[each.id] }
   }
 
   left_out = booklet.items.filter(each => not model.pages.has(each.id))
   expect plan.waiting.map(each => "{each.id} {each.title} {each.reason.name}")
     == left_out.map(each => "{each.id} Title {each.id} {outcomes[each.id]}")
+}
+
+// With few pages, pins and items often get in each other's way.
+test "the plan matches a plain model" (
+  sheet_count: FewSheets,
+  inks: [Bool; 8],
+  wishes: List<SmallWish>,
+) {
+  expect_plan_to_match_model(sheet_count, inks, wishes.map(wish => Wish {
+    kind: wish.kind,
+    is_spread: wish.is_spread,
+    color: wish.color,
+    pin: wish.pin,
+  }))
+}
+
+// There are about as many items as fit, so some booklets have pages left and some overflow.
+test "the plan matches the model at every page count" {
+  sheet_count = each(1..=128)
+  page_count = 4 * sheet_count
+  var rng = random.new(sheet_count)
+  inks = List.filled_by(2 * sheet_count, _ => rng.below(3) == 0)
+  wishes = List.filled_by(page_count / 2 + rng.below(page_count / 2), _ => Wish {
+    kind: Kind.all[rng.below(2)],
+    is_spread: rng.below(3) == 0,
+    color: rng.below(4) == 0,
+    pin: if rng.below(5) == 0 { 1 + rng.below(min(page_count + 4, 512)) } else { none },
+  })
+
+  expect_plan_to_match_model(sheet_count, inks, wishes)
 }
