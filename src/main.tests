@@ -254,6 +254,85 @@ test "whatever fails, an acknowledged item is kept and a retry doesn't add it tw
   })
 }
 
+test "whatever fails, a change is made whole or not at all, and an acknowledged one is kept" {
+  set_time_limit(120s)
+  (method, route, body, changed) = each(
+    ("PATCH", "/booklet", `{"page_count":4}`, "+FFg a:no_room"),
+    ("PUT", "/sheets/1/outside", `{"color":true}`, "+FFg...a"),
+    ("PATCH", "/items/:id", `{"title":"G","pin":6}`, "g....GG. a:no_color_pages"),
+    ("POST", "/items/:id/move", `{"before":null}`, "gFF..... a:no_color_pages"),
+    ("DELETE", "/items/:id", "", "g....... a:no_color_pages"),
+  )
+
+  with_server(() => {
+    (ed, sal) = (hire("ed", "editorial"), hire("sal", "sales"))
+    _ = ed.patch("/booklet", `{"page_count":8}`)
+    path = route.replace(":id", add(ed, `{"kind":"feature","title":"F","pages":2}`))
+    _ = add(ed, `{"kind":"feature","title":"g"}`)
+    _ = add(sal, `{"kind":"advertisement","title":"a","color":true}`)
+    before = sal.get("/booklet")
+    expect drawn(before) == "+FFg.... a:no_color_pages"
+
+    keyed = ed.with_header("idempotency-key", "k")
+    reply = simulate(() => keyed.call(method, path, body))
+    saved = sal.get("/booklet")
+    if reply.end is :status(200) { expect saved.body == reply.body }
+
+    retry = keyed.call(method, path, body)
+    expect drawn(retry) == changed
+    expect saved.body == before.body or saved.body == retry.body
+
+    // After a failed sync, the server could take bytes for saved that aren't on the disk.
+    power_loss()
+    start([])
+    expect sal.get("/booklet").body == retry.body
+  })
+}
+
+test "whatever fails, colleagues' acknowledged changes to one item are both kept" {
+  with_server(() => {
+    (ed, sal) = (hire("ed", "editorial"), hire("sal", "sales"))
+    id = add(sal, `{"kind":"advertisement","title":"a"}`)
+    _ = add(ed, `{"kind":"feature","title":"f"}`)
+    calls = [
+      (ed, "POST", "/items/{id}/move", `{"before":null}`),
+      (sal, "PATCH", "/items/{id}", `{"title":"b"}`),
+    ]
+
+    replies = simulate(() => tasks.map_index(2, at => {
+      (client, method, path, body) = calls[at]
+      client.call(method, path, body)
+    }))
+
+    saved = drawn(ed.get("/booklet"))
+    expect saved is "af.." | "bf.." | "fa.." | "fb.."
+    if replies[0].end is :status(200) { expect saved.starts_with("f") }
+    if replies[1].end is :status(200) { expect saved.contains("b") }
+  })
+}
+
+test "whatever fails, an acknowledged dismissal is kept" {
+  with_server(() => {
+    (boss, ed) = (log_in("boss"), hire("ed", "editorial"))
+    reply = simulate(() => boss.delete("/staff/ed"))
+    if reply.end is :status(204) { expect ed.get("/booklet").status() == 403 }
+  })
+}
+
+test "a retry doesn't undo what a colleague has done since, even after a power loss" {
+  with_server(() => {
+    ed = hire("ed", "editorial").with_header("idempotency-key", "k")
+    eve = hire("eve", "editorial")
+    first = ed.patch("/booklet", `{"page_count":8}`)
+    expect eve.patch("/booklet", `{"page_count":12}`).status() == 200
+
+    power_loss()
+    start([])
+    expect ed.patch("/booklet", `{"page_count":8}`).body == first.body
+    expect eve.get("/booklet").int_at("page_count") == 12
+  })
+}
+
 test "the whole plan outlasts a power loss" {
   with_server(() => {
     ed = hire("ed", "editorial")
