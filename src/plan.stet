@@ -49,8 +49,53 @@ spec fn is_well_placed(pages: [PlannedPage], at: Int, shown: Item) -> Bool {
       or (pages.get(facing - 1) is some(other) and other.id == shown.id))
 }
 
+// Whether the reading order has both of the side's pages, in the side's color.
+spec fn PlannedSide.agrees_with(self, pages: [PlannedPage]) -> Bool {
+  pages.get(@left - 1) is some(left)
+    and pages.get(@right - 1) is some(right)
+    and left.color == @color
+    and right.color == @color
+}
+
+spec fn PlannedSide.times_printed(self, page: Int) -> Int {
+  (if @left == page { 1 } else { 0 }) + (if @right == page { 1 } else { 0 })
+}
+
+spec fn PlannedSheet.times_printed(self, page: Int) -> Int {
+  @outside.times_printed(page) + @inside.times_printed(page)
+}
+
 pub fn Plan.of(booklet: Booklet) -> Plan {
   claim result.page_count % 4 == 0 and result.reading_order.size == result.page_count
+  claim result.page_count == booklet.paper.page_count()
+    and result.page_count == 4 * result.sheets.size
+
+  // Nested and folded, the sheets read from page 1 to the last. Each has two pages in the front
+  // half of the booklet, and the two that mirror them in the back.
+  claim every at, sheet in result.sheets {
+    sheet.sheet == at + 1
+      and sheet.outside.right == 2 * at + 1
+      and sheet.inside.left == 2 * at + 2
+      and sheet.inside.right == result.page_count - 2 * at - 1
+      and sheet.outside.left == result.page_count - 2 * at
+  }
+
+  // The printer leaves out no page, and prints none twice.
+  claim every page in 1..result.page_count + 1 {
+    any at, sheet in result.sheets {
+      sheet.times_printed(page) == 1
+        and every index, other in result.sheets { index == at or other.times_printed(page) == 0 }
+    }
+  }
+
+  // Each side has the color that the editors chose, and that the reading order shows for its pages.
+  claim every at, sheet in result.sheets {
+    sheet.outside.color == booklet.paper.is_color_side(SheetSide { sheet: at + 1, side: :outside })
+      and sheet.inside.color
+        == booklet.paper.is_color_side(SheetSide { sheet: at + 1, side: :inside })
+      and sheet.outside.agrees_with(result.reading_order)
+      and sheet.inside.agrees_with(result.reading_order)
+  }
 
   // No item disappears, and none is both printed and waiting.
   claim every each in booklet.items {
