@@ -49,6 +49,32 @@ spec fn is_well_placed(pages: [PlannedPage], at: Int, shown: Item) -> Bool {
       or (pages.get(facing - 1) is some(other) and other.id == shown.id))
 }
 
+spec fn PlannedItem.describes(self, asked: Item) -> Bool {
+  @id == asked.id
+    and @kind == asked.kind
+    and @title == asked.details.title
+    and @pages == asked.details.pages
+    and @color == asked.details.color
+    and @pin == asked.details.pin
+}
+
+spec fn PlannedItem.is_on(self, page: Int) -> Bool {
+  @page is some(start) and start <= page < start + @pages
+}
+
+// Whether the reading order has all the pages that the item would need from `start` on, facing each
+// other if it's a spread, and in color if it's in color.
+spec fn PlannedItem.suits(self, pages: [PlannedPage], start: Int) -> Bool {
+  pages.get(start - 1) is some(first)
+    and pages.get(start + @pages - 2) is some(last)
+    and (@pages == 1 or start % 2 == 0)
+    and (not @color or (first.color and last.color))
+}
+
+spec fn is_empty_page(pages: [PlannedPage], page: Int) -> Bool {
+  pages.get(page - 1) is some(found) and found.content is :empty
+}
+
 // Whether the reading order has both of the side's pages, in the side's color.
 spec fn PlannedSide.agrees_with(self, pages: [PlannedPage]) -> Bool {
   pages.get(@left - 1) is some(left)
@@ -115,7 +141,71 @@ pub fn Plan.of(booklet: Booklet) -> Plan {
       and page.color == booklet.paper.is_color_side(booklet.paper.side_with(at + 1))
   }
 
+  // `items` is the running order, just as the staff asked for it.
+  claim result.items.size == booklet.items.size
+  claim every at, each in result.items { each.describes(booklet.items[at]) }
+
+  // An item is shown on the one or two pages that it says it has, and on no others.
+  claim every each in result.items {
+    every at, page in result.reading_order { (page.id == each.id) == each.is_on(at + 1) }
+  }
+
+  claim every each in result.items {
+    if each.page is some(start) { each.suits(result.reading_order, start) }
+  }
+
+  // The reading order and the waiting list show nothing but the booklet's items, by their titles.
+  claim every page in result.reading_order {
+    if page.content is :item {
+      result.items.any(each => page.id == each.id and page.title == each.title)
+    } else {
+      page.id is none and page.title is none
+    }
+  }
+
+  claim result.waiting.map(each => (each.id, each.title))
+    == result.items.filter(each => each.page is none).map(each => (each.id, each.title))
+
+  claim every each in result.items {
+    match each.status {
+      :pinned => each.pin is not none and each.page == each.pin
+      :in_order => each.pin is none and each.page is not none
+      :moved_for_color => each.pin is none and each.page is not none and each.color
+      :waiting => each.page is none
+    }
+  }
+
+  // A pinned item waits only if its pin can't be printed, and any other only if no empty pages
+  // could take it.
+  claim every each in result.items {
+    if each.page is none {
+      match each.pin {
+        some(pin) => not each.suits(result.reading_order, pin)
+        none => every start in 1..result.page_count + 1 {
+          not (each.suits(result.reading_order, start)
+            and is_empty_page(result.reading_order, start)
+            and is_empty_page(result.reading_order, start + each.pages - 1))
+        }
+      }
+    }
+  }
+
+  // No movable item gets ahead of one that's in order.
+  claim every at, later in result.items {
+    every index in 0..at {
+      earlier = result.items[index]
+      if earlier.status is :in_order
+          and later.pin is none
+          and earlier.page is some(first)
+          and later.page is some(second) {
+        first < second
+      }
+    }
+  }
+
   layout = flow.lay_out(booklet)
+  items =
+    List.filled_by(booklet.items.size, at => planned_item(booklet.items[at], layout.spots[at]))
   Plan {
     page_count: booklet.paper.page_count(),
     reading_order: List.filled_by(
@@ -123,11 +213,8 @@ pub fn Plan.of(booklet: Booklet) -> Plan {
       at => planned_page(booklet, at + 1, layout.pages[at]),
     ),
     sheets: planned_sheets(booklet.paper),
-    waiting: waiting_list(booklet.items, layout.spots),
-    items: List.filled_by(
-      booklet.items.size,
-      at => planned_item(booklet.items[at], layout.spots[at]),
-    ),
+    waiting: waiting_list(items, layout.spots),
+    items,
   }
 }
 
@@ -143,8 +230,12 @@ fn planned_page(booklet: Booklet, page: Page, content: Content) -> PlannedPage {
   }
 }
 
-fn waiting_list(items: [Item], spots: [Spot]) -> List<WaitingItem> {
+fn waiting_list(items: [PlannedItem], spots: [Spot]) -> List<WaitingItem> {
   require spots.size == items.size
+  proved require every at, each in items { each.page == spots[at].page() }
+  claim result.map(each => (each.id, each.title))
+    == items.filter(each => each.page is none).map(each => (each.id, each.title))
+
   claim every at, each in items {
     if spots[at] is :waiting(_) { result.any(listed => listed.id == each.id) }
   }
@@ -156,7 +247,7 @@ fn waiting_list(items: [Item], spots: [Spot]) -> List<WaitingItem> {
   var waiting = List<WaitingItem>()
   for at, each in items {
     if spots[at] is :waiting(reason) {
-      waiting.push(WaitingItem { id: each.id, title: each.details.title, reason })
+      waiting.push(WaitingItem { id: each.id, title: each.title, reason })
     }
   }
 
