@@ -48,7 +48,13 @@ spec fn honors(sheets: Paper, details: Details, spot: Spot) -> Bool {
     :in_order(start) => details.pin is none and is_printable(sheets, details, start)
     :moved_for_color(start) =>
       details.pin is none and details.color and is_printable(sheets, details, start)
-    :waiting(_) => not (details.pin is some(pin) and is_printable(sheets, details, pin))
+    :waiting(reason) => if details.pin is some(pin) {
+      is_past_end = pin + details.pages - 1 > sheets.page_count()
+      not is_printable(sheets, details, pin)
+        and reason == if is_past_end { :pin_past_end } else { :pin_not_in_color }
+    } else {
+      true
+    }
   }
 }
 
@@ -68,6 +74,72 @@ spec fn pin_covers(sheets: Paper, details: Details, page: Int) -> Bool {
     and pin <= page < pin + details.pages
 }
 
+// Says of each page whether it's still to be had once the first items of the running order have
+// these spots: it isn't under a pin, none of them is on it, and it isn't in front of one that's in
+// order.
+spec fn open_pages(booklet: Booklet, spots: [Spot]) -> [Bool] {
+  range_list(1, booklet.paper.page_count() + 1).map(page => every at, each in booklet.items {
+    not pin_covers(booklet.paper, each.details, page)
+      and not (spots.get(at) is some(spot) and uses_up(each.details, spot, page))
+  })
+}
+
+spec fn uses_up(details: Details, spot: Spot, page: Int) -> Bool {
+  covers(details, spot, page) or (spot is :in_order(start) and page < start)
+}
+
+spec fn empty_pages(pages: [Content]) -> [Bool] { pages.map(content => content is :empty) }
+
+// Whether the pages from `start` on are open, and face each other if there are two.
+spec fn is_room(open: [Bool], length: Int, start: Int) -> Bool {
+  (length == 1 or start % 2 == 0)
+    and open.get(start - 1) is some(true)
+    and open.get(start + length - 2) is some(true)
+}
+
+// Whether a movable item got the first open pages that suit it, or there are none and it waits for
+// the right reason.
+spec fn is_first_fit(sheets: Paper, open: [Bool], details: Details, spot: Spot) -> Bool {
+  end = spot.page() else open.size + 1
+  passed_room = any start in 1..end { is_room(open, details.pages, start) }
+  passed_fit = any start in 1..end {
+    is_room(open, details.pages, start) and is_printable(sheets, details, start)
+  }
+
+  not passed_fit and match spot {
+    :in_order(start) => is_room(open, details.pages, start) and not passed_room
+    :moved_for_color(start) => is_room(open, details.pages, start) and passed_room
+    :waiting(:no_room) => not open.has(true)
+    :waiting(:no_facing_pages) => open.has(true) and not passed_room
+    :waiting(:no_color_pages) => passed_room
+    :pinned(_) | :waiting(:pin_past_end) | :waiting(:pin_not_in_color) => false
+  }
+}
+
+// Whether the page is empty, or has a movable item that's behind this position in the running
+// order.
+spec fn is_left_after(booklet: Booklet, pages: [Content], position: Int, page: Int) -> Bool {
+  match pages.get(page - 1) {
+    some(:item(at)) =>
+      at > position and booklet.items.get(at) is some(later) and later.details.pin is none
+    some(:empty) => true
+    some(:filler) | none => false
+  }
+}
+
+spec fn has_nowhere_to_go(
+  booklet: Booklet,
+  pages: [Content],
+  position: Int,
+  details: Details,
+) -> Bool {
+  every start in 1..pages.size + 1 {
+    not (is_printable(booklet.paper, details, start)
+      and is_left_after(booklet, pages, position, start)
+      and is_left_after(booklet, pages, position, start + details.pages - 1))
+  }
+}
+
 pub fn lay_out(booklet: Booklet) -> Layout {
   claim result.spots.size == booklet.items.size and result.pages.size == booklet.paper.page_count()
   claim every at, each in booklet.items { honors(booklet.paper, each.details, result.spots[at]) }
@@ -79,12 +151,11 @@ pub fn lay_out(booklet: Booklet) -> Layout {
     }
   }
 
-  // A movable item waits only if no empty pages could take it.
+  // A movable item waits only if it couldn't go on empty pages, even with those of the movable
+  // items behind it.
   claim every at, each in booklet.items {
     if each.details.pin is none and result.spots[at] is :waiting(_) {
-      every start in 1..result.pages.size + 1 {
-        not could_go_at(booklet.paper, result.pages, each.details, start)
-      }
+      has_nowhere_to_go(booklet, result.pages, at, each.details)
     }
   }
 
@@ -97,6 +168,16 @@ pub fn lay_out(booklet: Booklet) -> Layout {
       }
     }
   }
+
+  // Each movable item takes the first pages that it can, and only those that are left are empty.
+  claim every at, each in booklet.items {
+    if each.details.pin is none {
+      open = open_pages(booklet, result.spots[..at])
+      is_first_fit(booklet.paper, open, each.details, result.spots[at])
+    }
+  }
+
+  claim empty_pages(result.pages) == open_pages(booklet, result.spots)
 
   var pages = place_pins(booklet), spots = List<Spot>()
   for at, each in booklet.items {
@@ -126,6 +207,21 @@ pub fn lay_out(booklet: Booklet) -> Layout {
       }
     }
 
+    invariant empty_pages(pages) == open_pages(booklet, spots)
+    invariant every done in 0..at {
+      details = booklet.items[done].details
+      if details.pin is none {
+        is_first_fit(booklet.paper, open_pages(booklet, spots[..done]), details, spots[done])
+      }
+    }
+
+    invariant every done in 0..at {
+      details = booklet.items[done].details
+      if details.pin is none and spots[done] is :waiting(_) {
+        has_nowhere_to_go(booklet, pages, done, details)
+      }
+    }
+
     spot = match each.details.pin {
       some(pin) => pinned_spot(booklet.paper, each.details, pin)
       none => find_spot(booklet.paper, pages, each.details)
@@ -152,6 +248,11 @@ fn place_pins(booklet: Booklet) -> List<Content> {
     every index, content in result {
       (content == :item(at)) == pin_covers(booklet.paper, each.details, index + 1)
     }
+  }
+
+  claim every index, content in result {
+    (content is :empty)
+      == every each in booklet.items { not pin_covers(booklet.paper, each.details, index + 1) }
   }
 
   var pages = List.filled(booklet.paper.page_count(), Content.empty)
@@ -184,6 +285,7 @@ fn pinned_spot(sheets: Paper, details: Details, pin: Page) -> Spot {
 fn find_spot(sheets: Paper, pages: [Content], details: Details) -> Spot {
   require pages.size == sheets.page_count() and details.pin is none
   claim honors(sheets, details, result)
+  claim is_first_fit(sheets, empty_pages(pages), details, result)
   claim if result.page() is some(start) {
     could_go_at(sheets, pages, details, start)
   } else {

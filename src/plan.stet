@@ -75,6 +75,24 @@ spec fn is_empty_page(pages: [PlannedPage], page: Int) -> Bool {
   pages.get(page - 1) is some(found) and found.content is :empty
 }
 
+// Whether the page is empty, or has a movable item that's behind this position in the running
+// order.
+spec fn Plan.is_left_after(self, position: Int, page: Int) -> Bool {
+  is_empty_page(@reading_order, page)
+    or any at, each in @items { at > position and each.pin is none and each.is_on(page) }
+}
+
+spec fn Plan.reports(self, at: Int, spot: Spot) -> Bool {
+  @items.get(at) is some(shown) and shown.page == spot.page() and match spot {
+    :pinned(_) => shown.status is :pinned
+    :in_order(_) => shown.status is :in_order
+    :moved_for_color(_) => shown.status is :moved_for_color
+    :waiting(reason) => every listed in @waiting {
+      if listed.id == shown.id { listed.reason == reason }
+    }
+  }
+}
+
 // Whether the reading order has both of the side's pages, in the side's color.
 spec fn PlannedSide.agrees_with(self, pages: [PlannedPage]) -> Bool {
   pages.get(@left - 1) is some(left)
@@ -177,14 +195,14 @@ pub fn Plan.of(booklet: Booklet) -> Plan {
 
   // A pinned item waits only if its pin can't be printed, and any other only if no empty pages
   // could take it.
-  claim every each in result.items {
+  claim every at, each in result.items {
     if each.page is none {
       match each.pin {
         some(pin) => not each.suits(result.reading_order, pin)
         none => every start in 1..result.page_count + 1 {
           not (each.suits(result.reading_order, start)
-            and is_empty_page(result.reading_order, start)
-            and is_empty_page(result.reading_order, start + each.pages - 1))
+            and result.is_left_after(at, start)
+            and result.is_left_after(at, start + each.pages - 1))
         }
       }
     }
@@ -201,6 +219,12 @@ pub fn Plan.of(booklet: Booklet) -> Plan {
         first < second
       }
     }
+  }
+
+  // The plan reports the layout as it is, so the claims on `lay_out` hold for it too.
+  claim every at, spot in flow.lay_out(booklet).spots { result.reports(at, spot) }
+  claim every at, content in flow.lay_out(booklet).pages {
+    is_empty_page(result.reading_order, at + 1) == (content is :empty)
   }
 
   layout = flow.lay_out(booklet)
@@ -241,7 +265,9 @@ fn waiting_list(items: [PlannedItem], spots: [Spot]) -> List<WaitingItem> {
   }
 
   claim every listed in result {
-    any at, each in items { spots[at] is :waiting(_) and listed.id == each.id }
+    any at, each in items {
+      spots[at] == :waiting(listed.reason) and listed.id == each.id
+    }
   }
 
   var waiting = List<WaitingItem>()
