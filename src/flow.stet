@@ -78,6 +78,7 @@ spec fn pin_covers(sheets: Paper, details: Details, page: Int) -> Bool {
 // these spots: it isn't under a pin, none of them is on it, and it isn't in front of one that's in
 // order.
 spec fn open_pages(booklet: Booklet, spots: [Spot]) -> [Bool] {
+  opaque
   range_list(1, booklet.paper.page_count() + 1).map(page => every at, each in booklet.items {
     not pin_covers(booklet.paper, each.details, page)
       and not (spots.get(at) is some(spot) and uses_up(each.details, spot, page))
@@ -100,6 +101,7 @@ spec fn is_room(open: [Bool], length: Int, start: Int) -> Bool {
 // Whether a movable item got the first open pages that suit it, or there are none and it waits for
 // the right reason.
 spec fn is_first_fit(sheets: Paper, open: [Bool], details: Details, spot: Spot) -> Bool {
+  opaque
   end = spot.page() else open.size + 1
   passed_room = any start in 1..end { is_room(open, details.pages, start) }
   passed_fit = any start in 1..end {
@@ -140,6 +142,24 @@ spec fn has_nowhere_to_go(
   }
 }
 
+// Whether this item is a spread, and is the first one that's in order after the page.
+pub spec fn is_next_spread(booklet: Booklet, spots: [Spot], at: Int, page: Int) -> Bool {
+  booklet.items.get(at) is some(each)
+    and each.details.pages == 2
+    and spots.get(at) is some(:in_order(start))
+    and page < start
+    and every earlier in 0..at {
+      if spots[earlier] is :in_order(first) { first < page }
+    }
+}
+
+// Whether a spread had to pass over this page, because it faces an item or is on the cover.
+spec fn is_needed_as_filler(booklet: Booklet, spots: [Spot], pages: [Content], page: Int) -> Bool {
+  facing = if page % 2 == 0 { page + 1 } else { page - 1 }
+  pages.get(facing - 1) is none | some(:item(_))
+    and any at in 0..spots.size { is_next_spread(booklet, spots, at, page) }
+}
+
 pub fn lay_out(booklet: Booklet) -> Layout {
   claim result.spots.size == booklet.items.size and result.pages.size == booklet.paper.page_count()
   claim every at, each in booklet.items { honors(booklet.paper, each.details, result.spots[at]) }
@@ -178,6 +198,12 @@ pub fn lay_out(booklet: Booklet) -> Layout {
   }
 
   claim empty_pages(result.pages) == open_pages(booklet, result.spots)
+
+  claim every index, content in result.pages {
+    if content is :filler {
+      is_needed_as_filler(booklet, result.spots, result.pages, index + 1)
+    }
+  }
 
   var pages = place_pins(booklet), spots = List<Spot>()
   for at, each in booklet.items {
@@ -222,6 +248,10 @@ pub fn lay_out(booklet: Booklet) -> Layout {
       }
     }
 
+    invariant every index, content in pages {
+      if content is :filler { is_needed_as_filler(booklet, spots, pages, index + 1) }
+    }
+
     spot = match each.details.pin {
       some(pin) => pinned_spot(booklet.paper, each.details, pin)
       none => find_spot(booklet.paper, pages, each.details)
@@ -254,6 +284,8 @@ fn place_pins(booklet: Booklet) -> List<Content> {
     (content is :empty)
       == every each in booklet.items { not pin_covers(booklet.paper, each.details, index + 1) }
   }
+
+  claim every content in result { content is not :filler }
 
   var pages = List.filled(booklet.paper.page_count(), Content.empty)
   for at, each in booklet.items {

@@ -82,6 +82,19 @@ spec fn Plan.is_left_after(self, position: Int, page: Int) -> Bool {
     or any at, each in @items { at > position and each.pin is none and each.is_on(page) }
 }
 
+// Whether this item is a spread, and is the first one that's in order after the page.
+spec fn Plan.is_next_spread(self, at: Int, page: Int) -> Bool {
+  @items.get(at) is some(each)
+    and each.pages == 2
+    and each.status is :in_order
+    and each.page is some(start)
+    and page < start
+    and every index in 0..at {
+      earlier = @items[index]
+      if earlier.status is :in_order and earlier.page is some(first) { first < page }
+    }
+}
+
 spec fn Plan.reports(self, at: Int, spot: Spot) -> Bool {
   @items.get(at) is some(shown) and shown.page == spot.page() and match spot {
     :pinned(_) => shown.status is :pinned
@@ -221,6 +234,16 @@ pub fn Plan.of(booklet: Booklet) -> Plan {
     }
   }
 
+  // Filler is only where a spread needs it: the next item in order is a spread, and that couldn't
+  // use this page, since it's the front cover or faces another item.
+  claim every index, page in result.reading_order {
+    if page.content is :filler {
+      facing = if index % 2 == 1 { index + 1 } else { index - 1 }
+      (index == 0 or (result.reading_order.get(facing) is some(other) and other.content is :item))
+        and any at in 0..result.items.size { result.is_next_spread(at, index + 1) }
+    }
+  }
+
   // The plan reports the layout as it is, so the claims on `lay_out` hold for it too.
   claim every at, spot in flow.lay_out(booklet).spots { result.reports(at, spot) }
   claim every at, content in flow.lay_out(booklet).pages {
@@ -230,7 +253,7 @@ pub fn Plan.of(booklet: Booklet) -> Plan {
   layout = flow.lay_out(booklet)
   items =
     List.filled_by(booklet.items.size, at => planned_item(booklet.items[at], layout.spots[at]))
-  Plan {
+  plan = Plan {
     page_count: booklet.paper.page_count(),
     reading_order: List.filled_by(
       layout.pages.size,
@@ -240,6 +263,37 @@ pub fn Plan.of(booklet: Booklet) -> Plan {
     waiting: waiting_list(items, layout.spots),
     items,
   }
+
+  // The sheet that `side_with` names is the one that has the page.
+  prove every page in 1..plan.page_count + 1 {
+    every at, sheet in plan.sheets {
+      sheet.times_printed(page) == if at + 1 == booklet.paper.side_with(page).sheet { 1 } else { 0 }
+    }
+  }
+
+  // An item that has a page is found there, and one that hasn't is found in the waiting list.
+  prove every at, each in booklet.items {
+    plan.waiting.any(listed => listed.id == each.id) == (plan.items[at].page is none)
+  }
+
+  prove every at, each in booklet.items {
+    every index, page in plan.reading_order {
+      (page.id == each.id) == plan.items[at].is_on(index + 1)
+    }
+  }
+
+  prove every at, each in booklet.items {
+    if plan.items[at].page is some(start) { plan.reading_order[start - 1].id == each.id }
+  }
+
+  // The spread that needs a page of filler is the same one as in the layout.
+  prove every page in 1..plan.page_count + 1 {
+    every at in 0..plan.items.size {
+      if flow.is_next_spread(booklet, layout.spots, at, page) { plan.is_next_spread(at, page) }
+    }
+  }
+
+  plan
 }
 
 fn planned_page(booklet: Booklet, page: Page, content: Content) -> PlannedPage {
