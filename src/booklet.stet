@@ -3,7 +3,7 @@
 // Changes name items by id, and never by their position, so one that was chosen from an older plan
 // still means the same after a colleague's.
 import server/store
-import ./item { Details, Item }
+import ./item { Details, Item, Kind }
 import ./paper { Paper }
 
 pub const max_items = 1_000
@@ -29,7 +29,12 @@ pub fn Booklet.new() -> Booklet { Booklet {} }
 
 fn Booklet.position(self, id: Str) -> Size? { @items.find_where(each => each.id == id) }
 
-pub fn Booklet.get(self, id: Str) -> Item { @items[@position(id) else fail Refusal.no_such_item] }
+pub fn Booklet.get(self, id: Str) -> Item {
+  claim succeeds == @has(id)
+  claim if succeeds { result.id == id and @items.has(result) }
+
+  @items[@position(id) else fail Refusal.no_such_item]
+}
 
 // Returns the position in front of `anchor`, or the end if there's none.
 fn Booklet.position_before(self, anchor: Str?) -> Size {
@@ -56,6 +61,8 @@ spec fn Booklet.is_pin_free(self, id: Str, details: Details) -> Bool {
 
 spec fn others(items: [Item], id: Str) -> [Item] { items.filter(each => each.id != id) }
 
+spec fn of_kind(items: [Item], kind: Kind) -> [Item] { items.filter(each => each.kind == kind) }
+
 spec fn is_just_before(items: [Item], wanted: Item, anchor: Str?) -> Bool {
   any at in 0..items.size {
     items[at] == wanted and match anchor {
@@ -73,6 +80,9 @@ pub fn Booklet.add(edit self, take new: Item, anchor: Str?) {
       and (old self).is_pin_free(new.id, new.details))
   claim @paper == old @paper and others(@items, new.id) == old @items
   claim if succeeds { is_just_before(@items, new, anchor) } else { @items == old @items }
+  claim every kind: Kind {
+    if kind != new.kind { of_kind(@items, kind) == of_kind(old @items, kind) }
+  }
 
   if @items.size >= max_items { fail Refusal.too_many_items }
   @check_pin(new.id, new.details)
@@ -82,6 +92,11 @@ pub fn Booklet.add(edit self, take new: Item, anchor: Str?) {
 pub fn Booklet.remove(edit self, id: Str) {
   claim succeeds == (old self).has(id)
   claim @paper == old @paper and @items == others(old @items, id)
+  claim every kind: Kind {
+    if succeeds and kind != (old self).get(id).kind {
+      of_kind(@items, kind) == of_kind(old @items, kind)
+    }
+  }
 
   _ = @items.remove(@position(id) else fail Refusal.no_such_item)
 }
@@ -95,11 +110,23 @@ pub fn Booklet.move(edit self, id: Str, anchor: Str?) {
     @items == old @items
   }
 
+  claim every each: Item { @items.has(each) == (old @items).has(each) }
+  claim every kind: Kind {
+    if succeeds and kind != (old self).get(id).kind {
+      of_kind(@items, kind) == of_kind(old @items, kind)
+    }
+  }
+
   from = @position(id) else fail Refusal.no_such_item
   to = @position_before(anchor)
   if to == from { return }
   moved = @items.remove(from)
   prove others(@items, id) == others(old @items, id)
+  prove moved == (old self).get(id)
+  prove every kind: Kind {
+    if kind != moved.kind { of_kind(@items, kind) == of_kind(old @items, kind) }
+  }
+
   @items.insert(if to > from { to - 1 } else { to }, moved)
 }
 

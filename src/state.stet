@@ -28,20 +28,26 @@ pub State is saved_state.Stored {
     State { desks, booklet } = after  // A new field won't compile until it's listed here.
 
     by_admin = desks.all_changes(before.desks, (_, _, _) => tx.role >= admin_role)
-    tx.guard_rule("only an admin says who works at which desk", by_admin)
+    kept_by_admin = tx.keeps_rule("only an admin says who works at which desk", by_admin)
+    proved require kept_by_admin
 
     desk = before.desks.get(tx.user_id)
     paper_by_editor = desk == :editorial or booklet.paper == before.booklet.paper
-    tx.guard_rule("only an editor changes the paper", paper_by_editor)
+    kept_paper_by_editor = tx.keeps_rule("only an editor changes the paper", paper_by_editor)
+    proved require kept_paper_by_editor
 
     features_by_editor = desk == :editorial or features(booklet) == features(before.booklet)
-    tx.guard_rule("only an editor changes or reorders features", features_by_editor)
+    kept_features_by_editor =
+      tx.keeps_rule("only an editor changes or reorders features", features_by_editor)
+    proved require kept_features_by_editor
 
     sold_by_sales = desk == :sales or advertisements(booklet) == advertisements(before.booklet)
-    tx.guard_rule("only sales staff change advertisements", sold_by_sales)
+    kept_sold_by_sales = tx.keeps_rule("only sales staff change advertisements", sold_by_sales)
+    proved require kept_sold_by_sales
 
     moved_by_staff = desk is not none or booklet.items == before.booklet.items
-    tx.guard_rule("only those with a desk move items", moved_by_staff)
+    kept_moved_by_staff = tx.keeps_rule("only those with a desk move items", moved_by_staff)
+    proved require kept_moved_by_staff
   }
 }
 
