@@ -4,6 +4,7 @@ import tasks
 import server/access_test { Customer }
 import server/request_search
 import server/scenarios { Reply, TestClient, anonymous, as_user, power_loss, start }
+import server/two_worlds
 import ./plan { Plan }
 
 with scenarios
@@ -345,6 +346,36 @@ test "the whole plan outlasts a power loss" {
     power_loss()
     start([])
     expect ed.get("/booklet").body == acknowledged.body
+  })
+}
+
+test "someone without a desk can't tell what's in the booklet, or that it has changed" {
+  two_worlds.run(with_server, worlds => {
+    (ed, sal, boss) = (hire("ed", "editorial"), hire("sal", "sales"), log_in("boss"))
+    dismissed = hire("leaver", "sales").with_header("idempotency-key", "k")
+    leaflet = `{"kind":"advertisement","title":"leaflet"}`
+    _ = add(dismissed, leaflet)
+    expect boss.delete("/staff/leaver").status() == 204
+
+    outsiders = [sign_up("stranger"), dismissed, boss, anonymous()]
+    _ = worlds.secretly(ed, outsiders, () => ed.patch("/booklet", `{"page_count":8}`))
+    _ = worlds.secretly(ed, outsiders, () => ed.put("/sheets/2/inside", `{"color":true}`))
+    scoop = `{"kind":"feature","title":"scoop","pages":2,"pin":4}`
+    feature = worlds.secretly(ed, outsiders, () => ed.post("/items", scoop)).text_at("id")
+    launch = `{"kind":"advertisement","title":"launch","pin":1}`
+    _ = worlds.secretly(sal, outsiders, () => sal.post("/items", launch))
+
+    // For someone with a desk, the secrets would change the answer to each of these.
+    for outsider in outsiders {
+      _ = outsider.put("/sheets/2/inside", `{"color":false}`)
+      _ = outsider.post("/items", launch)
+      _ = outsider.patch("/items/{feature}", `{"pin":3}`)
+      _ = move(outsider, feature, before: feature)
+      _ = outsider.delete("/items/{feature}")
+    }
+
+    _ = dismissed.post("/items", leaflet)
+    _ = anonymous().post("/join", "name=late&password=late+password", :form)
   })
 }
 
