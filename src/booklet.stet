@@ -49,17 +49,26 @@ fn Booklet.check_pin(self, id: Str, details: Details) {
   }
 }
 
-spec fn Booklet.has(self, id: Str) -> Bool { @items.any(each => each.id == id) }
+pub spec fn Booklet.has(self, id: Str) -> Bool { @items.any(each => each.id == id) }
 
-spec fn Booklet.has_anchor(self, anchor: Str?) -> Bool {
+pub spec fn Booklet.has_anchor(self, anchor: Str?) -> Bool {
   if anchor is some(id) { @has(id) } else { true }
 }
 
-spec fn Booklet.is_pin_free(self, id: Str, details: Details) -> Bool {
+pub spec fn Booklet.is_pin_free(self, id: Str, details: Details) -> Bool {
   every each in @items { each.id == id or not each.details.clashes_with(details) }
 }
 
+pub spec fn Booklet.can_take(self, new: Item, anchor: Str?) -> Bool {
+  @items.size < 1_000 and @has_anchor(anchor) and @is_pin_free(new.id, new.details)
+}
+
 spec fn others(items: [Item], id: Str) -> [Item] { items.filter(each => each.id != id) }
+
+// Whether the paper, the other items and their order are as they were.
+pub spec fn Booklet.differs_only_in(self, was: Booklet, id: Str) -> Bool {
+  @paper == was.paper and others(@items, id) == others(was.items, id)
+}
 
 spec fn of_kind(items: [Item], kind: Kind) -> [Item] { items.filter(each => each.kind == kind) }
 
@@ -74,10 +83,7 @@ spec fn is_just_before(items: [Item], wanted: Item, anchor: Str?) -> Bool {
 
 pub fn Booklet.add(edit self, take new: Item, anchor: Str?) {
   require @items.all(each => each.id != new.id)
-  claim succeeds
-    == ((old @items).size < 1_000
-      and (old self).has_anchor(anchor)
-      and (old self).is_pin_free(new.id, new.details))
+  claim succeeds == (old self).can_take(new, anchor)
   claim @paper == old @paper and others(@items, new.id) == old @items
   claim if succeeds { is_just_before(@items, new, anchor) } else { @items == old @items }
   claim every kind: Kind {
@@ -132,7 +138,7 @@ pub fn Booklet.move(edit self, id: Str, anchor: Str?) {
 
 pub fn Booklet.revise(edit self, id: Str, take details: Details) {
   claim succeeds == ((old self).has(id) and (old self).is_pin_free(id, details))
-  claim @paper == old @paper and @items.size == (old @items).size
+  claim @differs_only_in(old self, id) and @items.size == (old @items).size
   claim every at, was in old @items {
     @items[at] == if succeeds and was.id == id { Item { ..was, details } } else { was }
   }

@@ -1,17 +1,15 @@
-// The routes that read and change the booklet. Each write says one thing to change, and is applied
-// to the booklet as it is by then, so it keeps what colleagues have done meanwhile. It answers with
-// the new plan.
+// The routes that read and change the booklet. Each one reads its request, and hands it to a
+// function in actions.stet.
 import error
 import format
 import json { Json }
 import server/http { Created, Patch, Reply, Request, Response, SignedIn }
 import server/verbs { Verbs }
-import ./access
-import ./booklet { max_items, Refusal }
+import ./actions
 import ./item { Details, Item, Kind }
 import ./paper { PageCount, SheetSide, Side }
 import ./plan { Plan }
-import ./state { database, State }
+import ./state { database }
 
 pub fn add_routes(edit router: http.Router<Text>) {
   router.read("GET /booklet", show_plan)
@@ -24,19 +22,14 @@ pub fn add_routes(edit router: http.Router<Text>) {
 }
 
 fn show_plan(caller: SignedIn<Text>, request: Request) -> Plan {
-  database.read(request, state => {
-    access.permit(state, caller.id, :see_plan)
-    Plan.of(state.booklet)
-  })
+  database.read(request, state => actions.show_plan(state, caller.id))
 }
 
 data Length is Json { page_count: PageCount }
 
 fn resize(caller: SignedIn<Text>, request: Request, length: Length) -> Response {
   database.write(request, caller, (state, tx) => {
-    access.permit(state, tx.user_id, :change_paper)
-    state.booklet.paper.resize(length.page_count)
-    http.json_of(200, Plan.of(state.booklet))
+    http.json_of(200, actions.resize(edit state, tx.user_id, length.page_count))
   })
 }
 
@@ -50,11 +43,8 @@ fn set_color(
   ink: Ink,
 ) -> Response {
   database.write(request, caller, (state, tx) => {
-    access.permit(state, tx.user_id, :change_paper)
     place = SheetSide { sheet, side }
-    if not state.booklet.paper.has(place) { fail error.new(404, "There's no such sheet.") }
-    state.booklet.paper.set_color(place, ink.color)
-    http.json_of(200, Plan.of(state.booklet))
+    http.json_of(200, actions.set_color(edit state, tx.user_id, place, ink.color))
   })
 }
 
@@ -63,13 +53,10 @@ data Added is Json { id: Text, plan: Plan }
 
 fn add_item(caller: SignedIn<Text>, request: Request, new: NewItem) -> Response {
   database.write(request, caller, (state, tx) => {
-    access.permit(state, tx.user_id, :change(new.kind))
     id = tx.new_id()
     added = Item { id, kind: new.kind, details: new.details.value }
-
-    // allow(slow-guard): Checking that the id is new costs far less than the layout that follows.
-    state.booklet.add(added, new.before) catch refusal { fail error_for(refusal) }
-    Created(Added { id, plan: Plan.of(state.booklet) }).respond()
+    plan = actions.add_item(edit state, tx.user_id, added, new.before)
+    Created(Added { id, plan }).respond()
   })
 }
 
@@ -80,11 +67,7 @@ fn revise_item(
   patch: Patch<Details>,
 ) -> Response {
   database.write(request, caller, (state, tx) => {
-    current = visible_item(state, tx.user_id, id)
-    access.permit(state, tx.user_id, :change(current.kind))
-    details = patch.applied_to(current.details)
-    state.booklet.revise(id, details) catch refusal { fail error_for(refusal) }
-    http.json_of(200, Plan.of(state.booklet))
+    http.json_of(200, actions.revise_item(edit state, tx.user_id, id, patch))
   })
 }
 
@@ -94,31 +77,12 @@ data Destination is Json { before: Text?? }
 fn move_item(caller: SignedIn<Text>, request: Request, id: Str, to: Destination) -> Response {
   anchor = error.check_field("before", to.before, "is needed")
   database.write(request, caller, (state, tx) => {
-    access.permit(state, tx.user_id, :move(visible_item(state, tx.user_id, id).kind))
-    state.booklet.move(id, anchor) catch refusal { fail error_for(refusal) }
-    http.json_of(200, Plan.of(state.booklet))
+    http.json_of(200, actions.move_item(edit state, tx.user_id, id, anchor))
   })
 }
 
 fn remove_item(caller: SignedIn<Text>, request: Request, id: Str) -> Response {
   database.write(request, caller, (state, tx) => {
-    access.permit(state, tx.user_id, :change(visible_item(state, tx.user_id, id).kind))
-    state.booklet.remove(id) catch refusal { fail error_for(refusal) }
-    http.json_of(200, Plan.of(state.booklet))
+    http.json_of(200, actions.remove_item(edit state, tx.user_id, id))
   })
-}
-
-fn visible_item(state: State, member_id: Str, id: Str) -> Item {
-  access.permit(state, member_id, :see_plan)
-  state.booklet.get(id) catch refusal { fail error_for(refusal) }
-}
-
-fn error_for(refusal: Refusal) -> error.Error {
-  match refusal {
-    :no_such_item => error.new(404, "There's no such item.")
-    :no_such_anchor =>
-      error.conflict("The item in `before` isn't in the booklet.", code: "{refusal}")
-    :page_pinned => error.conflict("Another item is pinned to that page.", code: "{refusal}")
-    :too_many_items => error.conflict("A booklet has at most {max_items} items.", code: "{refusal}")
-  }
 }

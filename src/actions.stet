@@ -1,0 +1,136 @@
+// What each route does with the stored data, for the member who asks. A change says one thing to
+// do, and is applied to the booklet as it is by then, so it keeps what colleagues have done
+// meanwhile. Each one returns the new plan.
+import error
+import server/http { Patch }
+import ./access
+import ./booklet { max_items, Refusal }
+import ./item { Details, Item, Kind }
+import ./paper { PageCount, SheetSide }
+import ./plan { Plan }
+import ./state { Desk, State }
+
+spec fn works_at(state: State, member_id: Str, desk: Desk) -> Bool {
+  state.desks.row(member_id) == desk
+}
+
+spec fn looks_after(state: State, member_id: Str, kind: Kind) -> Bool {
+  works_at(state, member_id, if kind is :feature { :editorial } else { :sales })
+}
+
+pub fn show_plan(state: State, member_id: Str) -> Plan {
+  claim succeeds == (state.desks.row(member_id) is not none)
+  claim if succeeds { result == Plan.of(state.booklet) }
+
+  access.permit(state, member_id, :see_plan)
+  Plan.of(state.booklet)
+}
+
+pub fn resize(edit state: State, member_id: Str, page_count: PageCount) -> Plan {
+  claim succeeds == works_at(old state, member_id, :editorial)
+  claim state.booklet.items == old state.booklet.items
+  claim if succeeds {
+    result == Plan.of(state.booklet) and result.page_count == page_count
+  }
+
+  access.permit(state, member_id, :change_paper)
+  state.booklet.paper.resize(page_count)
+  Plan.of(state.booklet)
+}
+
+pub fn set_color(edit state: State, member_id: Str, place: SheetSide, is_color: Bool) -> Plan {
+  claim succeeds
+    == (works_at(old state, member_id, :editorial) and (old state).booklet.paper.has(place))
+  claim state.booklet.items == old state.booklet.items
+  claim if succeeds {
+    result == Plan.of(state.booklet) and state.booklet.paper.is_color_side(place) == is_color
+  }
+
+  access.permit(state, member_id, :change_paper)
+  if not state.booklet.paper.has(place) { fail error.new(404, "There's no such sheet.") }
+  state.booklet.paper.set_color(place, is_color)
+  Plan.of(state.booklet)
+}
+
+pub fn add_item(edit state: State, member_id: Str, take new: Item, anchor: Str?) -> Plan {
+  claim succeeds
+    == (looks_after(old state, member_id, new.kind) and (old state).booklet.can_take(new, anchor))
+  claim state.booklet.differs_only_in(old state.booklet, new.id)
+  claim if succeeds {
+    result == Plan.of(state.booklet) and state.booklet.items.has(new)
+  }
+
+  access.permit(state, member_id, :change(new.kind))
+
+  // allow(slow-guard): Checking that the id is new costs far less than the layout that follows.
+  state.booklet.add(new, anchor) catch refusal { fail error_for(refusal) }
+  Plan.of(state.booklet)
+}
+
+pub fn revise_item(edit state: State, member_id: Str, id: Str, patch: Patch<Details>) -> Plan {
+  claim if (old state).booklet.get(id) returns was
+      and patch.applied_to(was.details) returns details {
+    succeeds
+        == (looks_after(old state, member_id, was.kind)
+          and (old state).booklet.is_pin_free(id, details))
+      and if succeeds { state.booklet.items.has(Item { ..was, details }) }
+  } else {
+    fails
+  }
+
+  claim state.booklet.differs_only_in(old state.booklet, id)
+  claim if succeeds { result == Plan.of(state.booklet) }
+
+  current = visible_item(state, member_id, id)
+  access.permit(state, member_id, :change(current.kind))
+  details = patch.applied_to(current.details)
+  state.booklet.revise(id, details) catch refusal { fail error_for(refusal) }
+  Plan.of(state.booklet)
+}
+
+pub fn move_item(edit state: State, member_id: Str, id: Str, anchor: Str?) -> Plan {
+  claim succeeds
+    == ((old state).booklet.get(id) returns moved
+      and (works_at(old state, member_id, :editorial)
+        or looks_after(old state, member_id, moved.kind))
+      and (old state).booklet.has_anchor(anchor))
+  claim state.booklet.differs_only_in(old state.booklet, id)
+  claim every each: Item {
+    state.booklet.items.has(each) == (old state.booklet.items).has(each)
+  }
+
+  claim if succeeds { result == Plan.of(state.booklet) }
+
+  access.permit(state, member_id, :move(visible_item(state, member_id, id).kind))
+  state.booklet.move(id, anchor) catch refusal { fail error_for(refusal) }
+  Plan.of(state.booklet)
+}
+
+pub fn remove_item(edit state: State, member_id: Str, id: Str) -> Plan {
+  claim succeeds
+    == ((old state).booklet.get(id) returns removed
+      and looks_after(old state, member_id, removed.kind))
+  claim state.booklet.differs_only_in(old state.booklet, id)
+  claim if succeeds {
+    result == Plan.of(state.booklet) and not state.booklet.has(id)
+  }
+
+  access.permit(state, member_id, :change(visible_item(state, member_id, id).kind))
+  state.booklet.remove(id) catch refusal { fail error_for(refusal) }
+  Plan.of(state.booklet)
+}
+
+fn visible_item(state: State, member_id: Str, id: Str) -> Item {
+  access.permit(state, member_id, :see_plan)
+  state.booklet.get(id) catch refusal { fail error_for(refusal) }
+}
+
+fn error_for(refusal: Refusal) -> error.Error {
+  match refusal {
+    :no_such_item => error.new(404, "There's no such item.")
+    :no_such_anchor =>
+      error.conflict("The item in `before` isn't in the booklet.", code: "{refusal}")
+    :page_pinned => error.conflict("Another item is pinned to that page.", code: "{refusal}")
+    :too_many_items => error.conflict("A booklet has at most {max_items} items.", code: "{refusal}")
+  }
+}
