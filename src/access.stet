@@ -14,6 +14,8 @@ table may(desk: Desk, action: Action) -> Bool {
 
 // Fails with 403 unless the member's desk may do this.
 pub fn permit(state: State, member_id: Str, action: Action) {
+  claim if succeeds { state.desks.row(member_id) is not none }
+
   desk = state.desks.get(member_id)
     else fail error.forbidden("Ask an admin to give you a desk.", code: "no_desk")
   if not may(desk, action) {

@@ -9,10 +9,16 @@ import server/config
 import server/http
 import server/members
 import server/saved_state
+import ./access
 import ./accounts
+import ./plan { Plan }
+import ./privacy
 import ./routes
 import ./staff
 import ./state { admin_role, database }
+
+// This covers routes that are added later too: none makes a plan before it has checked a desk.
+claim before Plan.of(_) inside http.run_route { access.permit returned _ }
 
 fn add_routes(edit router: http.Router<Text>) {
   accounts.add_routes(edit router)

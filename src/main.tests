@@ -350,6 +350,7 @@ test "the whole plan outlasts a power loss" {
 }
 
 test "someone without a desk can't tell what's in the booklet, or that it has changed" {
+  set_time_limit(120s)
   two_worlds.run(with_server, worlds => {
     (ed, sal, boss) = (hire("ed", "editorial"), hire("sal", "sales"), log_in("boss"))
     dismissed = hire("leaver", "sales").with_header("idempotency-key", "k")

@@ -1,0 +1,53 @@
+// Proves that someone without a desk learns nothing about the booklet. Nothing calls this code.
+import error
+import server/http { Patch }
+import ./actions
+import ./booklet { Booklet }
+import ./item { Details, Item }
+import ./paper { PageCount, SheetSide }
+import ./plan { Plan }
+import ./state { State }
+
+// Every route in routes.stet, with its inputs. Add a case for each new one.
+pub type Ask =
+  | show_plan
+  | resize(PageCount)
+  | set_color(place: SheetSide, is_color: Bool)
+  | add_item(new: Item, anchor: Text?)
+  | revise_item(id: Text, patch: Patch<Details>)
+  | move_item(id: Text, anchor: Text?)
+  | remove_item(id: Text)
+
+type Outcome = replied(Plan) | refused(error.Error)
+
+fn reply_to(edit state: State, member_id: Str, ask: Ask) -> Plan {
+  match ask {
+    :show_plan => actions.show_plan(state, member_id)
+    :resize(page_count) => actions.resize(edit state, member_id, page_count)
+    :set_color(place, is_color) => actions.set_color(edit state, member_id, place, is_color)
+    :add_item(new, anchor) => actions.add_item(edit state, member_id, new, anchor)
+    :revise_item(id, patch) => actions.revise_item(edit state, member_id, id, patch)
+    :move_item(id, anchor) => actions.move_item(edit state, member_id, id, anchor)
+    :remove_item(id) => actions.remove_item(edit state, member_id, id)
+  }
+}
+
+fn outcome_of(edit state: State, member_id: Str, ask: Ask) -> Outcome {
+  :replied(reply_to(edit state, member_id, ask) catch refusal { return :refused(refusal) })
+}
+
+// Whatever they ask, they're refused, and in just the same way as if the booklet were any other.
+pub fn booklet_is_hidden(
+  edit state: State,
+  member_id: Str,
+  ask: Ask,
+  other_booklet: Booklet,
+) -> ProofOnly<Bool> fails nothing {
+  claim result
+
+  if state.desks.has(member_id) { return proof_only(true) }
+  before = outcome_of(edit state, member_id, ask)
+  state.booklet = other_booklet
+  after = outcome_of(edit state, member_id, ask)
+  proof_only(before is :refused(_) and identical(before, after))
+}
