@@ -133,6 +133,16 @@ test "each desk changes only its own items, but an editor may move an advertisem
   })
 }
 
+test "someone who is moved to the other desk has only that desk's rights" {
+  with_server(() => {
+    ed = hire("ed", "editorial")
+    id = add(ed, `{"kind":"feature","title":"f"}`)
+    expect log_in("boss").put("/staff/ed", `{"desk":"sales"}`).status() == 204
+    expect ed.delete("/items/{id}").text_at("error") == "wrong_desk"
+    _ = add(ed, `{"kind":"advertisement","title":"a"}`)
+  })
+}
+
 test "a pinned advertisement keeps its page, or waits for it" {
   with_server(() => {
     (ed, sal) = (hire("ed", "editorial"), hire("sal", "sales"))
@@ -178,6 +188,53 @@ test "a request for color waits until an editor prints that side in color" {
         .finish()
     expect plan.text_at("items.1.status") == "moved_for_color" and plan.int_at("items.1.page") == 8
     expect drawn(ed.put("/sheets/1/outside", `{"color":false}`)) == "f....... a:no_color_pages"
+  })
+}
+
+test "a PATCH changes the fields that it has, and no others" {
+  with_server(() => {
+    sal = hire("sal", "sales")
+    names = ["title", "pages", "color", "pin"]
+    (old_values, new_values) = ([`"a"`, "2", "true", "2"], [`"b"`, "1", "false", "null"])
+
+    // Each bit says if one field is sent.
+    for bits in 0..16 {
+      id = add(sal, `{"kind":"advertisement","title":"a","pages":2,"color":true,"pin":2}`)
+      sent = [0, 1, 2, 3].filter(at => ((bits >> at) & 1) == 1)
+      fields = sent.map(at => "\"{names[at]}\":{new_values[at]}").join(",")
+      plan = sal.patch("/items/{id}", "\{{fields}}")
+      for at, name in names {
+        expect plan.json_at("items.0.{name}")
+          == if sent.has(at) { new_values[at] } else { old_values[at] }
+      }
+
+      expect sal.delete("/items/{id}").status() == 200
+    }
+  })
+}
+
+// The other tests read the plan with the server's own types, so they'd miss a renamed field.
+test "the plan's JSON is as README.md describes it" {
+  with_server(() => {
+    (ed, sal) = (hire("ed", "editorial"), hire("sal", "sales"))
+    _ = ed.put("/sheets/1/inside", `{"color":true}`)
+    feature = add(ed, `{"kind":"feature","title":"F","pages":2,"color":true}`)
+    advertisement = add(sal, `{"kind":"advertisement","title":"a","pin":5}`)
+    expected = """
+      \{"page_count":4,"reading_order":[
+      \{"page":1,"color":false,"content":"filler","id":null,"title":null},
+      \{"page":2,"color":true,"content":"item","id":"{feature}","title":"F"},
+      \{"page":3,"color":true,"content":"item","id":"{feature}","title":"F"},
+      \{"page":4,"color":false,"content":"empty","id":null,"title":null}],
+      "sheets":[\{"sheet":1,
+      "outside":\{"left":4,"right":1,"color":false},"inside":\{"left":2,"right":3,"color":true}}],
+      "waiting":[\{"id":"{advertisement}","title":"a","reason":"pin_past_end"}],
+      "items":[\{"id":"{feature}","kind":"feature","title":"F",
+      "pages":2,"color":true,"pin":null,"status":"in_order","page":2},
+      \{"id":"{advertisement}","kind":"advertisement","title":"a",
+      "pages":1,"color":false,"pin":5,"status":"waiting","page":null}]}
+      """
+    expect sal.get("/booklet").body == expected.lines().join("")
   })
 }
 
@@ -229,6 +286,23 @@ test "when two people pin the same page at the same time, only one gets it" {
       simulate(only: [], () => tasks.map_index(2, at => sellers[at].post("/items", body).status()))
     expect statuses.has(201) and statuses.has(409)
     expect drawn(sellers[0].get("/booklet")) == "...a"
+  })
+}
+
+test "a change that races with its author's dismissal leaves them no plan to fetch again" {
+  with_server(() => {
+    (boss, eve) = (log_in("boss"), hire("eve", "editorial"))
+    ed = hire("ed", "editorial").with_header("idempotency-key", "k")
+    calls = [(ed, "PATCH", "/booklet", `{"page_count":8}`), (boss, "DELETE", "/staff/ed", "")]
+    statuses = simulate(only: [], () => tasks.map_index(2, at => {
+      (client, method, path, body) = calls[at]
+      client.call(method, path, body).status()
+    }))
+
+    expect statuses[1] == 204
+    page_count = eve.get("/booklet").int_at("page_count")
+    retry = ed.patch("/booklet", `{"page_count":8}`).text_at("error")
+    expect (statuses[0], page_count, retry[..]) is (200, 8, "already_done") | (403, 4, "no_desk")
   })
 }
 

@@ -47,6 +47,13 @@ fn color_spread(title: Str) -> Text {
     .finish()
 }
 
+fn is_full(api: web.Client) -> Bool {
+  extra = web.Request { method: "POST", body: :bytes("application/json", color_spread("extra")) }
+  api.send("/items", extra) is :response(reply)
+    and reply.status == 409
+    and reply.body.contains("too_many_items")
+}
+
 fn main() {
   url = settings.url("URL") else panic("URL isn't set")
   var api = web.Client { site: web.site(url) }, server = start()
@@ -54,6 +61,7 @@ fn main() {
   send(api, "PUT", "/staff/boss", `{"desk":"editorial"}`)
   send(api, "PATCH", "/booklet", json.object().put("page_count", page_count).finish())
   for _ in 0..item_count { send(api, "POST", "/items", color_spread("📰".repeat(200))) }
+  if not is_full(api) { panic("the booklet took too many items") }
 
   items = api.get_json<Plan>("/booklet").items
   send(api, "PUT", "/sheets/128/inside", `{"color":true}`)
