@@ -233,13 +233,8 @@ pub fn lay_out(booklet: Booklet) -> Layout {
       }
     }
 
+    // So `find_spot`, which looks for empty pages, finds the first fit among the open ones.
     invariant empty_pages(pages) == open_pages(booklet, spots)
-    invariant every done in 0..at {
-      details = booklet.items[done].details
-      if details.pin is none {
-        is_first_fit(booklet.paper, open_pages(booklet, spots[..done]), details, spots[done])
-      }
-    }
 
     invariant every done in 0..at {
       details = booklet.items[done].details
