@@ -68,25 +68,49 @@ flow around it. An item that doesn't fit waits, and comes back by itself once it
 
 ## What's proved, and what's tested
 
-Proved, for every booklet:
-- The page count is a multiple of four, and each page is on exactly one side of one sheet.
-- In the plan's reading order, a spread's pages face each other, a color item is only on color
-  sides, and a pinned item is only on its page.
-- Every item is in the reading order or in the waiting list, and never both.
-- No two items are laid out on one page, or pinned to one.
-- A pinned item waits only if its pin can't be printed. Any other waits only if no pages that are
-  left `empty` could take it.
-- No movable item gets ahead of an earlier one, unless that one was moved for color.
+Proved of the plan, for every booklet:
+- The page count is a multiple of four. `sheets` has each page exactly once, where folding puts it.
+  Each side has the color that was chosen for it, and that the reading order shows for its pages.
+- `items` has each item as it was asked for, in running order. The reading order shows it on just
+  the one or two pages that it says it has, so no two items share a page. If it has none, it's in the
+  waiting list, once.
+- A spread's pages face each other, a color item is only on color sides, and a pinned item is only
+  on its page. No two items are pinned to one page.
+- A pinned item waits only if its pin can't be printed. Any other waits only if it couldn't go on
+  the `empty` pages, even with the pages of the movable items behind it.
+- Each movable item takes the first pages that suit it when its turn comes. None gets ahead of an
+  earlier one, unless that one was moved for color or waits. Each `status` and `reason` is the right one.
+- A page is filler only if the next item in order is a spread that couldn't use it, because it's the
+  front cover or faces another item.
+
+Proved of each request to a booklet route, in src/actions.stet:
+- One whose fields are valid is accepted exactly when the member's desk may do it, the items or the
+  sheet that it names exist, its pin is free, and it doesn't add a 1,001st item. The answer is the
+  plan of the booklet as it then is.
 - Adding, changing, moving or removing an item leaves the paper, the other items and their order as
-  they were. Once its fields and its desk have been checked, it's refused only for a missing item, a
-  page that's already pinned or the limit of 1,000 items.
+  they were. Resizing and coloring leave the items as they were.
+- Someone without a desk is refused, in the same way whatever is in the booklet (src/privacy.stet).
 
-Checked on every change as it's saved, and tested: who may change desks, paper, features and
-advertisements.
+Proved of every route, including any that's added later:
+- Only an admin changes desks. Only editors change the paper or a feature, or reorder the features.
+  Only sales staff change an advertisement, and only those with a desk move one. These rules are
+  also checked on every change as it's saved.
+- No plan is made in a request before a desk has been checked.
 
-Only tested:
-- Against a plain model: that items take the earliest pages they can, where filler goes, the reasons
-  for waiting, and the plan's `sheets` and `items`.
-- On a simulated server: the routes and their JSON, who may read the plan, changes made at the same
-  time, and crashes and disk faults.
+Where the proofs stop:
+- They take the server library's word for sign-in, the store, JSON and the merging of a PATCH's
+  fields. They're about calls that return, so they don't rule out a panic. That a new item's id is
+  unused is checked at run time.
+- That src/routes.stet hands the real caller and the request's own fields to src/actions.stet is only
+  tested, except that a change can't break the rules on who may make it.
+- The proof about those without a desk covers the seven routes listed in its type `Ask`, and not
+  the time that a reply takes. The account and staff routes, and replies that are stored for a
+  retry, are only tested.
+
+Tested:
+- Against a plain model: every field of the plan, at each page count up to 512.
+- On a simulated server: the routes and their JSON, changes made at the same time, and retries.
+  Each kind of change to the booklet, and a dismissal, is tried against crashes and disk faults.
+- On two simulated servers whose booklets differ: that a stranger, a dismissed member, an admin
+  without a desk and someone who isn't signed in get the same replies from both.
 - On the built server: the largest booklet, of 512 pages and 1,000 items.

@@ -206,8 +206,8 @@ pub fn Plan.of(booklet: Booklet) -> Plan {
     }
   }
 
-  // A pinned item waits only if its pin can't be printed, and any other only if no empty pages
-  // could take it.
+  // A pinned item waits only if its pin can't be printed. Any other waits only if it couldn't go on
+  // empty pages, even with those of the movable items behind it.
   claim every at, each in result.items {
     if each.page is none {
       match each.pin {
