@@ -39,6 +39,17 @@ test "only the admin gives out desks" {
   })
 }
 
+fn join_as(name: Str) -> Reply {
+  anonymous().post("/join", json.object().put("name", name).put("password", "a long one").finish())
+}
+
+test "an email address is refused as a name, since an admin couldn't give it a desk" {
+  with_server(() => {
+    refusal = join_as("ed@example.com")
+    expect refusal.status() == 400 and refusal.text_at("error") == "bad_name"
+  })
+}
+
 test "only those with a desk see the booklet" {
   with_server(() => {
     (boss, ed) = (log_in("boss"), hire("ed", "editorial").with_header("idempotency-key", "k"))
