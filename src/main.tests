@@ -50,6 +50,29 @@ test "an email address is refused as a name, since an admin couldn't give it a d
   })
 }
 
+test "whoever can join can be given a desk, and dismissed, by the name that they chose" {
+  set_time_limit(120s)
+  with_server(() => {
+    boss = log_in("boss")
+    letters = (List.filled_by(95, at => Char(u8(32 + at))) + "éßİ田＠\u{ff0f}📰".char_list())
+    for at, letter in letters {
+      for name in ["{letter}{at}a", "b{at}{letter}", "c{at}{letter}example.com"] {
+        joined = join_as(name)
+        if joined.status() != 200 {
+          expect joined.text_at("error") == "bad_name" and letter is '@' | '/' | ' '
+          continue
+        }
+
+        (member, path) = (as_user(name).with_login(joined), "/staff/{name.percent_encode()}")
+        expect boss.put(path, `{"desk":"sales"}`).status() == 204
+        expect member.get("/booklet").status() == 200
+        expect boss.delete(path).status() == 204
+        expect member.get("/booklet").status() == 403
+      }
+    }
+  })
+}
+
 test "only those with a desk see the booklet" {
   with_server(() => {
     (boss, ed) = (log_in("boss"), hire("ed", "editorial").with_header("idempotency-key", "k"))
