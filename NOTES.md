@@ -30,6 +30,8 @@ otherwise.
 - A new booklet is one black-and-white sheet with no items.
 - Anyone may join, but sees nothing until an admin gives them a desk. A member has one desk, and an
   admin needs one too to see the booklet.
+- A name with an @ after its first character, such as an email address, can't join, and gets 400
+  `bad_name`. A member who already has such a name can't be given a desk, and has to join again.
 - A title has 1 to 200 characters. An item's kind can't be changed.
 - A pin is a page number, so one on the back cover doesn't follow it when the page count changes.
 - A pin may name any page up to 512, even past the end. A spread's pin has to be even, or it gets 400.
