@@ -442,6 +442,30 @@ test "a retry doesn't undo what a colleague has done since, even after a power l
   })
 }
 
+fn stored_size() -> Int {
+  scenarios.stored_rows().sum(row => row.key.size + row.value.size)
+}
+
+test "what's kept for a retry is small, however large the booklet is" {
+  (method, route, body) = each(
+    ("PATCH", "/booklet", `{"page_count":512}`),
+    ("PUT", "/sheets/1/outside", `{"color":true}`),
+    ("POST", "/items", `{"kind":"feature","title":"g"}`),
+    ("PATCH", "/items/:id", `{"title":"F"}`),
+    ("POST", "/items/:id/move", `{"before":null}`),
+    ("DELETE", "/items/:id", ""),
+  )
+
+  with_server(() => {
+    ed = hire("ed", "editorial")
+    _ = ed.patch("/booklet", `{"page_count":512}`)
+    path = route.replace(":id", add(ed, `{"kind":"feature","title":"f"}`))
+    before = stored_size()
+    expect ed.with_header("idempotency-key", "k").call(method, path, body).status() is 200 | 201
+    expect stored_size() - before < 2_000
+  })
+}
+
 test "the whole plan outlasts a power loss" {
   with_server(() => {
     ed = hire("ed", "editorial")

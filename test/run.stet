@@ -54,13 +54,25 @@ fn is_full(api: web.Client) -> Bool {
     and reply.body.contains("too_many_items")
 }
 
+// Adds an item under an idempotency key, and returns its id. Every call has the same key.
+fn add_once(api: web.Client) -> Text {
+  reply = api.request("/items", web.Request {
+    method: "POST",
+    headers: [("idempotency-key", "last")],
+    body: :bytes("application/json", color_spread("last")),
+  })
+
+  json.decode<Listed>(reply.body).id
+}
+
 fn main() {
   url = settings.url("URL") else panic("URL isn't set")
   var api = web.Client { site: web.site(url) }, server = start()
   api.auth = web.bearer_from_secret(api.post_json<Session>("/login", login).token, url)
   send(api, "PUT", "/staff/boss", `{"desk":"editorial"}`)
   send(api, "PATCH", "/booklet", json.object().put("page_count", page_count).finish())
-  for _ in 0..item_count { send(api, "POST", "/items", color_spread("📰".repeat(200))) }
+  for _ in 1..item_count { send(api, "POST", "/items", color_spread("📰".repeat(200))) }
+  if add_once(api) != add_once(api) { panic("a retry got another id") }
   if not is_full(api) { panic("the booklet took too many items") }
 
   items = api.get_json<Plan>("/booklet").items
