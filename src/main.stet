@@ -20,6 +20,9 @@ import ./state { admin_role, database }
 // This covers routes that are added later too: none makes a plan before it has checked a desk.
 claim before Plan.of(_) inside http.run_route { access.permit returned _ }
 
+// Nor does any make one inside a change, whose response is stored for a day in case of a retry.
+claim before Plan.of(_) inside saved_state.Database.read { access.permit returned _ }
+
 fn add_routes(edit router: http.Router<Text>) {
   accounts.add_routes(edit router)
   staff.add_routes(edit router)
