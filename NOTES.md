@@ -41,5 +41,8 @@ otherwise.
 - A black-and-white item may be on a color page. Color pages aren't saved for a later color item.
 - A movable item never goes back to use filler, even if it would otherwise wait.
 - If two people change the same field of one item, or move the same item, the later change wins.
-- A retry under the same idempotency key gets the plan as it was after the first try. If that was
-  over 1 MiB, it gets 409 `already_done`.
+- The reply to a change is the plan just after it was saved, so it may show a colleague's later one.
+- For a day, a retry under the same idempotency key isn't done again. It gets the plan as it is by
+  then, and the same `id` if it added an item.
+- Someone who's dismissed after their change is saved gets 409 `already_done` in place of the plan,
+  whether on the first try or a retry.

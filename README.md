@@ -85,8 +85,8 @@ Proved of the plan, for every booklet:
 
 Proved of each request to a booklet route, in src/actions.stet:
 - One whose fields are valid is accepted exactly when the member's desk may do it, the items or the
-  sheet that it names exist, its pin is free, and it doesn't add a 1,001st item. The answer is the
-  plan of the booklet as it then is.
+  sheet that it names exist, its pin is free, and it doesn't add a 1,001st item.
+- The plan that a member is shown is that of the booklet as it then is.
 - Adding, changing, moving or removing an item leaves the paper, the other items and their order as
   they were. Resizing and coloring leave the items as they were.
 - Someone without a desk is refused, in the same way whatever is in the booklet (src/privacy.stet).
@@ -95,17 +95,19 @@ Proved of every route, including any that's added later:
 - Only an admin changes desks. Only editors change the paper or a feature, or reorder the features.
   Only sales staff change an advertisement, and only those with a desk move one. These rules are
   also checked on every change as it's saved.
-- No plan is made in a request before a desk has been checked.
+- No plan is made in a request before a desk has been checked. None is made inside a change, so
+  none is stored for a retry.
 
 Where the proofs stop:
 - They take the server library's word for sign-in, the store, JSON and the merging of a PATCH's
   fields. They're about calls that return, so they don't rule out a panic. That a new item's id is
   unused is checked at run time.
 - That src/routes.stet hands the real caller and the request's own fields to src/actions.stet is only
-  tested, except that a change can't break the rules on who may make it.
+  tested, except that a change can't break the rules on who may make it. So is that it answers each
+  change with the plan.
 - The proof about those without a desk covers the seven routes listed in its type `Ask`, and not
-  the time that a reply takes. The account and staff routes, and replies that are stored for a
-  retry, are only tested.
+  the time that a reply takes. The account and staff routes, and what a retry is told, are
+  only tested.
 
 Tested:
 - Against a plain model: every field of the plan, at each page count up to 512.

@@ -1,6 +1,6 @@
 // What each route does with the stored data, for the member who asks. A change says one thing to
 // do, and is applied to the booklet as it is by then, so it keeps what colleagues have done
-// meanwhile. Each one returns the new plan.
+// meanwhile.
 import error
 import server/http { Patch }
 import ./access
@@ -26,48 +26,39 @@ pub fn show_plan(state: State, member_id: Str) -> Plan {
   Plan.of(state.booklet)
 }
 
-pub fn resize(edit state: State, member_id: Str, page_count: PageCount) -> Plan {
+pub fn resize(edit state: State, member_id: Str, page_count: PageCount) {
   claim succeeds == works_at(old state, member_id, :editorial)
   claim state.booklet.items == old state.booklet.items
-  claim if succeeds {
-    result == Plan.of(state.booklet) and result.page_count == page_count
-  }
+  claim if succeeds { state.booklet.paper.page_count() == page_count }
 
   access.permit(state, member_id, :change_paper)
   state.booklet.paper.resize(page_count)
-  Plan.of(state.booklet)
 }
 
-pub fn set_color(edit state: State, member_id: Str, place: SheetSide, is_color: Bool) -> Plan {
+pub fn set_color(edit state: State, member_id: Str, place: SheetSide, is_color: Bool) {
   claim succeeds
     == (works_at(old state, member_id, :editorial) and (old state).booklet.paper.has(place))
   claim state.booklet.items == old state.booklet.items
-  claim if succeeds {
-    result == Plan.of(state.booklet) and state.booklet.paper.is_color_side(place) == is_color
-  }
+  claim if succeeds { state.booklet.paper.is_color_side(place) == is_color }
 
   access.permit(state, member_id, :change_paper)
   if not state.booklet.paper.has(place) { fail error.new(404, "There's no such sheet.") }
   state.booklet.paper.set_color(place, is_color)
-  Plan.of(state.booklet)
 }
 
-pub fn add_item(edit state: State, member_id: Str, take new: Item, anchor: Str?) -> Plan {
+pub fn add_item(edit state: State, member_id: Str, take new: Item, anchor: Str?) {
   claim succeeds
     == (looks_after(old state, member_id, new.kind) and (old state).booklet.can_take(new, anchor))
   claim state.booklet.differs_only_in(old state.booklet, new.id)
-  claim if succeeds {
-    result == Plan.of(state.booklet) and state.booklet.items.has(new)
-  }
+  claim if succeeds { state.booklet.items.has(new) }
 
   access.permit(state, member_id, :change(new.kind))
 
   // allow(slow-guard): Checking that the id is new costs far less than the layout that follows.
   state.booklet.add(new, anchor) catch refusal { fail error_for(refusal) }
-  Plan.of(state.booklet)
 }
 
-pub fn revise_item(edit state: State, member_id: Str, id: Str, patch: Patch<Details>) -> Plan {
+pub fn revise_item(edit state: State, member_id: Str, id: Str, patch: Patch<Details>) {
   claim if (old state).booklet.get(id) returns was
       and patch.applied_to(was.details) returns details {
     succeeds
@@ -79,16 +70,14 @@ pub fn revise_item(edit state: State, member_id: Str, id: Str, patch: Patch<Deta
   }
 
   claim state.booklet.differs_only_in(old state.booklet, id)
-  claim if succeeds { result == Plan.of(state.booklet) }
 
   current = visible_item(state, member_id, id)
   access.permit(state, member_id, :change(current.kind))
   details = patch.applied_to(current.details)
   state.booklet.revise(id, details) catch refusal { fail error_for(refusal) }
-  Plan.of(state.booklet)
 }
 
-pub fn move_item(edit state: State, member_id: Str, id: Str, anchor: Str?) -> Plan {
+pub fn move_item(edit state: State, member_id: Str, id: Str, anchor: Str?) {
   claim succeeds
     == ((old state).booklet.get(id) returns moved
       and (works_at(old state, member_id, :editorial)
@@ -99,25 +88,19 @@ pub fn move_item(edit state: State, member_id: Str, id: Str, anchor: Str?) -> Pl
     state.booklet.items.has(each) == (old state.booklet.items).has(each)
   }
 
-  claim if succeeds { result == Plan.of(state.booklet) }
-
   access.permit(state, member_id, :move(visible_item(state, member_id, id).kind))
   state.booklet.move(id, anchor) catch refusal { fail error_for(refusal) }
-  Plan.of(state.booklet)
 }
 
-pub fn remove_item(edit state: State, member_id: Str, id: Str) -> Plan {
+pub fn remove_item(edit state: State, member_id: Str, id: Str) {
   claim succeeds
     == ((old state).booklet.get(id) returns removed
       and looks_after(old state, member_id, removed.kind))
   claim state.booklet.differs_only_in(old state.booklet, id)
-  claim if succeeds {
-    result == Plan.of(state.booklet) and not state.booklet.has(id)
-  }
+  claim if succeeds { not state.booklet.has(id) }
 
   access.permit(state, member_id, :change(visible_item(state, member_id, id).kind))
   state.booklet.remove(id) catch refusal { fail error_for(refusal) }
-  Plan.of(state.booklet)
 }
 
 fn visible_item(state: State, member_id: Str, id: Str) -> Item {

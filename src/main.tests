@@ -328,15 +328,20 @@ test "a change that races with its author's dismissal leaves them no plan to fet
     (boss, eve) = (log_in("boss"), hire("eve", "editorial"))
     ed = hire("ed", "editorial").with_header("idempotency-key", "k")
     calls = [(ed, "PATCH", "/booklet", `{"page_count":8}`), (boss, "DELETE", "/staff/ed", "")]
-    statuses = simulate(only: [], () => tasks.map_index(2, at => {
+    replies = simulate(only: [], () => tasks.map_index(2, at => {
       (client, method, path, body) = calls[at]
-      client.call(method, path, body).status()
+      client.call(method, path, body)
     }))
 
-    expect statuses[1] == 204
+    // The dismissal may come before the change, between it and its reply, or after both.
+    expect replies[1].status() == 204
+    first = if replies[0].status() == 200 { "plan" } else { replies[0].text_at("error") }
     page_count = eve.get("/booklet").int_at("page_count")
     retry = ed.patch("/booklet", `{"page_count":8}`).text_at("error")
-    expect (statuses[0], page_count, retry[..]) is (200, 8, "already_done") | (403, 4, "no_desk")
+    expect (first[..], page_count, retry[..]) is ("no_desk", 4, "no_desk")
+      | ("already_done", 8, "already_done")
+      | ("plan", 8, "already_done")
+    expect replies[0].contains("x-partly-done") == (first == "already_done")
   })
 }
 
@@ -354,7 +359,9 @@ test "whatever fails, an acknowledged item is kept and a retry doesn't add it tw
 
     saved = ed.get("/booklet")
     for reply in replies {
-      if reply.end is :status(201) { expect saved.contains(reply.text_at("id")) }
+      if reply.end is not :status(201) { continue }
+      id = reply.text_at("id")
+      expect saved.contains(id) and reply.json_at("plan.items").contains(id)
     }
 
     retries = tasks.map_index(3, number => add_once(ed, number))
@@ -432,13 +439,32 @@ test "a retry doesn't undo what a colleague has done since, even after a power l
   with_server(() => {
     ed = hire("ed", "editorial").with_header("idempotency-key", "k")
     eve = hire("eve", "editorial")
-    first = ed.patch("/booklet", `{"page_count":8}`)
-    expect eve.patch("/booklet", `{"page_count":12}`).status() == 200
+    expect ed.patch("/booklet", `{"page_count":8}`).status() == 200
+    latest = eve.patch("/booklet", `{"page_count":12}`)
 
     power_loss()
     start([])
-    expect ed.patch("/booklet", `{"page_count":8}`).body == first.body
+    expect ed.patch("/booklet", `{"page_count":8}`).body == latest.body
     expect eve.get("/booklet").int_at("page_count") == 12
+  })
+}
+
+test "a retry says that it's one, and a key can't be used for another request" {
+  with_server(() => {
+    ed = hire("ed", "editorial")
+    (adder, resizer) =
+      (ed.with_header("idempotency-key", "a"), ed.with_header("idempotency-key", "r"))
+    story = `{"kind":"feature","title":"f"}`
+    id = add(adder, story)
+    expect not resizer.patch("/booklet", `{"page_count":8}`).contains("x-already-done")
+
+    retry = adder.post("/items", story)
+    expect retry.status() == 201 and retry.text_at("id") == id and retry.contains("x-already-done")
+    expect resizer.patch("/booklet", `{"page_count":8}`).contains("x-already-done")
+
+    expect resizer.post("/items", story).text_at("error") == "key_reused"
+    expect adder.delete("/items/{id}").text_at("error") == "key_reused"
+    expect drawn(ed.get("/booklet")) == "f......."
   })
 }
 

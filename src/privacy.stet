@@ -5,7 +5,6 @@ import ./actions
 import ./booklet { Booklet }
 import ./item { Details, Item }
 import ./paper { PageCount, SheetSide }
-import ./plan { Plan }
 import ./state { State }
 
 // Every route in routes.stet, with its inputs. Add a case for each new one.
@@ -18,11 +17,11 @@ pub type Ask =
   | move_item(id: Text, anchor: Text?)
   | remove_item(id: Text)
 
-type Outcome = replied(Plan) | refused(error.Error)
+type Outcome = accepted | refused(error.Error)
 
-fn reply_to(edit state: State, member_id: Str, ask: Ask) -> Plan {
+fn carry_out(edit state: State, member_id: Str, ask: Ask) {
   match ask {
-    :show_plan => actions.show_plan(state, member_id)
+    :show_plan => _ = actions.show_plan(state, member_id)
     :resize(page_count) => actions.resize(edit state, member_id, page_count)
     :set_color(place, is_color) => actions.set_color(edit state, member_id, place, is_color)
     :add_item(new, anchor) => actions.add_item(edit state, member_id, new, anchor)
@@ -33,7 +32,8 @@ fn reply_to(edit state: State, member_id: Str, ask: Ask) -> Plan {
 }
 
 fn outcome_of(edit state: State, member_id: Str, ask: Ask) -> Outcome {
-  :replied(reply_to(edit state, member_id, ask) catch refusal { return :refused(refusal) })
+  carry_out(edit state, member_id, ask) catch refusal { return :refused(refusal) }
+  :accepted
 }
 
 // Whatever they ask, they're refused, and in just the same way as if the booklet were any other.

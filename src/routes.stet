@@ -1,5 +1,8 @@
 // The routes that read and change the booklet. Each one reads its request, and hands it to a
 // function in actions.stet.
+//
+// The response that a change returns is stored for a day, in case of a retry. So that's only a
+// receipt, and the plan is read once the change is saved.
 import error
 import format
 import json { Json }
@@ -25,12 +28,31 @@ fn show_plan(caller: SignedIn<Text>, request: Request) -> Plan {
   database.read(request, state => actions.show_plan(state, caller.id))
 }
 
+// If they've been dismissed meanwhile, a 403 would suggest that their change wasn't made.
+fn plan_after_change(caller: SignedIn<Text>, request: Request) -> Plan {
+  show_plan(caller, request) catch error.Error { status: 403, .. } {
+    fail error.conflict("That was done, but you no longer have a desk.", code: "already_done")
+  }
+}
+
+fn reply_with_plan(caller: SignedIn<Text>, request: Request, receipt: Response) -> Response {
+  in_place_of(receipt, http.json_of(200, plan_after_change(caller, request)))
+}
+
+// Keeps the header that tells a client that this was a retry.
+fn in_place_of(receipt: Response, take reply: Response) -> Response {
+  if receipt.is_repeat { reply.as_repeat() } else { reply }
+}
+
 data Length is Json { page_count: PageCount }
 
 fn resize(caller: SignedIn<Text>, request: Request, length: Length) -> Response {
-  database.write(request, caller, (state, tx) => {
-    http.json_of(200, actions.resize(edit state, tx.user_id, length.page_count))
+  receipt = database.write(request, caller, (state, tx) => {
+    actions.resize(edit state, tx.user_id, length.page_count)
+    http.empty(204)
   })
+
+  reply_with_plan(caller, request, receipt)
 }
 
 data Ink is Json { color: Bool }
@@ -42,22 +64,30 @@ fn set_color(
   side: Side,
   ink: Ink,
 ) -> Response {
-  database.write(request, caller, (state, tx) => {
+  receipt = database.write(request, caller, (state, tx) => {
     place = SheetSide { sheet, side }
-    http.json_of(200, actions.set_color(edit state, tx.user_id, place, ink.color))
+    actions.set_color(edit state, tx.user_id, place, ink.color)
+    http.empty(204)
   })
+
+  reply_with_plan(caller, request, receipt)
 }
 
 data NewItem is Json { kind: Kind, details: format.Flat<Details>, before: Text? = none }
+data NewId is Json { id: Text }
 data Added is Json { id: Text, plan: Plan }
 
 fn add_item(caller: SignedIn<Text>, request: Request, new: NewItem) -> Response {
-  database.write(request, caller, (state, tx) => {
+  receipt = database.write(request, caller, (state, tx) => {
     id = tx.new_id()
     added = Item { id, kind: new.kind, details: new.details.value }
-    plan = actions.add_item(edit state, tx.user_id, added, new.before)
-    Created(Added { id, plan }).respond()
+    actions.add_item(edit state, tx.user_id, added, new.before)
+    Created(NewId { id }).respond()
   })
+
+  saved = receipt.bytes() else panic("a receipt has a body")
+  NewId { id } = json.decode<NewId>(saved) catch _ { panic("a receipt has the new id") }
+  in_place_of(receipt, Created(Added { id, plan: plan_after_change(caller, request) }).respond())
 }
 
 fn revise_item(
@@ -66,9 +96,12 @@ fn revise_item(
   id: Str,
   patch: Patch<Details>,
 ) -> Response {
-  database.write(request, caller, (state, tx) => {
-    http.json_of(200, actions.revise_item(edit state, tx.user_id, id, patch))
+  receipt = database.write(request, caller, (state, tx) => {
+    actions.revise_item(edit state, tx.user_id, id, patch)
+    http.empty(204)
   })
+
+  reply_with_plan(caller, request, receipt)
 }
 
 // `before` has to be sent, and null is the end of the running order.
@@ -76,13 +109,19 @@ data Destination is Json { before: Text?? }
 
 fn move_item(caller: SignedIn<Text>, request: Request, id: Str, to: Destination) -> Response {
   anchor = error.check_field("before", to.before, "is needed")
-  database.write(request, caller, (state, tx) => {
-    http.json_of(200, actions.move_item(edit state, tx.user_id, id, anchor))
+  receipt = database.write(request, caller, (state, tx) => {
+    actions.move_item(edit state, tx.user_id, id, anchor)
+    http.empty(204)
   })
+
+  reply_with_plan(caller, request, receipt)
 }
 
 fn remove_item(caller: SignedIn<Text>, request: Request, id: Str) -> Response {
-  database.write(request, caller, (state, tx) => {
-    http.json_of(200, actions.remove_item(edit state, tx.user_id, id))
+  receipt = database.write(request, caller, (state, tx) => {
+    actions.remove_item(edit state, tx.user_id, id)
+    http.empty(204)
   })
+
+  reply_with_plan(caller, request, receipt)
 }
