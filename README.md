@@ -88,7 +88,10 @@ Proved of each request to a booklet route, in src/actions.stet:
   sheet that it names exist, its pin is free, and it doesn't add a 1,001st item.
 - The plan that a member is shown is that of the booklet as it then is.
 - Adding, changing, moving or removing an item leaves the paper, the other items and their order as
-  they were. Resizing and coloring leave the items as they were.
+  they were. An added or moved item is just in front of its `before`, and a changed one keeps its
+  place in the running order.
+- Resizing and coloring leave the items as they were. Resizing keeps the color of the sheets that
+  stay, and coloring changes only the one side.
 - Someone without a desk is refused, in the same way whatever is in the booklet (src/privacy.stet).
 
 Proved of every route, including any that's added later:

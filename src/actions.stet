@@ -4,7 +4,7 @@
 import error
 import server/http { Patch }
 import ./access
-import ./booklet { max_items, Refusal }
+import ./booklet { is_just_before, max_items, Refusal }
 import ./item { Details, Item, Kind }
 import ./paper { PageCount, SheetSide }
 import ./plan { Plan }
@@ -29,7 +29,10 @@ pub fn show_plan(state: State, member_id: Str) -> Plan {
 pub fn resize(edit state: State, member_id: Str, page_count: PageCount) {
   claim succeeds == works_at(old state, member_id, :editorial)
   claim state.booklet.items == old state.booklet.items
-  claim if succeeds { state.booklet.paper.page_count() == page_count }
+  claim if succeeds {
+    state.booklet.paper.page_count() == page_count
+      and state.booklet.paper.keeps_colors_of(old state.booklet.paper)
+  }
 
   access.permit(state, member_id, :change_paper)
   state.booklet.paper.resize(page_count)
@@ -37,8 +40,10 @@ pub fn resize(edit state: State, member_id: Str, page_count: PageCount) {
 
 pub fn set_color(edit state: State, member_id: Str, place: SheetSide, is_color: Bool) {
   claim succeeds
-    == (works_at(old state, member_id, :editorial) and (old state).booklet.paper.has(place))
+    == (works_at(old state, member_id, :editorial)
+      and 1 <= place.sheet <= (old state).booklet.paper.page_count() / 4)
   claim state.booklet.items == old state.booklet.items
+  claim state.booklet.paper.differs_only_on(old state.booklet.paper, place)
   claim if succeeds { state.booklet.paper.is_color_side(place) == is_color }
 
   access.permit(state, member_id, :change_paper)
@@ -50,7 +55,7 @@ pub fn add_item(edit state: State, member_id: Str, take new: Item, anchor: Str?)
   claim succeeds
     == (looks_after(old state, member_id, new.kind) and (old state).booklet.can_take(new, anchor))
   claim state.booklet.differs_only_in(old state.booklet, new.id)
-  claim if succeeds { state.booklet.items.has(new) }
+  claim if succeeds { is_just_before(state.booklet.items, new, anchor) }
 
   access.permit(state, member_id, :change(new.kind))
 
@@ -70,6 +75,9 @@ pub fn revise_item(edit state: State, member_id: Str, id: Str, patch: Patch<Deta
   }
 
   claim state.booklet.differs_only_in(old state.booklet, id)
+  claim every at, was in old state.booklet.items {
+    state.booklet.items.get(at) is some(now) and now.id == was.id
+  }
 
   current = visible_item(state, member_id, id)
   access.permit(state, member_id, :change(current.kind))
@@ -86,6 +94,12 @@ pub fn move_item(edit state: State, member_id: Str, id: Str, anchor: Str?) {
   claim state.booklet.differs_only_in(old state.booklet, id)
   claim every each: Item {
     state.booklet.items.has(each) == (old state.booklet.items).has(each)
+  }
+
+  claim if succeeds and anchor != id {
+    is_just_before(state.booklet.items, (old state).booklet.get(id), anchor)
+  } else {
+    state.booklet.items == old state.booklet.items
   }
 
   access.permit(state, member_id, :move(visible_item(state, member_id, id).kind))

@@ -72,7 +72,7 @@ pub spec fn Booklet.differs_only_in(self, was: Booklet, id: Str) -> Bool {
 
 spec fn of_kind(items: [Item], kind: Kind) -> [Item] { items.filter(each => each.kind == kind) }
 
-spec fn is_just_before(items: [Item], wanted: Item, anchor: Str?) -> Bool {
+pub spec fn is_just_before(items: [Item], wanted: Item, anchor: Str?) -> Bool {
   any at in 0..items.size {
     items[at] == wanted and match anchor {
       some(id) => at + 1 < items.size and items[at + 1].id == id

@@ -106,6 +106,17 @@ test "an editor chooses the page count and the color sides" {
   })
 }
 
+test "coloring a side or resizing keeps the other sides' color" {
+  with_server(() => {
+    ed = hire("ed", "editorial")
+    _ = ed.patch("/booklet", `{"page_count":8}`)
+    for path in ["/sheets/2/outside", "/sheets/1/inside"] { _ = ed.put(path, `{"color":true}`) }
+    plan = json.decode<Plan>(ed.patch("/booklet", `{"page_count":12}`).body)
+    expect plan.reading_order.filter(each => each.color).map(each => Int(each.page))
+      == [2, 3, 10, 11]
+  })
+}
+
 // Adds an item with these fields, and returns its id.
 fn add(client: TestClient, body: Str) -> Text {
   reply = client.post("/items", body)

@@ -88,12 +88,25 @@ pub fn Paper.is_color_page(self, page: Page) -> Bool {
   @is_color_side(@side_with(page))
 }
 
+// Whether the sheets, and the color of every other side, are as they were.
+pub spec fn Paper.differs_only_on(self, was: Paper, place: SheetSide) -> Bool {
+  @sheet_count() == was.sheet_count() and every other: SheetSide {
+    if @has(other) and other != place { @is_color_side(other) == was.is_color_side(other) }
+  }
+}
+
+// Whether each side has the color that it had, and any new one is black and white.
+pub spec fn Paper.keeps_colors_of(self, was: Paper) -> Bool {
+  every place: SheetSide {
+    if @has(place) {
+      @is_color_side(place) == (was.has(place) and was.is_color_side(place))
+    }
+  }
+}
+
 pub fn Paper.set_color(edit self, place: SheetSide, is_color: Bool) {
   require @has(place)
-  claim @sheet_count() == (old self).sheet_count() and @is_color_side(place) == is_color
-  claim every other: SheetSide {
-    if @has(other) and other != place { @is_color_side(other) == (old self).is_color_side(other) }
-  }
+  claim @differs_only_on(old self, place) and @is_color_side(place) == is_color
 
   edit sheet = @sheets[place.sheet - 1]
   match place.side {
@@ -104,12 +117,7 @@ pub fn Paper.set_color(edit self, place: SheetSide, is_color: Bool) {
 
 // Adds black-and-white sheets in the middle of the booklet, or takes sheets out there.
 pub fn Paper.resize(edit self, page_count: PageCount) {
-  claim @page_count() == page_count
-  claim every place: SheetSide {
-    if @has(place) {
-      @is_color_side(place) == ((old self).has(place) and (old self).is_color_side(place))
-    }
-  }
+  claim @page_count() == page_count and @keeps_colors_of(old self)
 
   @sheets = List.filled_by(page_count / 4, at => @sheets.get(at) else Sheet {})
 }
