@@ -109,13 +109,14 @@ Where the proofs stop:
   tested, except that a change can't break the rules on who may make it. So is that it answers each
   change with the plan.
 - The proof about those without a desk covers the seven routes listed in its type `Ask`, and not
-  the time that a reply takes. The account and staff routes, and what a retry is told, are
-  only tested.
+  the time that a reply takes, which for a refused change grows a little with the number of items.
+  The account and staff routes, and what a retry is told, are only tested.
 
 Tested:
 - Against a plain model: every field of the plan, at each page count up to 512.
 - On a simulated server: the routes and their JSON, changes made at the same time, and retries.
   Each kind of change to the booklet, and a dismissal, is tried against crashes and disk faults.
+  Names with each printable ASCII character are tried from joining to dismissal.
 - On two simulated servers whose booklets differ: that a stranger, a dismissed member, an admin
   without a desk and someone who isn't signed in get the same replies from both.
 - On the built server: the largest booklet, of 512 pages and 1,000 items.

@@ -63,6 +63,13 @@ test "a spread isn't split by a pin" {
   expect drawn(8, [single("a"), spread("B"), single("c"), single("x").pinned_to(3)]) == "a+xBBc.."
 }
 
+// NOTES.md asks the owner about this.
+test "the pages that a spread passes over stay filler, even if the items behind it then wait" {
+  pins = [single("x").pinned_to(3), single("y").pinned_to(5)]
+  singles = [single("a"), single("b"), single("c"), single("d")]
+  expect drawn(8, pins + [spread("S")] + singles) == "++x+ySSa b:no_room c:no_room d:no_room"
+}
+
 test "a pin displaces the last item" {
   expect drawn(4, [single("a"), single("b"), single("c"), single("d"), single("x").pinned_to(2)])
     == "axbc d:no_room"
