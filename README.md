@@ -98,8 +98,7 @@ Proved of every route, including any that's added later:
 - Only an admin changes desks. Only editors change the paper or a feature, or reorder the features.
   Only sales staff change an advertisement, and only those with a desk move one. These rules are
   also checked on every change as it's saved.
-- No plan is made in a request before a desk has been checked. None is made inside a change, so
-  none is stored for a retry.
+- No plan is made in a request before a desk has been checked. None is made inside a change.
 
 Where the proofs stop:
 - They take the server library's word for sign-in, the store, JSON and the merging of a PATCH's
@@ -111,6 +110,8 @@ Where the proofs stop:
 - The proof about those without a desk covers the seven routes listed in its type `Ask`, and not
   the time that a reply takes, which for a refused change grows a little with the number of items.
   The account and staff routes, and what a retry is told, are only tested.
+- That only a small receipt is stored for a retry is only tested, since a route could read a plan
+  first and return it from its change.
 
 Tested:
 - Against a plain model: every field of the plan, at each page count up to 512.
