@@ -1,27 +1,7 @@
 # Notes
 
 ## Open questions
-SPEC.md is a short brief. These are the answers that the program gives until the owner says
-otherwise.
-
-- **Is there more than one booklet?** No. SPEC.md says "one folded booklet", so a server keeps one.
-- **How are the sheets bound?** They're nested inside each other and folded once. Page 1 is a
-  right-hand page, so a spread starts on an even page.
-- **Does a color item hold up the items behind it?** No. If its turn falls on a black-and-white
-  page, it alone moves on to the next color page, and the others flow around it. Keeping strict
-  order would let one color request push most of the booklet into the waiting list.
-- **May items wait while there's filler that they'd fit on?** Yes, since the running order comes
-  first. A spread takes the next facing pair, and every page that it passes becomes filler. With
-  pins on pages 3, 5, … 13 of 16, a spread in front of eight one-page features makes six pages of
-  filler, and seven of them wait with `no_room`. If the items behind it could go ahead, as they do
-  for color, all eight would fit.
-- **What becomes of a pin that can't be printed,** because its page is gone or isn't in color? The
-  item waits and keeps its pin. It's never printed somewhere else.
-- **Who may do what?** Editors look after the paper, the features and the running order. Sales
-  staff look after the advertisements. An admin says who works at which desk.
-- **Who vouches for a name?** Nobody. Anyone may join under any free name, so an admin has to ask a
-  colleague which is theirs before giving it a desk. No route lists the staff, changes a password or
-  removes an admin. The alternative is to join by invitation, or by a confirmed email address.
+None.
 
 ## What must always hold
 1. The page count is a multiple of four, and every page is printed on exactly one side of one sheet.
@@ -33,23 +13,37 @@ otherwise.
 6. My change doesn't undo a colleague's, and a change that was acknowledged survives a crash.
 7. Only sales staff change an advertisement, only editors change a feature or the paper, and nobody
    else sees the booklet.
+8. No one-page item without a pin waits while a filler page that suits it is left, other than the
+   front cover.
+9. Giving out filler never moves an item that already had its pages, and rules 1 to 5 hold of the
+   finished plan.
 
 ## Other rules
-- A new booklet is one black-and-white sheet with no items.
-- Anyone may join, but sees nothing until an admin gives them a desk. A member has one desk, and an
-  admin needs one too to see the booklet.
+- A server has one booklet. A new one is one black-and-white sheet with no items.
+- The sheets are nested and folded once. Page 1 is on the right, so a spread starts on an even page.
+- A color item whose turn falls on black and white moves on alone, and holds up nothing behind it.
+- Once every item has had its turn, each waiting one that has one page and no pin, in running order,
+  takes the lowest filler page that's left and suits it, as `moved_for_room`. Page 1 isn't given out.
+- Such an item keeps its place in the running order, and goes back once there's room in its turn.
+- An item that still waits keeps the reason that it got in its turn.
+- Anyone may join under any free name, but sees nothing until an admin gives them a desk. The admin
+  checks whose name it is. A member has one desk, and an admin needs one too to see the booklet.
+- No route lists the staff, changes a password or removes an admin, and none is to be added.
 - A name with an @ after its first character, such as an email address, can't join, and gets 400
   `bad_name`. A member who already has such a name can't be given a desk, and has to join again.
 - A title has 1 to 200 characters, and may be all spaces. An item's kind can't be changed.
 - A pin is a page number, so one on the back cover doesn't follow it when the page count changes.
 - A pin may name any page up to 512, even past the end. A spread's pin has to be even, or it gets 400.
+- An item whose pin can't be printed waits and keeps its pin. It's never printed somewhere else.
 - A pin holds its page against other pins even while its item waits, but movable items may use it.
 - Color belongs to a sheet's side, so resizing changes which pages have it. A sheet that's removed
   forgets its color, and a new one is black and white.
-- A black-and-white item may be on a color page. Color pages aren't saved for a later color item.
+- A black-and-white item may be on a color page. Color pages, even filler, aren't saved for a later
+  color item.
 - If two people change the same field of one item, or move the same item, the later change wins.
 - The reply to a change is the plan just after it was saved, so it may show a colleague's later one.
 - For a day, a retry under the same idempotency key isn't done again. It gets the plan as it is by
   then, and the same `id` if it added an item.
 - Someone who's dismissed after their change is saved gets 409 `already_done` in place of the plan,
   whether on the first try or a retry.
+- The time that a refusal takes doesn't have to hide the booklet's size.
