@@ -59,12 +59,17 @@ that has been removed gets 409 `no_such_anchor`. Send an `idempotency-key` heade
 - `waiting` has the items that don't fit, each with a `reason`: `no_room`, `no_facing_pages`,
   `no_color_pages`, `pin_past_end` or `pin_not_in_color`.
 - `items` is the running order, with each item's fields, its `page` and its `status`: `pinned`,
-  `in_order`, `moved_for_color` or `waiting`.
+  `in_order`, `moved_for_color`, `moved_for_room` or `waiting`.
 
 Pinned items are placed first. Then each of the others, in running order, takes the next empty page,
 or the next empty facing pair if it's a spread. Pages that a spread passes over become filler. A
 color item whose turn falls on black and white moves on to the next empty color pages, and the rest
-flow around it. An item that doesn't fit waits, and comes back by itself once it does.
+flow around it.
+
+Then the filler is given out. In running order, each item that would wait, and has one page and no
+pin, takes the lowest filler page that's left, or the lowest in color if it's a color item. Its
+status is `moved_for_room`. Page 1 is the front cover, and is never given out this way. Any other
+item that doesn't fit waits. Either kind goes back by itself once there's room for it in its turn.
 
 ## What's proved, and what's tested
 

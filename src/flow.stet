@@ -4,6 +4,8 @@
 //
 // A color item whose turn falls on a black-and-white page is the exception. It moves on to the next
 // color pages and leaves no filler, so that the items behind it flow around it as they do a pin.
+//
+// Once every item has had its turn, the filler is given out to those that would wait.
 import json { Json }
 import ./booklet { Booklet }
 import ./item { Details, Length }
@@ -14,11 +16,16 @@ pub type Reason = no_room | no_facing_pages | no_color_pages | pin_past_end | pi
 pub Reason is Json
 
 // What became of an item. A spread's page is its left one.
-pub type Spot = pinned(Page) | in_order(Page) | moved_for_color(Page) | waiting(Reason)
+pub type Spot =
+  | pinned(Page)
+  | in_order(Page)
+  | moved_for_color(Page)
+  | moved_for_room(Page)
+  | waiting(Reason)
 
 pub fn Spot.page(self) -> Page? {
   match self {
-    :pinned(page) | :in_order(page) | :moved_for_color(page) => page
+    :pinned(page) | :in_order(page) | :moved_for_color(page) | :moved_for_room(page) => page
     :waiting(_) => none
   }
 }
@@ -48,6 +55,10 @@ spec fn honors(sheets: Paper, details: Details, spot: Spot) -> Bool {
     :in_order(start) => details.pin is none and is_printable(sheets, details, start)
     :moved_for_color(start) =>
       details.pin is none and details.color and is_printable(sheets, details, start)
+    :moved_for_room(start) => details.pin is none
+      and details.pages == 1
+      and start != 1
+      and is_printable(sheets, details, start)
     :waiting(reason) => if details.pin is some(pin) {
       is_past_end = pin + details.pages - 1 > sheets.page_count()
       not is_printable(sheets, details, pin)
@@ -114,7 +125,7 @@ spec fn is_first_fit(sheets: Paper, open: [Bool], details: Details, spot: Spot) 
     :waiting(:no_room) => not open.has(true)
     :waiting(:no_facing_pages) => open.has(true) and not passed_room
     :waiting(:no_color_pages) => passed_room
-    :pinned(_) | :waiting(:pin_past_end) | :waiting(:pin_not_in_color) => false
+    :pinned(_) | :moved_for_room(_) | :waiting(:pin_past_end) | :waiting(:pin_not_in_color) => false
   }
 }
 
@@ -161,6 +172,20 @@ spec fn is_needed_as_filler(booklet: Booklet, spots: [Spot], pages: [Content], p
 }
 
 pub fn lay_out(booklet: Booklet) -> Layout {
+  var layout = take_turns(booklet)
+  for at, each in booklet.items {
+    if layout.spots[at] is :waiting(_)
+        and find_filler(booklet.paper, layout.pages, each.details) is some(page) {
+      layout.pages[page - 1] = :item(at)
+      layout.spots[at] = :moved_for_room(page)
+    }
+  }
+
+  layout
+}
+
+// The layout before any filler is given out.
+pub fn take_turns(booklet: Booklet) -> Layout {
   claim result.spots.size == booklet.items.size and result.pages.size == booklet.paper.page_count()
   claim every at, each in booklet.items { honors(booklet.paper, each.details, result.spots[at]) }
 
@@ -258,7 +283,7 @@ pub fn lay_out(booklet: Booklet) -> Layout {
         add_filler(edit pages, before: page)
       }
       :moved_for_color(page) => occupy(edit pages, page, each.details.pages, at)
-      :pinned(_) | :waiting(_) => {}
+      :pinned(_) | :moved_for_room(_) | :waiting(_) => {}
     }
 
     spots.push(spot)
@@ -328,6 +353,15 @@ fn find_spot(sheets: Paper, pages: [Content], details: Details) -> Spot {
     start => has_room(pages, start, details.pages) and has_ink(sheets, details, start),
   ) else return :waiting(:no_color_pages)
   :moved_for_color(color_page)
+}
+
+// Page 1 is the front cover, so it's never given out.
+fn find_filler(sheets: Paper, pages: [Content], details: Details) -> Page? {
+  if details.pages != 1 or details.pin is not none { return none }
+  first_page(
+    pages.size,
+    page => page != 1 and pages[page - 1] is :filler and has_ink(sheets, details, page),
+  )
 }
 
 // Only the center spread is on one sheet, so a spread's pages are tested one by one.

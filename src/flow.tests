@@ -63,11 +63,10 @@ test "a spread isn't split by a pin" {
   expect drawn(8, [single("a"), spread("B"), single("c"), single("x").pinned_to(3)]) == "a+xBBc.."
 }
 
-// NOTES.md asks the owner about this.
-test "the pages that a spread passes over stay filler, even if the items behind it then wait" {
+test "the pages that a spread passes over go to the items that would wait, except the cover" {
   pins = [single("x").pinned_to(3), single("y").pinned_to(5)]
   singles = [single("a"), single("b"), single("c"), single("d")]
-  expect drawn(8, pins + [spread("S")] + singles) == "++x+ySSa b:no_room c:no_room d:no_room"
+  expect drawn(8, pins + [spread("S")] + singles) == "+bxcySSa d:no_room"
 }
 
 test "a pin displaces the last item" {
@@ -101,4 +100,43 @@ test "a color item that's pinned to a black-and-white page waits" {
   items = [single("x").in_color().pinned_to(1), single("a")]
   expect drawn(4, items) == "a... x:pin_not_in_color"
   expect drawn(4, items, color_sides_with: [4]) == "xa.."
+}
+
+// A one-page item for each letter.
+fn singles_of(titles: Str) -> List<Details> { titles.char_list().map(title => single("{title}")) }
+
+test "an item leaves its filler page once there's room for it in its turn" {
+  pins = [3, 5, 7, 9, 11, 13].map(page => single("{page / 2}").pinned_to(page))
+  items = pins + [spread("S")] + singles_of("abcdefgh")
+  expect drawn(16, items) == "+b1c2d3e4f5g6SSa h:no_room"
+  expect drawn(20, items) == "+f1g2h3+4+5+6SSabcde"
+  expect drawn(24, items) == "++1+2+3+4+5+6SSabcdefgh."
+}
+
+test "a color item takes only filler that's in color" {
+  items = singles_of("ab") + [spread("S"), single("c"), single("T").in_color()] + singles_of("def")
+  expect drawn(8, items, color_sides_with: [3]) == "abTSScde f:no_room"
+  expect drawn(8, items) == "abfSScde T:no_color_pages"
+}
+
+test "filler in color isn't saved for a later color item" {
+  items = singles_of("ab") + [spread("S")] + singles_of("cdef") + [single("T").in_color()]
+  expect drawn(8, items, color_sides_with: [3]) == "abfSScde T:no_room"
+}
+
+test "a color item passes over black-and-white filler, and leaves it to a later item" {
+  pins = [single("x").pinned_to(3), single("y").pinned_to(5)]
+  items = pins[..] + [spread("S"), single("a"), single("T").in_color(), single("b")]
+  expect drawn(8, items, color_sides_with: [4]) == "+bxTySSa"
+}
+
+test "a pinned item that waits gets no filler, and doesn't keep it from others" {
+  pins = [single("P").pinned_to(12), single("Q").in_color().pinned_to(3)]
+  expect drawn(8, pins + singles_of("ab") + [spread("S")] + singles_of("cdef"))
+    == "abfSScde P:pin_past_end Q:pin_not_in_color"
+}
+
+test "a spread that waits gets no filler" {
+  expect drawn(8, singles_of("ab") + [spread("S"), spread("T"), spread("U")])
+    == "ab+SSTT. U:no_facing_pages"
 }

@@ -236,6 +236,24 @@ test "a request for color waits until an editor prints that side in color" {
   })
 }
 
+test "an item that would wait is shown on a filler page, until there's room in its turn" {
+  with_server(() => {
+    ed = hire("ed", "editorial")
+    _ = ed.patch("/booklet", `{"page_count":8}`)
+    ids = ["a", "b", "S", "c", "d", "e", "f"].map(title => {
+      pages = if title == "S" { 2 } else { 1 }
+      add(ed, json.object().put("kind", "feature").put("title", title).put("pages", pages).finish())
+    })
+
+    full = ed.get("/booklet")
+    expect drawn(full) == "abfSScde" and full.text_at("items.6.id") == ids[6]
+    expect full.text_at("items.6.status") == "moved_for_room" and full.int_at("items.6.page") == 3
+
+    shorter = ed.delete("/items/{ids[3]}")
+    expect drawn(shorter) == "ab+SSdef" and shorter.text_at("items.5.status") == "in_order"
+  })
+}
+
 test "a PATCH changes the fields that it has, and no others" {
   with_server(() => {
     sal = hire("sal", "sales")

@@ -32,7 +32,7 @@ pub data PlannedItem {
   page: Page?,
 }
 
-pub type Status = pinned | in_order | moved_for_color | waiting
+pub type Status = pinned | in_order | moved_for_color | moved_for_room | waiting
 
 pub Plan is Json
 pub PlannedPage is Json { writes_null = true }
@@ -100,6 +100,7 @@ spec fn Plan.reports(self, at: Int, spot: Spot) -> Bool {
     :pinned(_) => shown.status is :pinned
     :in_order(_) => shown.status is :in_order
     :moved_for_color(_) => shown.status is :moved_for_color
+    :moved_for_room(_) => shown.status is :moved_for_room
     :waiting(reason) => every listed in @waiting {
       if listed.id == shown.id { listed.reason == reason }
     }
@@ -202,6 +203,8 @@ pub fn Plan.of(booklet: Booklet) -> Plan {
       :pinned => each.pin is not none and each.page == each.pin
       :in_order => each.pin is none and each.page is not none
       :moved_for_color => each.pin is none and each.page is not none and each.color
+      :moved_for_room =>
+        each.pin is none and each.pages == 1 and each.page is some(page) and page != 1
       :waiting => each.page is none
     }
   }
@@ -221,12 +224,13 @@ pub fn Plan.of(booklet: Booklet) -> Plan {
     }
   }
 
-  // No movable item gets ahead of one that's in order.
+  // No movable item gets ahead of one that's in order, except onto filler when it would wait.
   claim every at, later in result.items {
     every index in 0..at {
       earlier = result.items[index]
       if earlier.status is :in_order
           and later.pin is none
+          and later.status is not :moved_for_room
           and earlier.page is some(first)
           and later.page is some(second) {
         first < second
@@ -346,6 +350,7 @@ fn planned_item(shown: Item, spot: Spot) -> PlannedItem {
       :pinned(_) => :pinned
       :in_order(_) => :in_order
       :moved_for_color(_) => :moved_for_color
+      :moved_for_room(_) => :moved_for_room
       :waiting(_) => :waiting
     },
     page: spot.page(),

@@ -23,7 +23,8 @@ fn folded(sheet_count: Int) -> List<(Int, Side)> {
   pages
 }
 
-// `pages` has an item's id, "filler" or "empty" for each page. `next` is the page whose turn it is.
+// `pages` has an item's id or "empty" for each page. `next` is the page whose turn it is, so the
+// empty ones in front of it are filler.
 data Model { is_color: List<Bool>, pages: List<Text>, next: Int = 1 }
 
 fn Model.is_free(self, details: Details, start: Int) -> Bool {
@@ -68,6 +69,19 @@ fn Model.flow(edit self, movable: Item) -> Text {
   "in_order"
 }
 
+// Gives a waiting item a page of filler, and returns whether there was one for it.
+fn Model.squeeze_in(edit self, waiting: Item) -> Bool {
+  if waiting.details.pages == 2 or waiting.details.pin is not none { return false }
+  for page in 2..@next {
+    if @is_free(waiting.details, page) and @is_inked(waiting.details, page) {
+      @put(waiting, page)
+      return true
+    }
+  }
+
+  false
+}
+
 fn booklet_of(sheet_count: Int, colors: [(Int, Side)], wishes: [Wish]) -> Booklet {
   var booklet = Booklet()
   booklet.paper.resize(4 * sheet_count)
@@ -100,6 +114,12 @@ fn expect_plan_to_match_model(sheet_count: Int, inks: [Bool], wishes: [Wish]) {
 
   for each in booklet.items {
     if each.details.pin is none { outcomes[each.id] = model.flow(each) }
+  }
+
+  for each in booklet.items {
+    if not model.pages.has(each.id) and model.squeeze_in(each) {
+      outcomes[each.id] = "moved_for_room"
+    }
   }
 
   plan = Plan.of(booklet)
