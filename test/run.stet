@@ -12,7 +12,8 @@ const login = `{"name":"boss","password":"a long password"}`
 
 data Session is Json { token: Text }
 data Listed is Json { id: Text }
-data Plan is Json { page_count: Int, items: List<Listed>, waiting: List<Listed> }
+data Planned is Json { id: Text, status: Text, page: Int? }
+data Plan is Json { page_count: Int, items: List<Planned>, waiting: List<Listed> }
 
 // Starts the server, and waits until it says that it's ready.
 fn start() -> exec.Child {
@@ -65,6 +66,18 @@ fn add_once(api: web.Client) -> Text {
   json.decode<Listed>(reply.body).id
 }
 
+// Makes the most filler that there can be, by pinning every other page in front of one spread. Then
+// come enough one-page items for the back cover and all of the filler.
+fn crowd_with_single_pages(api: web.Client, items: [Planned]) {
+  send(api, "PATCH", "/items/{items[0].id}", `{"pin":null}`)
+  for at, each in items[1..page_count - 1] {
+    pin = 3 + 2 * at
+    fields = json.object().put("pages", 1).put("color", false)
+    body = if pin < page_count - 2 { fields.put("pin", pin) } else { fields }
+    send(api, "PATCH", "/items/{each.id}", body.finish())
+  }
+}
+
 fn main() {
   url = settings.url("URL") else panic("URL isn't set")
   var api = web.Client { site: web.site(url) }, server = start()
@@ -87,8 +100,16 @@ fn main() {
     panic("the plan is wrong")
   }
 
+  // Each even page in front of the spread is given out, from the lowest up, and the cover isn't.
+  crowd_with_single_pages(api, plan.items)
+  crowded = api.get_json<Plan>("/booklet")
+  moved = crowded.items.filter(each => each.status == "moved_for_room")
+  if moved.map(each => each.page) != List.filled_by(page_count / 2 - 2, at => some(2 + 2 * at)) {
+    panic("the filler is given out wrongly")
+  }
+
   _ = exec.stop(server, :kill, 0s)
   server = start()
-  if api.get_json<Plan>("/booklet") != plan { panic("the booklet is lost") }
+  if api.get_json<Plan>("/booklet") != crowded { panic("the booklet is lost") }
   if exec.stop(server, :term, 10s) is not :exited(0) { panic("the server didn't stop cleanly") }
 }
