@@ -173,6 +173,7 @@ spec fn is_needed_as_filler(booklet: Booklet, spots: [Spot], pages: [Content], p
 
 pub fn lay_out(booklet: Booklet) -> Layout {
   var layout = take_turns(booklet)
+  if not layout.pages.has(:filler) { return layout }
   for at, each in booklet.items {
     if layout.spots[at] is :waiting(_)
         and find_filler(booklet.paper, layout.pages, each.details) is some(page) {
