@@ -83,8 +83,13 @@ Proved of the plan, for every booklet:
   on its page. No two items are pinned to one page.
 - A pinned item waits only if its pin can't be printed. Any other waits only if it couldn't go on
   the `empty` pages, even with the pages of the movable items behind it.
-- Each movable item takes the first pages that suit it when its turn comes. None gets ahead of an
-  earlier one, unless that one was moved for color or waits. Each `status` and `reason` is the right one.
+- Each movable item takes the first pages that suit it when its turn comes, if there are any. None
+  gets ahead of an earlier one that's `in_order`, except by being moved for room. Each `status` and
+  `reason` is the right one.
+- No one-page item without a pin waits while there's filler that suits it, other than page 1.
+- Only such an item is moved for room, and only if it got no page in its turn. It has the lowest
+  filler page that suits it, other than page 1 and those that went to items ahead of it.
+- Giving out filler changes nothing else: every other item keeps its pages, `status` and `reason`.
 - A page is filler only if the next item in order is a spread that couldn't use it, because it's the
   front cover or faces another item.
 
@@ -125,4 +130,5 @@ Tested:
   Names with each printable ASCII character are tried from joining to dismissal.
 - On two simulated servers whose booklets differ: that a stranger, a dismissed member, an admin
   without a desk and someone who isn't signed in get the same replies from both.
-- On the built server: the largest booklet, of 512 pages and 1,000 items.
+- On the built server: the largest booklet, of 512 pages and 1,000 items, and giving out the most
+  filler that it can have.

@@ -153,6 +153,20 @@ spec fn has_nowhere_to_go(
   }
 }
 
+// Whether a spread would have nowhere to go even if it could have the filler too.
+spec fn has_no_pair_with_filler(
+  booklet: Booklet,
+  pages: [Content],
+  position: Int,
+  details: Details,
+) -> Bool {
+  every start in 1..pages.size {
+    not (is_printable(booklet.paper, details, start)
+      and (pages[start - 1] is :filler or is_left_after(booklet, pages, position, start))
+      and (pages[start] is :filler or is_left_after(booklet, pages, position, start + 1)))
+  }
+}
+
 // Whether this item is a spread, and is the first one that's in order after the page.
 pub spec fn is_next_spread(booklet: Booklet, spots: [Spot], at: Int, page: Int) -> Bool {
   booklet.items.get(at) is some(each)
@@ -171,10 +185,89 @@ spec fn is_needed_as_filler(booklet: Booklet, spots: [Spot], pages: [Content], p
     and any at in 0..spots.size { is_next_spread(booklet, spots, at, page) }
 }
 
+// Whether the item may be given this page, if it would wait otherwise.
+spec fn could_fill(sheets: Paper, pages: [Content], details: Details, page: Int) -> Bool {
+  details.pin is none
+    and details.pages == 1
+    and page != 1
+    and is_printable(sheets, details, page)
+    and pages.get(page - 1) is some(:filler)
+}
+
+// Whether each filler page that the item could have had, in front of the one that it got if any,
+// went to an item that's ahead of it in the running order.
+spec fn has_lowest_filler_left(booklet: Booklet, turns: Layout, finished: Layout, at: Int) -> Bool {
+  every page in 1..(finished.spots[at].page() else turns.pages.size + 1) {
+    if could_fill(booklet.paper, turns.pages, booklet.items[at].details, page) {
+      finished.pages[page - 1] is :item(other) and other < at
+    }
+  }
+}
+
+// Whether the only change is that items which waited now have pages that were filler.
+spec fn only_gives_out_filler(turns: Layout, finished: Layout) -> Bool {
+  finished.spots.size == turns.spots.size
+    and finished.pages.size == turns.pages.size
+    and (every at, was in turns.spots {
+      if finished.spots[at] is :moved_for_room(page) {
+        was is :waiting(_) and turns.pages.get(page - 1) is some(:filler)
+      } else {
+        finished.spots[at] == was
+      }
+    })
+    and every index, was in turns.pages {
+      finished.pages[index] == was
+        or (was is :filler
+          and finished.pages[index] is :item(at)
+          and finished.spots.get(at) is some(:moved_for_room(page))
+          and page == index + 1)
+    }
+}
+
 pub fn lay_out(booklet: Booklet) -> Layout {
+  claim result.spots.size == booklet.items.size and result.pages.size == booklet.paper.page_count()
+  claim every at, each in booklet.items { honors(booklet.paper, each.details, result.spots[at]) }
+  claim every at, each in booklet.items {
+    every index, content in result.pages {
+      (content == :item(at)) == covers(each.details, result.spots[at], index + 1)
+    }
+  }
+
+  // Nothing that had pages moves, and those that waited take the lowest filler in running order.
+  claim only_gives_out_filler(take_turns(booklet), result)
+  claim every at, spot in take_turns(booklet).spots {
+    if spot is :waiting(_) {
+      has_lowest_filler_left(booklet, take_turns(booklet), result, at)
+    }
+  }
+
+  // An item that still waits couldn't use the pages that were given to those behind it, either.
+  claim every at, each in booklet.items {
+    if each.details.pin is none and result.spots[at] is :waiting(_) {
+      has_nowhere_to_go(booklet, result.pages, at, each.details)
+    }
+  }
+
+  claim every index, content in result.pages {
+    if content is :filler {
+      is_needed_as_filler(booklet, result.spots, result.pages, index + 1)
+    }
+  }
+
   var layout = take_turns(booklet)
+  spec turns = layout
   if not layout.pages.has(:filler) { return layout }
   for at, each in booklet.items {
+    invariant only_gives_out_filler(turns, layout)
+    invariant every left in at..booklet.items.size { layout.spots[left] == turns.spots[left] }
+    invariant every other, placed in booklet.items {
+      honors(booklet.paper, placed.details, layout.spots[other])
+    }
+
+    invariant every done in 0..at {
+      if turns.spots[done] is :waiting(_) { has_lowest_filler_left(booklet, turns, layout, done) }
+    }
+
     if layout.spots[at] is :waiting(_)
         and find_filler(booklet.paper, layout.pages, each.details) is some(page) {
       layout.pages[page - 1] = :item(at)
@@ -205,6 +298,13 @@ pub fn take_turns(booklet: Booklet) -> Layout {
     }
   }
 
+  // So that still holds of a spread once the filler has gone to items behind it.
+  claim every at, each in booklet.items {
+    if each.details.pin is none and each.details.pages == 2 and result.spots[at] is :waiting(_) {
+      has_no_pair_with_filler(booklet, result.pages, at, each.details)
+    }
+  }
+
   // No movable item gets ahead of one that's in order.
   claim every later, spot in result.spots {
     every earlier in 0..later {
@@ -223,6 +323,7 @@ pub fn take_turns(booklet: Booklet) -> Layout {
     }
   }
 
+  claim every spot in result.spots { spot is not :moved_for_room(_) }
   claim empty_pages(result.pages) == open_pages(booklet, result.spots)
 
   claim every index, content in result.pages {
@@ -266,6 +367,7 @@ pub fn take_turns(booklet: Booklet) -> Layout {
       details = booklet.items[done].details
       if details.pin is none and spots[done] is :waiting(_) {
         has_nowhere_to_go(booklet, pages, done, details)
+          and (details.pages == 1 or has_no_pair_with_filler(booklet, pages, done, details))
       }
     }
 
@@ -358,6 +460,12 @@ fn find_spot(sheets: Paper, pages: [Content], details: Details) -> Spot {
 
 // Page 1 is the front cover, so it's never given out.
 fn find_filler(sheets: Paper, pages: [Content], details: Details) -> Page? {
+  require pages.size == sheets.page_count()
+  claim if result is some(page) { could_fill(sheets, pages, details, page) }
+  claim every page in 1..(result else pages.size + 1) {
+    not could_fill(sheets, pages, details, page)
+  }
+
   if details.pages != 1 or details.pin is not none { return none }
   first_page(
     pages.size,

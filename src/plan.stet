@@ -248,6 +248,20 @@ pub fn Plan.of(booklet: Booklet) -> Plan {
     }
   }
 
+  // No one-page item without a pin waits beside filler that suits it, other than the front cover.
+  claim every each in result.items {
+    if each.page is none and each.pin is none and each.pages == 1 {
+      every page in result.reading_order {
+        if page.content is :filler and page.page != 1 { each.color and not page.color }
+      }
+    }
+  }
+
+  // Giving out filler takes nothing from an item that got pages in its turn, and changes no reason.
+  claim every at, spot in flow.take_turns(booklet).spots {
+    result.reports(at, spot) or (spot is :waiting(_) and result.items[at].status is :moved_for_room)
+  }
+
   // The plan reports the layout as it is, so the claims on `lay_out` hold for it too.
   claim every at, spot in flow.lay_out(booklet).spots { result.reports(at, spot) }
   claim every at, content in flow.lay_out(booklet).pages {
