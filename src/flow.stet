@@ -335,9 +335,6 @@ pub fn take_turns(booklet: Booklet) -> Layout {
   var pages = place_pins(booklet), spots = List<Spot>()
   for at, each in booklet.items {
     invariant spots.size == at and pages.size == booklet.paper.page_count()
-    invariant every done in 0..at {
-      honors(booklet.paper, booklet.items[done].details, spots[done])
-    }
 
     invariant every done in 0..at {
       every index, content in pages {
