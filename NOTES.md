@@ -5,7 +5,8 @@ None.
 
 ## What must always hold
 1. The page count is a multiple of four, and every page is printed on exactly one side of one sheet.
-2. The two pages of a spread face each other.
+2. The two pages of a spread face each other, and so do the first two of a long feature that opens
+   facing.
 3. A color item is only on sheet sides that are printed in color.
 4. A pinned item is on its page or it waits, and no page is given or promised to two items.
 5. Nothing disappears: an item is on its pages or in the waiting list, and it waits only if it
@@ -17,11 +18,24 @@ None.
    front cover.
 9. Giving out filler never moves an item that already had its pages, and rules 1 to 5 hold of the
    finished plan.
+10. A long feature is printed whole or not at all, and its parts come in reading order.
+11. Between a long feature's first page and its last there's no filler and no empty page, only items
+    that are pinned or moved for color.
 
 ## Other rules
 - A server has one booklet. A new one is one black-and-white sheet with no items.
 - The sheets are nested and folded once. Page 1 is on the right, so a spread starts on an even page.
-- A color item whose turn falls on black and white moves on alone, and holds up nothing behind it.
+- A feature has 1 to 32 pages, and from 3 on it's a long feature. An advertisement has 1 or 2.
+- `opens_facing` is kept on any item, but matters only while that's a long feature.
+- A long feature without a pin opens on the next empty page, or facing pair if it opens facing, and
+  goes on over the next empty pages. It steps over other items' pages, but never over an empty one.
+- A color item whose turn falls on black and white, even in part, moves on alone, and holds up nothing
+  behind it.
+- A long feature that doesn't fit takes no page, makes no filler and holds up nothing. Its reason is
+  the first that's true of `no_room`, `no_facing_pages`, `too_long` and `no_color_pages`.
+- `short_by` counts the empty pages from the first possible opening on, whatever their color. So a
+  color feature that's cut by that much may still wait, with `no_color_pages`.
+- A long feature is never given filler, even if there's enough for all of it between the pins.
 - Once every item has had its turn, each waiting one that has one page and no pin, in running order,
   takes the lowest filler page that's left and suits it, as `moved_for_room`. Page 1 isn't given out.
 - Such an item keeps its place in the running order, and goes back once there's room in its turn.
@@ -33,9 +47,12 @@ None.
   `bad_name`. A member who already has such a name can't be given a desk, and has to join again.
 - A title has 1 to 200 characters, and may be all spaces. An item's kind can't be changed.
 - A pin is a page number, so one on the back cover doesn't follow it when the page count changes.
-- A pin may name any page up to 512, even past the end. A spread's pin has to be even, or it gets 400.
+- A pin may name any page up to 512, even past the end. The pin of a spread, or of a long feature that
+  opens facing, has to be even, or it gets 400.
+- A pinned item takes all its pages in a row from the pin, and steps over nothing.
 - An item whose pin can't be printed waits and keeps its pin. It's never printed somewhere else.
-- A pin holds its page against other pins even while its item waits, but movable items may use it.
+- A pin holds all its item's pages against other pins even while the item waits, but movable items may
+  use them.
 - Color belongs to a sheet's side, so resizing changes which pages have it. A sheet that's removed
   forgets its color, and a new one is black and white.
 - A black-and-white item may be on a color page. Color pages, even filler, aren't saved for a later
