@@ -54,12 +54,14 @@ that has been removed gets 409 `no_such_anchor`. Send an `idempotency-key` heade
 ## The plan
 
 - `reading_order` has each `page`, whether it's in `color`, and its `content`: an `item` with its
-  `id` and `title`, `filler`, or `empty`.
+  `id` and `title`, `filler`, or `empty`. `part` says which page of its item that is, counting from
+  1, and is null for the other two.
 - `sheets` has the `left` and `right` page and the `color` of each sheet's `outside` and `inside`.
 - `waiting` has the items that don't fit, each with a `reason`: `no_room`, `no_facing_pages`,
   `no_color_pages`, `pin_past_end` or `pin_not_in_color`.
-- `items` is the running order, with each item's fields, its `page` and its `status`: `pinned`,
-  `in_order`, `moved_for_color`, `moved_for_room` or `waiting`.
+- `items` is the running order, with each item's fields and its `status`: `pinned`, `in_order`,
+  `moved_for_color`, `moved_for_room` or `waiting`. `on_pages` lists its pages in order, and `page`
+  is the first of them. If it waits, they're empty and null.
 
 Pinned items are placed first. Then each of the others, in running order, takes the next empty page,
 or the next empty facing pair if it's a spread. Pages that a spread passes over become filler. A

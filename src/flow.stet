@@ -8,27 +8,17 @@
 // Once every item has had its turn, the filler is given out to those that would wait.
 import json { Json }
 import ./booklet { Booklet }
-import ./item { Details, Length }
+import ./item { Details }
 import ./paper { Page, Paper }
 
 // Why an item is in the waiting list.
 pub type Reason = no_room | no_facing_pages | no_color_pages | pin_past_end | pin_not_in_color
 pub Reason is Json
 
-// What became of an item. A spread's page is its left one.
-pub type Spot =
-  | pinned(Page)
-  | in_order(Page)
-  | moved_for_color(Page)
-  | moved_for_room(Page)
-  | waiting(Reason)
+pub type Outcome = pinned | in_order | moved_for_color | moved_for_room | waiting(Reason)
 
-pub fn Spot.page(self) -> Page? {
-  match self {
-    :pinned(page) | :in_order(page) | :moved_for_color(page) | :moved_for_room(page) => page
-    :waiting(_) => none
-  }
-}
+// What became of an item. Its pages are in reading order, and it has none if it waits.
+pub data Spot { outcome: Outcome, pages: List<Page> = [] }
 
 // An item is given by its position in the running order.
 pub type Content = item(Size) | filler | empty
@@ -38,45 +28,60 @@ pub data Layout {
   pages: List<Content>,  // in reading order, so page 1 is at 0
 }
 
-// Whether the item may start on this page: all of it is in the booklet, a spread starts on the
-// left, and each page of a color item is in color.
+pub spec fn is_ascending(run: [Page]) -> Bool {
+  every later in 0..run.size {
+    every earlier in 0..later { run[earlier] < run[later] }
+  }
+}
+
+// Whether the page is in the booklet, and in color if the item is.
+spec fn can_print(sheets: Paper, details: Details, page: Int) -> Bool {
+  1 <= page <= sheets.page_count() and (not details.color or sheets.is_color_page(page))
+}
+
+// Whether the item may have the pages in a row from this one. A spread has to start on the left.
 spec fn is_printable(sheets: Paper, details: Details, start: Int) -> Bool {
-  last = start + details.pages - 1
-  1 <= start
-    and last <= sheets.page_count()
-    and (details.pages == 1 or start % 2 == 0)
-    and (not details.color or (sheets.is_color_page(start) and sheets.is_color_page(last)))
+  (details.pages == 1 or start % 2 == 0)
+    and every page in start..start + details.pages { can_print(sheets, details, page) }
+}
+
+// Whether the item could open on the page at this index, and go on to the next one in the list.
+spec fn is_opening(run: [Page], details: Details, at: Int) -> Bool {
+  0 <= at < run.size
+    and (details.pages == 1
+      or (run[at] % 2 == 0 and at + 1 < run.size and run[at + 1] == run[at] + 1))
+}
+
+// Whether these pages would print the whole item, in order.
+spec fn prints_whole(sheets: Paper, details: Details, run: [Page]) -> Bool {
+  run.size == details.pages
+    and is_ascending(run)
+    and is_opening(run, details, 0)
+    and every page in run { can_print(sheets, details, page) }
 }
 
 // Whether the spot honors what was asked for. A pinned item waits only if its pin can't be printed.
 spec fn honors(sheets: Paper, details: Details, spot: Spot) -> Bool {
-  match spot {
-    :pinned(start) => details.pin == start and is_printable(sheets, details, start)
-    :in_order(start) => details.pin is none and is_printable(sheets, details, start)
-    :moved_for_color(start) =>
-      details.pin is none and details.color and is_printable(sheets, details, start)
-    :moved_for_room(start) => details.pin is none
-      and details.pages == 1
-      and start != 1
-      and is_printable(sheets, details, start)
-    :waiting(reason) => if details.pin is some(pin) {
-      is_past_end = pin + details.pages - 1 > sheets.page_count()
-      not is_printable(sheets, details, pin)
-        and reason == if is_past_end { :pin_past_end } else { :pin_not_in_color }
-    } else {
-      true
+  (spot.outcome is :waiting(_) or prints_whole(sheets, details, spot.pages))
+    and match spot.outcome {
+      :pinned => details.pin is some(pin) and every at, page in spot.pages { page == pin + at }
+      :in_order => details.pin is none
+      :moved_for_color => details.pin is none and details.color
+      :moved_for_room => details.pin is none and details.pages == 1 and spot.pages[0] != 1
+      :waiting(reason) => spot.pages.is_empty()
+        and if details.pin is some(pin) {
+          is_past_end = pin + details.pages - 1 > sheets.page_count()
+          not is_printable(sheets, details, pin)
+            and reason == if is_past_end { :pin_past_end } else { :pin_not_in_color }
+        } else {
+          true
+        }
     }
-  }
-}
-
-spec fn covers(details: Details, spot: Spot, page: Int) -> Bool {
-  spot.page() is some(start) and start <= page < start + details.pages
 }
 
 spec fn could_go_at(sheets: Paper, pages: [Content], details: Details, start: Int) -> Bool {
   is_printable(sheets, details, start)
-    and pages.get(start - 1) is some(:empty)
-    and pages.get(start + details.pages - 2) is some(:empty)
+    and every page in start..start + details.pages { pages.get(page - 1) is some(:empty) }
 }
 
 spec fn pin_covers(sheets: Paper, details: Details, page: Int) -> Bool {
@@ -85,47 +90,46 @@ spec fn pin_covers(sheets: Paper, details: Details, page: Int) -> Bool {
     and pin <= page < pin + details.pages
 }
 
-// Says of each page whether it's still to be had once the first items of the running order have
-// these spots: it isn't under a pin, none of them is on it, and it isn't in front of one that's in
-// order.
-spec fn open_pages(booklet: Booklet, spots: [Spot]) -> [Bool] {
-  opaque
-  range_list(1, booklet.paper.page_count() + 1).map(page => every at, each in booklet.items {
+// Whether the page is still to be had once the first items of the running order have these spots:
+// it isn't under a pin, none of them is on it, and it isn't in front of one that's in order.
+spec fn is_open(booklet: Booklet, spots: [Spot], page: Int) -> Bool {
+  every at, each in booklet.items {
     not pin_covers(booklet.paper, each.details, page)
-      and not (spots.get(at) is some(spot) and uses_up(each.details, spot, page))
-  })
+      and not (spots.get(at) is some(spot) and uses_up(spot, page))
+  }
 }
 
-spec fn uses_up(details: Details, spot: Spot, page: Int) -> Bool {
-  covers(details, spot, page) or (spot is :in_order(start) and page < start)
+spec fn uses_up(spot: Spot, page: Int) -> Bool {
+  spot.pages.has(page)
+    or (spot.outcome is :in_order and spot.pages.first() is some(start) and page < start)
 }
 
-spec fn empty_pages(pages: [Content]) -> [Bool] { pages.map(content => content is :empty) }
+spec fn open_pages(booklet: Booklet, spots: [Spot]) -> [Int] {
+  opaque
+  range_list(1, booklet.paper.page_count() + 1).filter(page => is_open(booklet, spots, page))
+}
 
-// Whether the pages from `start` on are open, and face each other if there are two.
-spec fn is_room(open: [Bool], length: Int, start: Int) -> Bool {
-  (length == 1 or start % 2 == 0)
-    and open.get(start - 1) is some(true)
-    and open.get(start + length - 2) is some(true)
+// Whether the item could have the open page at this index and the next ones, with none left out.
+spec fn fits_from(sheets: Paper, open: [Page], details: Details, at: Int) -> Bool {
+  is_opening(open, details, at)
+    and at + details.pages <= open.size
+    and every index in at..at + details.pages { can_print(sheets, details, open[index]) }
 }
 
 // Whether a movable item got the first open pages that suit it, or there are none and it waits for
 // the right reason.
-spec fn is_first_fit(sheets: Paper, open: [Bool], details: Details, spot: Spot) -> Bool {
+spec fn is_first_fit(sheets: Paper, open: [Page], details: Details, spot: Spot) -> Bool {
   opaque
-  end = spot.page() else open.size + 1
-  passed_room = any start in 1..end { is_room(open, details.pages, start) }
-  passed_fit = any start in 1..end {
-    is_room(open, details.pages, start) and is_printable(sheets, details, start)
-  }
-
-  not passed_fit and match spot {
-    :in_order(start) => is_room(open, details.pages, start) and not passed_room
-    :moved_for_color(start) => is_room(open, details.pages, start) and passed_room
-    :waiting(:no_room) => not open.has(true)
-    :waiting(:no_facing_pages) => open.has(true) and not passed_room
-    :waiting(:no_color_pages) => passed_room
-    :pinned(_) | :moved_for_room(_) | :waiting(:pin_past_end) | :waiting(:pin_not_in_color) => false
+  turn = range_list(0, open.size).find_where(at => is_opening(open, details, at))
+  match range_list(0, open.size).find_where(at => fits_from(sheets, open, details, at)) {
+    some(at) => spot.pages == open[at..at + details.pages]
+      and spot.outcome == if turn == at { :in_order } else { :moved_for_color }
+    none => spot.outcome is :waiting(reason) and match reason {
+      :no_room => open.is_empty()
+      :no_facing_pages => not open.is_empty() and turn is none
+      :no_color_pages => turn is not none
+      :pin_past_end | :pin_not_in_color => false
+    }
   }
 }
 
@@ -148,8 +152,9 @@ spec fn has_nowhere_to_go(
 ) -> Bool {
   every start in 1..pages.size + 1 {
     not (is_printable(booklet.paper, details, start)
-      and is_left_after(booklet, pages, position, start)
-      and is_left_after(booklet, pages, position, start + details.pages - 1))
+      and every page in start..start + details.pages {
+        is_left_after(booklet, pages, position, page)
+      })
   }
 }
 
@@ -162,8 +167,9 @@ spec fn has_no_pair_with_filler(
 ) -> Bool {
   every start in 1..pages.size {
     not (is_printable(booklet.paper, details, start)
-      and (pages[start - 1] is :filler or is_left_after(booklet, pages, position, start))
-      and (pages[start] is :filler or is_left_after(booklet, pages, position, start + 1)))
+      and every page in start..start + details.pages {
+        pages.get(page - 1) is some(:filler) or is_left_after(booklet, pages, position, page)
+      })
   }
 }
 
@@ -171,10 +177,14 @@ spec fn has_no_pair_with_filler(
 pub spec fn is_next_spread(booklet: Booklet, spots: [Spot], at: Int, page: Int) -> Bool {
   booklet.items.get(at) is some(each)
     and each.details.pages == 2
-    and spots.get(at) is some(:in_order(start))
+    and spots.get(at) is some(spot)
+    and spot.outcome is :in_order
+    and spot.pages.first() is some(start)
     and page < start
     and every earlier in 0..at {
-      if spots[earlier] is :in_order(first) { first < page }
+      if spots[earlier].outcome is :in_order {
+        every taken in spots[earlier].pages { taken < page }
+      }
     }
 }
 
@@ -190,14 +200,14 @@ spec fn could_fill(sheets: Paper, pages: [Content], details: Details, page: Int)
   details.pin is none
     and details.pages == 1
     and page != 1
-    and is_printable(sheets, details, page)
+    and can_print(sheets, details, page)
     and pages.get(page - 1) is some(:filler)
 }
 
 // Whether each filler page that the item could have had, in front of the one that it got if any,
 // went to an item that's ahead of it in the running order.
 spec fn has_lowest_filler_left(booklet: Booklet, turns: Layout, finished: Layout, at: Int) -> Bool {
-  every page in 1..(finished.spots[at].page() else turns.pages.size + 1) {
+  every page in 1..(finished.spots[at].pages.first() else turns.pages.size + 1) {
     if could_fill(booklet.paper, turns.pages, booklet.items[at].details, page) {
       finished.pages[page - 1] is :item(other) and other < at
     }
@@ -209,8 +219,9 @@ spec fn only_gives_out_filler(turns: Layout, finished: Layout) -> Bool {
   finished.spots.size == turns.spots.size
     and finished.pages.size == turns.pages.size
     and (every at, was in turns.spots {
-      if finished.spots[at] is :moved_for_room(page) {
-        was is :waiting(_) and turns.pages.get(page - 1) is some(:filler)
+      if finished.spots[at].outcome is :moved_for_room {
+        was.outcome is :waiting(_)
+          and every page in finished.spots[at].pages { turns.pages.get(page - 1) is some(:filler) }
       } else {
         finished.spots[at] == was
       }
@@ -219,31 +230,30 @@ spec fn only_gives_out_filler(turns: Layout, finished: Layout) -> Bool {
       finished.pages[index] == was
         or (was is :filler
           and finished.pages[index] is :item(at)
-          and finished.spots.get(at) is some(:moved_for_room(page))
-          and page == index + 1)
+          and finished.spots.get(at) is some(spot)
+          and spot.outcome is :moved_for_room
+          and spot.pages.first() == index + 1)
     }
 }
 
 pub fn lay_out(booklet: Booklet) -> Layout {
   claim result.spots.size == booklet.items.size and result.pages.size == booklet.paper.page_count()
   claim every at, each in booklet.items { honors(booklet.paper, each.details, result.spots[at]) }
-  claim every at, each in booklet.items {
-    every index, content in result.pages {
-      (content == :item(at)) == covers(each.details, result.spots[at], index + 1)
-    }
+  claim every at, spot in result.spots {
+    every index, content in result.pages { (content == :item(at)) == spot.pages.has(index + 1) }
   }
 
   // Nothing that had pages moves, and those that waited take the lowest filler in running order.
   claim only_gives_out_filler(take_turns(booklet), result)
   claim every at, spot in take_turns(booklet).spots {
-    if spot is :waiting(_) {
+    if spot.outcome is :waiting(_) {
       has_lowest_filler_left(booklet, take_turns(booklet), result, at)
     }
   }
 
   // An item that still waits couldn't use the pages that were given to those behind it, either.
   claim every at, each in booklet.items {
-    if each.details.pin is none and result.spots[at] is :waiting(_) {
+    if each.details.pin is none and result.spots[at].outcome is :waiting(_) {
       has_nowhere_to_go(booklet, result.pages, at, each.details)
     }
   }
@@ -265,13 +275,15 @@ pub fn lay_out(booklet: Booklet) -> Layout {
     }
 
     invariant every done in 0..at {
-      if turns.spots[done] is :waiting(_) { has_lowest_filler_left(booklet, turns, layout, done) }
+      if turns.spots[done].outcome is :waiting(_) {
+        has_lowest_filler_left(booklet, turns, layout, done)
+      }
     }
 
-    if layout.spots[at] is :waiting(_)
+    if layout.spots[at].outcome is :waiting(_)
         and find_filler(booklet.paper, layout.pages, each.details) is some(page) {
       layout.pages[page - 1] = :item(at)
-      layout.spots[at] = :moved_for_room(page)
+      layout.spots[at] = Spot { outcome: :moved_for_room, pages: [page] }
     }
   }
 
@@ -284,23 +296,23 @@ pub fn take_turns(booklet: Booklet) -> Layout {
   claim every at, each in booklet.items { honors(booklet.paper, each.details, result.spots[at]) }
 
   // The reading order shows each item on its own pages and no others, so no two share a page.
-  claim every at, each in booklet.items {
-    every index, content in result.pages {
-      (content == :item(at)) == covers(each.details, result.spots[at], index + 1)
-    }
+  claim every at, spot in result.spots {
+    every index, content in result.pages { (content == :item(at)) == spot.pages.has(index + 1) }
   }
 
   // A movable item waits only if it couldn't go on empty pages, even with those of the movable
   // items behind it.
   claim every at, each in booklet.items {
-    if each.details.pin is none and result.spots[at] is :waiting(_) {
+    if each.details.pin is none and result.spots[at].outcome is :waiting(_) {
       has_nowhere_to_go(booklet, result.pages, at, each.details)
     }
   }
 
   // So that still holds of a spread once the filler has gone to items behind it.
   claim every at, each in booklet.items {
-    if each.details.pin is none and each.details.pages == 2 and result.spots[at] is :waiting(_) {
+    if each.details.pin is none
+        and each.details.pages == 2
+        and result.spots[at].outcome is :waiting(_) {
       has_no_pair_with_filler(booklet, result.pages, at, each.details)
     }
   }
@@ -308,9 +320,9 @@ pub fn take_turns(booklet: Booklet) -> Layout {
   // No movable item gets ahead of one that's in order.
   claim every later, spot in result.spots {
     every earlier in 0..later {
-      if result.spots[earlier] is :in_order(first)
-          and spot is :in_order(second) | :moved_for_color(second) {
-        first < second
+      if result.spots[earlier].outcome is :in_order
+          and spot.outcome is :in_order | :moved_for_color {
+        every page in result.spots[earlier].pages { page < spot.pages[0] }
       }
     }
   }
@@ -323,7 +335,7 @@ pub fn take_turns(booklet: Booklet) -> Layout {
     }
   }
 
-  claim every spot in result.spots { spot is not :moved_for_room(_) }
+  claim every spot in result.spots { spot.outcome is not :moved_for_room }
   claim empty_pages(result.pages) == open_pages(booklet, result.spots)
 
   claim every index, content in result.pages {
@@ -337,9 +349,7 @@ pub fn take_turns(booklet: Booklet) -> Layout {
     invariant spots.size == at and pages.size == booklet.paper.page_count()
 
     invariant every done in 0..at {
-      every index, content in pages {
-        (content == :item(done)) == covers(booklet.items[done].details, spots[done], index + 1)
-      }
+      every index, content in pages { (content == :item(done)) == spots[done].pages.has(index + 1) }
     }
 
     // An item that's still to come has only the pages that it's pinned to.
@@ -352,8 +362,10 @@ pub fn take_turns(booklet: Booklet) -> Layout {
 
     // No page is left empty in front of an item that's in order, so no later item can get there.
     invariant every done in 0..at {
-      if spots[done] is :in_order(first) {
-        every index in 0..first { pages[index] is not :empty }
+      if spots[done].outcome is :in_order {
+        every page in spots[done].pages {
+          every index in 0..page { pages[index] is not :empty }
+        }
       }
     }
 
@@ -362,7 +374,7 @@ pub fn take_turns(booklet: Booklet) -> Layout {
 
     invariant every done in 0..at {
       details = booklet.items[done].details
-      if details.pin is none and spots[done] is :waiting(_) {
+      if details.pin is none and spots[done].outcome is :waiting(_) {
         has_nowhere_to_go(booklet, pages, done, details)
           and (details.pages == 1 or has_no_pair_with_filler(booklet, pages, done, details))
       }
@@ -377,15 +389,8 @@ pub fn take_turns(booklet: Booklet) -> Layout {
       none => find_spot(booklet.paper, pages, each.details)
     }
 
-    match spot {
-      :in_order(page) => {
-        occupy(edit pages, page, each.details.pages, at)
-        add_filler(edit pages, before: page)
-      }
-      :moved_for_color(page) => occupy(edit pages, page, each.details.pages, at)
-      :pinned(_) | :moved_for_room(_) | :waiting(_) => {}
-    }
-
+    if each.details.pin is none { occupy(edit pages, spot.pages, at) }
+    if spot.outcome is :in_order { add_filler(edit pages, before: spot.pages[0]) }
     spots.push(spot)
   }
 
@@ -416,9 +421,8 @@ fn place_pins(booklet: Booklet) -> List<Content> {
       }
     }
 
-    if each.details.pin is some(pin)
-        and pinned_spot(booklet.paper, each.details, pin) is :pinned(_) {
-      occupy(edit pages, pin, each.details.pages, at)
+    if each.details.pin is some(pin) {
+      occupy(edit pages, pinned_spot(booklet.paper, each.details, pin).pages, at)
     }
   }
 
@@ -429,30 +433,48 @@ fn pinned_spot(sheets: Paper, details: Details, pin: Page) -> Spot {
   require details.pin == pin
   claim honors(sheets, details, result)
 
-  if pin + details.pages - 1 > sheets.page_count() { return :waiting(:pin_past_end) }
-  if not has_ink(sheets, details, pin) { return :waiting(:pin_not_in_color) }
-  :pinned(pin)
+  if pin + details.pages - 1 > sheets.page_count() { return waits(:pin_past_end) }
+  run = List<Page>.filled_by(details.pages, at => pin + at)
+  if not has_ink(sheets, details, run) { return waits(:pin_not_in_color) }
+  Spot { outcome: :pinned, pages: run }
 }
+
+fn waits(reason: Reason) -> Spot { Spot { outcome: :waiting(reason) } }
 
 fn find_spot(sheets: Paper, pages: [Content], details: Details) -> Spot {
   require pages.size == sheets.page_count() and details.pin is none
   claim honors(sheets, details, result)
   claim is_first_fit(sheets, empty_pages(pages), details, result)
-  claim if result.page() is some(start) {
-    could_go_at(sheets, pages, details, start)
-  } else {
+  claim every page in result.pages { pages[page - 1] is :empty }
+  claim if result.outcome is :waiting(_) {
     every start in 1..pages.size + 1 { not could_go_at(sheets, pages, details, start) }
   }
 
-  page = first_page(pages.size, start => has_room(pages, start, details.pages))
-    else return :waiting(if pages.has(:empty) { :no_facing_pages } else { :no_room })
-  if has_ink(sheets, details, page) { return :in_order(page) }
+  // An item's pages are always next to each other in this list.
+  empty = empty_pages(pages)
+  if empty.is_empty() { return waits(:no_room) }
+  turn =
+    first_in(0, empty.size, at => can_open(empty, details, at)) else return waits(:no_facing_pages)
 
-  color_page = first_page(
-    pages.size,
-    start => has_room(pages, start, details.pages) and has_ink(sheets, details, start),
-  ) else return :waiting(:no_color_pages)
-  :moved_for_color(color_page)
+  opening = first_in(
+    turn,
+    empty.size - details.pages + 1,
+    at => can_open(empty, details, at) and has_ink(sheets, details, empty[at..at + details.pages]),
+  ) else return waits(:no_color_pages)
+
+  Spot {
+    outcome: if opening == turn { :in_order } else { :moved_for_color },
+    pages: copy empty[opening..opening + details.pages],
+  }
+}
+
+fn empty_pages(pages: [Content]) -> List<Page> {
+  var empty = List<Page>()
+  for at, content in pages {
+    if content is :empty { empty.push(at + 1) }
+  }
+
+  empty
 }
 
 // Page 1 is the front cover, so it's never given out.
@@ -464,35 +486,34 @@ fn find_filler(sheets: Paper, pages: [Content], details: Details) -> Page? {
   }
 
   if details.pages != 1 or details.pin is not none { return none }
-  first_page(
-    pages.size,
-    page => page != 1 and pages[page - 1] is :filler and has_ink(sheets, details, page),
+  first_in(
+    2,
+    pages.size + 1,
+    page => pages[page - 1] is :filler and has_ink(sheets, details, [page]),
   )
 }
 
-// Only the center spread is on one sheet, so a spread's pages are tested one by one.
-fn has_ink(sheets: Paper, details: Details, start: Page) -> Bool {
-  if not details.color { return true }
-  sheets.is_color_page(start) and (details.pages == 1 or sheets.is_color_page(start + 1))
+// Only the center spread is on one sheet, so an item's pages are tested one by one.
+fn has_ink(sheets: Paper, details: Details, run: [Page]) -> Bool {
+  not details.color or run.all(page => sheets.is_color_page(page))
 }
 
-fn first_page(page_count: Int, suits: fn(Page) -> Bool) -> Page? {
-  for page in 1..page_count + 1 {
-    if suits(page) { return page }
+fn first_in(start: Int, end: Int, suits: fn(Int) -> Bool) -> Int? {
+  for number in start..end {
+    if suits(number) { return number }
   }
 
   none
 }
 
 // Page 1 is on the right, so pages face each other only if the first is even.
-fn has_room(pages: [Content], start: Page, length: Length) -> Bool {
-  if length == 1 { return pages[start - 1] is :empty }
-  start % 2 == 0 and start < pages.size and pages[start - 1] is :empty and pages[start] is :empty
+fn can_open(empty: [Page], details: Details, at: Int) -> Bool {
+  if details.pages == 1 { return true }
+  empty[at] % 2 == 0 and at + 1 < empty.size and empty[at + 1] == empty[at] + 1
 }
 
-fn occupy(edit pages: List<Content>, start: Page, length: Length, position: Size) {
-  pages[start - 1] = :item(position)
-  if length == 2 { pages[start] = :item(position) }
+fn occupy(edit pages: List<Content>, run: [Page], position: Size) {
+  for page in run { pages[page - 1] = :item(position) }
 }
 
 fn add_filler(edit pages: List<Content>, before: Page) {

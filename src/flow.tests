@@ -22,7 +22,7 @@ fn drawn(page_count: PageCount, items: [Details], color_sides_with: [Page] = [])
   }
 
   for at, spot in layout.spots {
-    if spot is :waiting(reason) { picture.add(" {items[at].title}:{reason.name}") }
+    if spot.outcome is :waiting(reason) { picture.add(" {items[at].title}:{reason.name}") }
   }
 
   picture

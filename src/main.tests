@@ -230,6 +230,7 @@ test "a request for color waits until an editor prints that side in color" {
         .put("content", "item")
         .put("id", id)
         .put("title", "a")
+        .put("part", 1)
         .finish()
     expect plan.text_at("items.1.status") == "moved_for_color" and plan.int_at("items.1.page") == 8
     expect drawn(ed.put("/sheets/1/outside", `{"color":false}`)) == "f....... a:no_color_pages"
@@ -285,17 +286,17 @@ test "the plan's JSON is as README.md describes it" {
     advertisement = add(sal, `{"kind":"advertisement","title":"a","pin":5}`)
     expected = """
       \{"page_count":4,"reading_order":[
-      \{"page":1,"color":false,"content":"filler","id":null,"title":null},
-      \{"page":2,"color":true,"content":"item","id":"{feature}","title":"F"},
-      \{"page":3,"color":true,"content":"item","id":"{feature}","title":"F"},
-      \{"page":4,"color":false,"content":"empty","id":null,"title":null}],
+      \{"page":1,"color":false,"content":"filler","id":null,"title":null,"part":null},
+      \{"page":2,"color":true,"content":"item","id":"{feature}","title":"F","part":1},
+      \{"page":3,"color":true,"content":"item","id":"{feature}","title":"F","part":2},
+      \{"page":4,"color":false,"content":"empty","id":null,"title":null,"part":null}],
       "sheets":[\{"sheet":1,
       "outside":\{"left":4,"right":1,"color":false},"inside":\{"left":2,"right":3,"color":true}}],
       "waiting":[\{"id":"{advertisement}","title":"a","reason":"pin_past_end"}],
       "items":[\{"id":"{feature}","kind":"feature","title":"F",
-      "pages":2,"color":true,"pin":null,"status":"in_order","page":2},
+      "pages":2,"color":true,"pin":null,"status":"in_order","page":2,"on_pages":[2,3]},
       \{"id":"{advertisement}","kind":"advertisement","title":"a",
-      "pages":1,"color":false,"pin":5,"status":"waiting","page":null}]}
+      "pages":1,"color":false,"pin":5,"status":"waiting","page":null,"on_pages":[]}]}
       """
     expect sal.get("/booklet").body == expected.lines().join("")
   })

@@ -1,7 +1,7 @@
 // The page plan, as it's sent to clients.
 import json { Json }
 import ./booklet { Booklet }
-import ./flow { Content, Reason, Spot }
+import ./flow { Layout, Reason, Spot }
 import ./item { Item, Kind, Length }
 import ./paper { Page, PageCount, Paper, SheetSide }
 
@@ -13,7 +13,15 @@ pub data Plan {
   items: List<PlannedItem>,  // in running order
 }
 
-pub data PlannedPage { page: Page, color: Bool, content: ContentKind, id: Text?, title: Text? }
+pub data PlannedPage {
+  page: Page,
+  color: Bool,
+  content: ContentKind,
+  id: Text? = none,
+  title: Text? = none,
+  part: Int? = none,  // which page of its item this is, counting from 1
+}
+
 pub type ContentKind = item | filler | empty
 
 pub data PlannedSheet { sheet: Int, outside: PlannedSide, inside: PlannedSide }
@@ -30,6 +38,7 @@ pub data PlannedItem {
   pin: Page?,
   status: Status,
   page: Page?,
+  on_pages: List<Page>,
 }
 
 pub type Status = pinned | in_order | moved_for_color | moved_for_room | waiting
@@ -58,17 +67,14 @@ spec fn PlannedItem.describes(self, asked: Item) -> Bool {
     and @pin == asked.details.pin
 }
 
-spec fn PlannedItem.is_on(self, page: Int) -> Bool {
-  @page is some(start) and start <= page < start + @pages
-}
+spec fn PlannedItem.is_on(self, page: Int) -> Bool { @on_pages.has(page) }
 
 // Whether the reading order has all the pages that the item would need from `start` on, facing each
 // other if it's a spread, and in color if it's in color.
 spec fn PlannedItem.suits(self, pages: [PlannedPage], start: Int) -> Bool {
-  pages.get(start - 1) is some(first)
-    and pages.get(start + @pages - 2) is some(last)
-    and (@pages == 1 or start % 2 == 0)
-    and (not @color or (first.color and last.color))
+  (@pages == 1 or start % 2 == 0) and every page in start..start + @pages {
+    pages.get(page - 1) is some(found) and (found.color or not @color)
+  }
 }
 
 spec fn is_empty_page(pages: [PlannedPage], page: Int) -> Bool {
@@ -91,16 +97,18 @@ spec fn Plan.is_next_spread(self, at: Int, page: Int) -> Bool {
     and page < start
     and every index in 0..at {
       earlier = @items[index]
-      if earlier.status is :in_order and earlier.page is some(first) { first < page }
+      if earlier.status is :in_order {
+        every taken in earlier.on_pages { taken < page }
+      }
     }
 }
 
 spec fn Plan.reports(self, at: Int, spot: Spot) -> Bool {
-  @items.get(at) is some(shown) and shown.page == spot.page() and match spot {
-    :pinned(_) => shown.status is :pinned
-    :in_order(_) => shown.status is :in_order
-    :moved_for_color(_) => shown.status is :moved_for_color
-    :moved_for_room(_) => shown.status is :moved_for_room
+  @items.get(at) is some(shown) and shown.on_pages == spot.pages and match spot.outcome {
+    :pinned => shown.status is :pinned
+    :in_order => shown.status is :in_order
+    :moved_for_color => shown.status is :moved_for_color
+    :moved_for_room => shown.status is :moved_for_room
     :waiting(reason) => every listed in @waiting {
       if listed.id == shown.id { listed.reason == reason }
     }
@@ -177,7 +185,7 @@ pub fn Plan.of(booklet: Booklet) -> Plan {
   claim result.items.size == booklet.items.size
   claim every at, each in result.items { each.describes(booklet.items[at]) }
 
-  // An item is shown on the one or two pages that it says it has, and on no others.
+  // An item is shown on the pages that it says it has, and on no others.
   claim every each in result.items {
     every at, page in result.reading_order { (page.id == each.id) == each.is_on(at + 1) }
   }
@@ -186,12 +194,22 @@ pub fn Plan.of(booklet: Booklet) -> Plan {
     if each.page is some(start) { each.suits(result.reading_order, start) }
   }
 
+  // It's printed whole or not at all, and its parts come in reading order.
+  claim every each in result.items {
+    each.page == each.on_pages.first()
+      and (each.on_pages.is_empty() or each.on_pages.size == each.pages)
+      and flow.is_ascending(each.on_pages)
+      and every at, page in each.on_pages {
+        result.reading_order.get(page - 1) is some(shown) and shown.part == at + 1
+      }
+  }
+
   // The reading order and the waiting list show nothing but the booklet's items, by their titles.
   claim every page in result.reading_order {
     if page.content is :item {
       result.items.any(each => page.id == each.id and page.title == each.title)
     } else {
-      page.id is none and page.title is none
+      page.id is none and page.title is none and page.part is none
     }
   }
 
@@ -217,8 +235,7 @@ pub fn Plan.of(booklet: Booklet) -> Plan {
         some(pin) => not each.suits(result.reading_order, pin)
         none => every start in 1..result.page_count + 1 {
           not (each.suits(result.reading_order, start)
-            and result.is_left_after(at, start)
-            and result.is_left_after(at, start + each.pages - 1))
+            and every page in start..start + each.pages { result.is_left_after(at, page) })
         }
       }
     }
@@ -231,9 +248,8 @@ pub fn Plan.of(booklet: Booklet) -> Plan {
       if earlier.status is :in_order
           and later.pin is none
           and later.status is not :moved_for_room
-          and earlier.page is some(first)
-          and later.page is some(second) {
-        first < second
+          and later.page is some(start) {
+        every page in earlier.on_pages { page < start }
       }
     }
   }
@@ -259,7 +275,8 @@ pub fn Plan.of(booklet: Booklet) -> Plan {
 
   // Giving out filler takes nothing from an item that got pages in its turn, and changes no reason.
   claim every at, spot in flow.take_turns(booklet).spots {
-    result.reports(at, spot) or (spot is :waiting(_) and result.items[at].status is :moved_for_room)
+    result.reports(at, spot)
+      or (spot.outcome is :waiting(_) and result.items[at].status is :moved_for_room)
   }
 
   // The plan reports the layout as it is, so the claims on `lay_out` hold for it too.
@@ -273,10 +290,7 @@ pub fn Plan.of(booklet: Booklet) -> Plan {
     List.filled_by(booklet.items.size, at => planned_item(booklet.items[at], layout.spots[at]))
   plan = Plan {
     page_count: booklet.paper.page_count(),
-    reading_order: List.filled_by(
-      layout.pages.size,
-      at => planned_page(booklet, at + 1, layout.pages[at]),
-    ),
+    reading_order: List.filled_by(layout.pages.size, at => planned_page(booklet, layout, at + 1)),
     sheets: planned_sheets(booklet.paper),
     waiting: waiting_list(items, layout.spots),
     items,
@@ -314,37 +328,41 @@ pub fn Plan.of(booklet: Booklet) -> Plan {
   plan
 }
 
-fn planned_page(booklet: Booklet, page: Page, content: Content) -> PlannedPage {
+fn planned_page(booklet: Booklet, layout: Layout, page: Page) -> PlannedPage {
   color = booklet.paper.is_color_page(page)
-  match content {
+  match layout.pages[page - 1] {
     :item(at) => {
       shown = booklet.items[at]
-      PlannedPage { page, color, content: :item, id: shown.id, title: shown.details.title }
+      part = layout.spots[at].pages.find(page).map(index => index + 1)
+      PlannedPage { page, color, content: :item, id: shown.id, title: shown.details.title, part }
     }
-    :filler => PlannedPage { page, color, content: :filler, id: none, title: none }
-    :empty => PlannedPage { page, color, content: :empty, id: none, title: none }
+    :filler => PlannedPage { page, color, content: :filler }
+    :empty => PlannedPage { page, color, content: :empty }
   }
 }
 
 fn waiting_list(items: [PlannedItem], spots: [Spot]) -> List<WaitingItem> {
   require spots.size == items.size
-  proved require every at, each in items { each.page == spots[at].page() }
+  proved require every at, each in items {
+    (each.page is none) == (spots[at].outcome is :waiting(_))
+  }
+
   claim result.map(each => (each.id, each.title))
     == items.filter(each => each.page is none).map(each => (each.id, each.title))
 
   claim every at, each in items {
-    if spots[at] is :waiting(_) { result.any(listed => listed.id == each.id) }
+    if spots[at].outcome is :waiting(_) { result.any(listed => listed.id == each.id) }
   }
 
   claim every listed in result {
     any at, each in items {
-      spots[at] == :waiting(listed.reason) and listed.id == each.id
+      spots[at].outcome == :waiting(listed.reason) and listed.id == each.id
     }
   }
 
   var waiting = List<WaitingItem>()
   for at, each in items {
-    if spots[at] is :waiting(reason) {
+    if spots[at].outcome is :waiting(reason) {
       waiting.push(WaitingItem { id: each.id, title: each.title, reason })
     }
   }
@@ -360,14 +378,15 @@ fn planned_item(shown: Item, spot: Spot) -> PlannedItem {
     pages: shown.details.pages,
     color: shown.details.color,
     pin: shown.details.pin,
-    status: match spot {
-      :pinned(_) => :pinned
-      :in_order(_) => :in_order
-      :moved_for_color(_) => :moved_for_color
-      :moved_for_room(_) => :moved_for_room
+    status: match spot.outcome {
+      :pinned => :pinned
+      :in_order => :in_order
+      :moved_for_color => :moved_for_color
+      :moved_for_room => :moved_for_room
       :waiting(_) => :waiting
     },
-    page: spot.page(),
+    page: spot.pages.first(),
+    on_pages: spot.pages,
   }
 }
 

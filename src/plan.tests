@@ -130,6 +130,7 @@ fn expect_plan_to_match_model(sheet_count: Int, inks: [Bool], wishes: [Wish]) {
       == if is_passed_over { "filler" } else { model.pages[at] }
     expect (page.content is :item) == (page.id is not none)
     expect page.title == page.id.map(id => "Title {id}")
+    expect page.part == page.id.map(id => model.pages[..at + 1].count(shown => shown == id))
     expect page.page == at + 1 and page.color == model.is_color[at]
   }
 
@@ -149,6 +150,8 @@ fn expect_plan_to_match_model(sheet_count: Int, inks: [Bool], wishes: [Wish]) {
     expect each.kind == kind and each.title == details.title and each.pages == details.pages
     expect each.color == details.color and each.pin == details.pin
     expect each.page == model.pages.find(each.id).map(index => index + 1)
+    expect each.on_pages
+      == plan.reading_order.filter(page => page.id == each.id).map(page => page.page)
     expect each.status.name == if each.page is none { "waiting" } else { outcomes[each.id] }
   }
 
