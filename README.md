@@ -26,7 +26,10 @@ It listens on 127.0.0.1:8080 and saves in data/. HOST, PORT and DATA change thos
     call $SAL POST /items '{"kind": "advertisement", "title": "Tea", "color": true, "pin": 8}'
     call $SAL GET /booklet
 
-Page 1 is now filler, the walk is on pages 2 and 3, and the tea is on the back cover.
+Page 1 is now filler, the walk is on pages 2 and 3, and the tea is on the back cover. To add a long
+feature, which gets pages 4 to 7:
+
+    call $ED POST /items '{"kind": "feature", "title": "The old mill", "pages": 4}'
 
 ## Routes
 
@@ -43,9 +46,10 @@ Page 1 is now filler, the walk is on pages 2 and 3, and the tea is on the back c
 | `POST /items/:id/move` | `before` | its desk, or editors | Moves it in the running order |
 | `DELETE /items/:id` | | its desk | Removes it |
 
-A `feature` belongs to the editors, and an `advertisement` to sales. `pages` is 1, or 2 for a spread.
-`pin` is the page that the item starts on. `before` is the id of the item that it goes in front of,
-or null for the end.
+A `feature` belongs to the editors, and an `advertisement` to sales. `pages` is 1, 2 for a spread,
+or 3 to 32 for a long feature, which an advertisement can't be. `pin` is the page that the item
+starts on, and it holds all its pages in a row from there. `before` is the id of the item that it
+goes in front of, or null for the end.
 
 Each change applies to the booklet as it is by then, so colleagues' changes merge, and the reply is
 the new plan. A pin on a page that another item is pinned to gets 409 `page_pinned`, and a `before`
@@ -58,7 +62,8 @@ that has been removed gets 409 `no_such_anchor`. Send an `idempotency-key` heade
   1, and is null for the other two.
 - `sheets` has the `left` and `right` page and the `color` of each sheet's `outside` and `inside`.
 - `waiting` has the items that don't fit, each with a `reason`: `no_room`, `no_facing_pages`,
-  `no_color_pages`, `pin_past_end` or `pin_not_in_color`.
+  `too_long`, `no_color_pages`, `pin_past_end` or `pin_not_in_color`. One that's `too_long` also has
+  `short_by`, the number of pages to cut.
 - `items` is the running order, with each item's fields and its `status`: `pinned`, `in_order`,
   `moved_for_color`, `moved_for_room` or `waiting`. `on_pages` lists its pages in order, and `page`
   is the first of them. If it waits, they're empty and null.
@@ -67,6 +72,10 @@ Pinned items are placed first. Then each of the others, in running order, takes 
 or the next empty facing pair if it's a spread. Pages that a spread passes over become filler. A
 color item whose turn falls on black and white moves on to the next empty color pages, and the rest
 flow around it.
+
+A long feature opens on the next empty page, and the rest of it takes the next empty ones, stepping
+over any that other items have. If it's in color and those aren't, it moves on to the first opening
+from which they all are. If too few are left, it waits whole, and holds up nothing behind it.
 
 Then the filler is given out. In running order, each item that would wait, and has one page and no
 pin, takes the lowest filler page that's left, or the lowest in color if it's a color item. Its

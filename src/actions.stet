@@ -5,7 +5,7 @@ import error
 import server/http { Patch }
 import ./access
 import ./booklet { is_just_before, max_items, Refusal }
-import ./item { Details, Item, Kind }
+import ./item { AdvertisementLength, Details, Item, Kind }
 import ./paper { PageCount, SheetSide }
 import ./plan { Plan }
 import ./state { Desk, State }
@@ -68,6 +68,7 @@ pub fn revise_item(edit state: State, member_id: Str, id: Str, patch: Patch<Deta
       and patch.applied_to(was.details) returns details {
     succeeds
         == (looks_after(old state, member_id, was.kind)
+          and (was.kind is :feature or details.pages <= 2)
           and (old state).booklet.is_pin_free(id, details))
       and if succeeds { state.booklet.items.has(Item { ..was, details }) }
   } else {
@@ -82,6 +83,7 @@ pub fn revise_item(edit state: State, member_id: Str, id: Str, patch: Patch<Deta
   current = visible_item(state, member_id, id)
   access.permit(state, member_id, :change(current.kind))
   details = patch.applied_to(current.details)
+  check_length(current.kind, details)
   state.booklet.revise(id, details) catch refusal { fail error_for(refusal) }
 }
 
@@ -115,6 +117,13 @@ pub fn remove_item(edit state: State, member_id: Str, id: Str) {
 
   access.permit(state, member_id, :change(visible_item(state, member_id, id).kind))
   state.booklet.remove(id) catch refusal { fail error_for(refusal) }
+}
+
+// Fails with 400 if an item of this kind can't have so many pages.
+pub fn check_length(kind: Kind, details: Details) {
+  if kind is :advertisement {
+    _ = error.check_field("pages", AdvertisementLength.of(details.pages), "must be 1 to 2")
+  }
 }
 
 fn visible_item(state: State, member_id: Str, id: Str) -> Item {

@@ -58,3 +58,14 @@ test "a page is promised to only one item" {
   booklet.revise("b", Details { title: "Neighbor", pin: each(1, 4) })
   booklet.revise("a", clashing)
 }
+
+// The booklet has four pages, so this feature waits.
+test "a long feature holds every one of its pages against other pins" {
+  var booklet = booklet_of(["a", "b"])
+  booklet.revise("a", Details { title: "Long", pages: 4, pin: 5 })
+  expect booklet.revise("b", Details { title: "Inside", pin: each(5..=8) }) fails :page_pinned
+  expect booklet.revise("b", Details { title: "Around", pages: 9, pin: 2 }) fails :page_pinned
+
+  booklet.revise("b", Details { title: "Neighbor", pin: 9 })
+  expect booklet.revise("a", Details { title: "Longer", pages: 5, pin: 5 }) fails :page_pinned
+}

@@ -1,6 +1,7 @@
 // Decides which pages each item gets. Pinned items go first. Then, in running order, each of the
 // others takes the first empty pages that suit it, and any empty pages that it passes over become
-// filler, so that nothing behind it gets ahead.
+// filler, so that nothing behind it gets ahead. A long feature steps over pages that other items
+// have, but never over an empty one.
 //
 // A color item whose turn falls on a black-and-white page is the exception. It moves on to the next
 // color pages and leaves no filler, so that the items behind it flow around it as they do a pin.
@@ -8,17 +9,28 @@
 // Once every item has had its turn, the filler is given out to those that would wait.
 import json { Json }
 import ./booklet { Booklet }
-import ./item { Details }
+import ./item { Details, Length }
 import ./paper { Page, Paper }
 
 // Why an item is in the waiting list.
-pub type Reason = no_room | no_facing_pages | no_color_pages | pin_past_end | pin_not_in_color
+pub type Reason =
+  | no_room
+  | no_facing_pages
+  | too_long
+  | no_color_pages
+  | pin_past_end
+  | pin_not_in_color
+
 pub Reason is Json
 
 pub type Outcome = pinned | in_order | moved_for_color | moved_for_room | waiting(Reason)
 
 // What became of an item. Its pages are in reading order, and it has none if it waits.
-pub data Spot { outcome: Outcome, pages: List<Page> = [] }
+pub data Spot {
+  outcome: Outcome,
+  pages: List<Page> = [],
+  short_by: Length? = none,  // how many pages it lacks, if it's too long
+}
 
 // An item is given by its position in the running order.
 pub type Content = item(Size) | filler | empty
@@ -41,14 +53,14 @@ spec fn can_print(sheets: Paper, details: Details, page: Int) -> Bool {
 
 // Whether the item may have the pages in a row from this one. A spread has to start on the left.
 spec fn is_printable(sheets: Paper, details: Details, start: Int) -> Bool {
-  (details.pages == 1 or start % 2 == 0)
+  (details.pages != 2 or start % 2 == 0)
     and every page in start..start + details.pages { can_print(sheets, details, page) }
 }
 
 // Whether the item could open on the page at this index, and go on to the next one in the list.
 spec fn is_opening(run: [Page], details: Details, at: Int) -> Bool {
   0 <= at < run.size
-    and (details.pages == 1
+    and (details.pages != 2
       or (run[at] % 2 == 0 and at + 1 < run.size and run[at + 1] == run[at] + 1))
 }
 
@@ -63,6 +75,7 @@ spec fn prints_whole(sheets: Paper, details: Details, run: [Page]) -> Bool {
 // Whether the spot honors what was asked for. A pinned item waits only if its pin can't be printed.
 spec fn honors(sheets: Paper, details: Details, spot: Spot) -> Bool {
   (spot.outcome is :waiting(_) or prints_whole(sheets, details, spot.pages))
+    and (spot.short_by is not none) == (spot.outcome is :waiting(:too_long))
     and match spot.outcome {
       :pinned => details.pin is some(pin) and every at, page in spot.pages { page == pin + at }
       :in_order => details.pin is none
@@ -127,7 +140,8 @@ spec fn is_first_fit(sheets: Paper, open: [Page], details: Details, spot: Spot) 
     none => spot.outcome is :waiting(reason) and match reason {
       :no_room => open.is_empty()
       :no_facing_pages => not open.is_empty() and turn is none
-      :no_color_pages => turn is not none
+      :too_long => turn is some(at) and spot.short_by == details.pages - (open.size - at)
+      :no_color_pages => turn is some(at) and open.size - at >= details.pages
       :pin_past_end | :pin_not_in_color => false
     }
   }
@@ -158,8 +172,8 @@ spec fn has_nowhere_to_go(
   }
 }
 
-// Whether a spread would have nowhere to go even if it could have the filler too.
-spec fn has_no_pair_with_filler(
+// Whether an item of several pages would have nowhere to go even if it could have the filler too.
+spec fn has_no_row_with_filler(
   booklet: Booklet,
   pages: [Content],
   position: Int,
@@ -308,12 +322,12 @@ pub fn take_turns(booklet: Booklet) -> Layout {
     }
   }
 
-  // So that still holds of a spread once the filler has gone to items behind it.
+  // So that still holds of an item of several pages once the filler has gone to items behind it.
   claim every at, each in booklet.items {
     if each.details.pin is none
-        and each.details.pages == 2
+        and each.details.pages >= 2
         and result.spots[at].outcome is :waiting(_) {
-      has_no_pair_with_filler(booklet, result.pages, at, each.details)
+      has_no_row_with_filler(booklet, result.pages, at, each.details)
     }
   }
 
@@ -376,7 +390,7 @@ pub fn take_turns(booklet: Booklet) -> Layout {
       details = booklet.items[done].details
       if details.pin is none and spots[done].outcome is :waiting(_) {
         has_nowhere_to_go(booklet, pages, done, details)
-          and (details.pages == 1 or has_no_pair_with_filler(booklet, pages, done, details))
+          and (details.pages == 1 or has_no_row_with_filler(booklet, pages, done, details))
       }
     }
 
@@ -456,6 +470,9 @@ fn find_spot(sheets: Paper, pages: [Content], details: Details) -> Spot {
   turn =
     first_in(0, empty.size, at => can_open(empty, details, at)) else return waits(:no_facing_pages)
 
+  short_by = turn + details.pages - empty.size
+  if short_by > 0 { return Spot { outcome: :waiting(:too_long), short_by } }
+
   opening = first_in(
     turn,
     empty.size - details.pages + 1,
@@ -508,7 +525,7 @@ fn first_in(start: Int, end: Int, suits: fn(Int) -> Bool) -> Int? {
 
 // Page 1 is on the right, so pages face each other only if the first is even.
 fn can_open(empty: [Page], details: Details, at: Int) -> Bool {
-  if details.pages == 1 { return true }
+  if details.pages != 2 { return true }
   empty[at] % 2 == 0 and at + 1 < empty.size and empty[at + 1] == empty[at] + 1
 }
 

@@ -23,6 +23,7 @@ fn drawn(page_count: PageCount, items: [Details], color_sides_with: [Page] = [])
 
   for at, spot in layout.spots {
     if spot.outcome is :waiting(reason) { picture.add(" {items[at].title}:{reason.name}") }
+    if spot.short_by is some(count) { picture.add("({count})") }
   }
 
   picture
@@ -139,4 +140,47 @@ test "a pinned item that waits gets no filler, and doesn't keep it from others" 
 test "a spread that waits gets no filler" {
   expect drawn(8, singles_of("ab") + [spread("S"), spread("T"), spread("U")])
     == "ab+SSTT. U:no_facing_pages"
+}
+
+fn long(title: item.Title, pages: Length) -> Details { Details { title, pages } }
+
+test "a long feature steps over a pin, but a spread doesn't" {
+  front = [single("a"), single("P").pinned_to(3)]
+  expect drawn(8, front[..] + [long("L", 3), single("b")]) == "aLPLLb.."
+  expect drawn(8, front[..] + [long("L", 2), single("b")]) == "a+PLLb.."
+}
+
+test "a long feature in color moves on whole, and another flows around it" {
+  items = [single("a"), long("C", 4).in_color(), long("L", 6), single("b")]
+  expect drawn(16, items, color_sides_with: [6, 7, 8]) == "aLLLLCCCCLLb...."
+  expect drawn(16, items, color_sides_with: [6, 7]) == "aLLLLLLb........ C:no_color_pages"
+}
+
+test "a long feature in color steps over black and white only if another item has it" {
+  feature = long("C", 3).in_color()
+  expect drawn(12, [feature], color_sides_with: [2, 3, 5]) == "............ C:no_color_pages"
+  expect drawn(12, [feature, single("P").pinned_to(4)], color_sides_with: [2, 3, 5])
+    == ".CCPC......."
+}
+
+test "a long feature that doesn't fit waits whole, and holds up nothing" {
+  front = singles_of("ab") + [spread("S")] + singles_of("cd")
+  expect drawn(8, front + [long("L", 3)]) == "ab+SScd. L:too_long(2)"
+  expect drawn(8, front + [long("L", 3).in_color(), single("e")]) == "ab+SScde L:too_long(2)"
+  expect drawn(4, [long("L", 32), long("M", 4), long("N", 3)]) == "MMMM L:too_long(28) N:no_room"
+}
+
+test "a long feature gets no filler, even if there's enough for all of it" {
+  pins = [3, 5, 7, 9].map(page => single("{page}").pinned_to(page))
+  expect drawn(12, pins + [spread("S"), long("L", 3)] + singles_of("abcd"))
+    == "+b3c5d7+9SSa L:too_long(2)"
+}
+
+test "a pinned long feature has its pages in a row, or waits and leaves them to others" {
+  feature = long("L", 4).pinned_to(3)
+  expect drawn(8, singles_of("abc") + [feature]) == "abLLLLc."
+  expect drawn(4, singles_of("abc") + [feature.in_color()]) == "abc. L:pin_past_end"
+  expect drawn(8, [feature.in_color()], color_sides_with: [3]) == "........ L:pin_not_in_color"
+  expect drawn(8, [feature.in_color()], color_sides_with: [3, 4]) == "..LLLL.."
+  expect drawn(512, [long("L", 32).pinned_to(512)]).ends_with(". L:pin_past_end")
 }

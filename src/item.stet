@@ -7,8 +7,9 @@ pub Kind is Json
 
 pub type Title = Text where 1 <= it.char_count() <= 200
 
-// An item of two pages is a spread.
-pub type Length = Int where 1 <= it <= 2
+// An item of two pages is a spread, and one of more is a long feature.
+pub type Length = Int where 1 <= it <= 32
+pub type AdvertisementLength = Int where 1 <= it <= 2
 
 // The parts of an item that its desk can change. `pin` is the page that it has to start on.
 pub data Details { title: Title, pages: Length = 1, color: Bool = false, pin: Page? = none }
@@ -18,16 +19,15 @@ pub data Details { title: Title, pages: Length = 1, color: Bool = false, pin: Pa
 pub Details is Json
 
 pub data Item { id: Text, kind: Kind, details: Details }
+  where kind is :feature or details.pages <= 2
 
 spec fn Details.is_pinned_to(self, page: Int) -> Bool {
-  @pin is some(pin) and (page == pin or (@pages == 2 and page == pin + 1))
+  @pin is some(pin) and pin <= page < pin + @pages
 }
 
 // Returns whether both are pinned, and want the same page.
 pub fn Details.clashes_with(self, other: Details) -> Bool {
-  claim result
-    == (@pin is some(pin)
-      and (other.is_pinned_to(pin) or (@pages == 2 and other.is_pinned_to(pin + 1))))
+  claim result == (@pin is some(pin) and any page in pin..pin + @pages { other.is_pinned_to(page) })
 
   @pin is some(mine)
     and other.pin is some(theirs)

@@ -155,7 +155,7 @@ test "an editor inserts, moves, lengthens and removes features" {
     expect ed.delete("/items/{single}").status() == 404
     expect move(ed, spread, before: single).text_at("error") == "no_such_anchor"
     expect ed.post("/items/{spread}/move", `{}`).status() == 400
-    for body in [`{"pages":3}`, `{"pages":0}`, `{"title":""}`, `{"kind":"advertisement"}`] {
+    for body in [`{"pages":33}`, `{"pages":0}`, `{"title":""}`, `{"kind":"advertisement"}`] {
       expect ed.patch("/items/{spread}", body).status() == 400
     }
   })
@@ -252,6 +252,36 @@ test "an item that would wait is shown on a filler page, until there's room in i
 
     shorter = ed.delete("/items/{ids[3]}")
     expect drawn(shorter) == "ab+SSdef" and shorter.text_at("items.5.status") == "in_order"
+  })
+}
+
+fn of_length(kind: Str, pages: Int) -> Text {
+  json.object().put("kind", kind).put("title", "L").put("pages", pages).finish()
+}
+
+test "a feature has up to 32 pages, and an advertisement up to 2" {
+  with_server(() => {
+    (ed, sal) = (hire("ed", "editorial"), hire("sal", "sales"))
+    feature = add(ed, of_length("feature", 32))
+    expect ed.post("/items", of_length("feature", 33)).status() == 400
+
+    advertisement = add(sal, of_length("advertisement", 2))
+    before = ed.get("/booklet")
+    for refusal in [
+      sal.post("/items", of_length("advertisement", 3)),
+      sal.patch("/items/{advertisement}", `{"pages":3}`),
+    ] {
+      expect refusal.status() == 400 and refusal.text_at("message") == "pages: must be 1 to 2"
+    }
+
+    expect ed.get("/booklet").body == before.body
+    expect before.json_at("waiting.0")
+      == json.object()
+        .put("id", feature)
+        .put("title", "L")
+        .put("reason", "too_long")
+        .put("short_by", 28)
+        .finish()
   })
 }
 

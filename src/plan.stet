@@ -27,7 +27,8 @@ pub type ContentKind = item | filler | empty
 pub data PlannedSheet { sheet: Int, outside: PlannedSide, inside: PlannedSide }
 pub data PlannedSide { left: Page, right: Page, color: Bool }
 
-pub data WaitingItem { id: Text, title: Text, reason: Reason }
+// Only an item that's too long has `short_by`, and it's left out of the others' JSON.
+pub data WaitingItem { id: Text, title: Text, reason: Reason, short_by: Length? }
 
 pub data PlannedItem {
   id: Text,
@@ -50,11 +51,11 @@ pub PlannedItem is Json { writes_null = true }
 spec fn is_well_placed(pages: [PlannedPage], at: Int, shown: Item) -> Bool {
   number = at + 1
   facing = if number % 2 == 0 { number + 1 } else { number - 1 }
-  start = if shown.details.pages == 2 { min(number, facing) } else { number }
   pages.get(at) is some(page)
+    and page.part is some(part)
     and (page.color or not shown.details.color)
-    and (shown.details.pin is none or shown.details.pin == start)
-    and (shown.details.pages == 1
+    and (shown.details.pin is none or shown.details.pin == number - part + 1)
+    and (shown.details.pages != 2
       or (pages.get(facing - 1) is some(other) and other.id == shown.id))
 }
 
@@ -72,7 +73,7 @@ spec fn PlannedItem.is_on(self, page: Int) -> Bool { @on_pages.has(page) }
 // Whether the reading order has all the pages that the item would need from `start` on, facing each
 // other if it's a spread, and in color if it's in color.
 spec fn PlannedItem.suits(self, pages: [PlannedPage], start: Int) -> Bool {
-  (@pages == 1 or start % 2 == 0) and every page in start..start + @pages {
+  (@pages != 2 or start % 2 == 0) and every page in start..start + @pages {
     pages.get(page - 1) is some(found) and (found.color or not @color)
   }
 }
@@ -110,7 +111,7 @@ spec fn Plan.reports(self, at: Int, spot: Spot) -> Bool {
     :moved_for_color => shown.status is :moved_for_color
     :moved_for_room => shown.status is :moved_for_room
     :waiting(reason) => every listed in @waiting {
-      if listed.id == shown.id { listed.reason == reason }
+      if listed.id == shown.id { listed.reason == reason and listed.short_by == spot.short_by }
     }
   }
 }
@@ -191,7 +192,9 @@ pub fn Plan.of(booklet: Booklet) -> Plan {
   }
 
   claim every each in result.items {
-    if each.page is some(start) { each.suits(result.reading_order, start) }
+    if each.page is some(start) and (each.pages <= 2 or each.pin is not none) {
+      each.suits(result.reading_order, start)
+    }
   }
 
   // It's printed whole or not at all, and its parts come in reading order.
@@ -356,14 +359,21 @@ fn waiting_list(items: [PlannedItem], spots: [Spot]) -> List<WaitingItem> {
 
   claim every listed in result {
     any at, each in items {
-      spots[at].outcome == :waiting(listed.reason) and listed.id == each.id
+      spots[at].outcome == :waiting(listed.reason)
+        and spots[at].short_by == listed.short_by
+        and listed.id == each.id
     }
   }
 
   var waiting = List<WaitingItem>()
   for at, each in items {
     if spots[at].outcome is :waiting(reason) {
-      waiting.push(WaitingItem { id: each.id, title: each.title, reason })
+      waiting.push(WaitingItem {
+        id: each.id,
+        title: each.title,
+        reason,
+        short_by: spots[at].short_by,
+      })
     }
   }
 

@@ -5,10 +5,12 @@ import ./item { Details }
 import ./paper { Side }
 
 type SmallPage = Int where 1 <= it <= 18
+type FewPages = Int where 3 <= it <= 7
 type FewSheets = Int where 1 <= it <= 4
 
-data Wish { kind: Kind, is_spread: Bool, color: Bool, pin: Page? }
-data SmallWish { kind: Kind, is_spread: Bool, color: Bool, pin: SmallPage? }
+data Wish { kind: Kind, pages: Length, color: Bool, pin: Page? }
+type SmallLength = single | spread | long(FewPages)
+data SmallWish { kind: Kind, length: SmallLength, color: Bool, pin: SmallPage? }
 
 // Stacks the sheets, folds them, and returns the side that each page is on, in reading order.
 fn folded(sheet_count: Int) -> List<(Int, Side)> {
@@ -27,54 +29,72 @@ fn folded(sheet_count: Int) -> List<(Int, Side)> {
 // empty ones in front of it are filler.
 data Model { is_color: List<Bool>, pages: List<Text>, next: Int = 1 }
 
-fn Model.is_free(self, details: Details, start: Int) -> Bool {
-  if details.pages == 2 and start % 2 == 1 { return false }
-  for page in start..start + details.pages {
-    if page > @pages.size or @pages[page - 1] != "empty" { return false }
+fn Model.is_empty(self, page: Int) -> Bool { page <= @pages.size and @pages[page - 1] == "empty" }
+
+fn Model.can_open(self, details: Details, start: Int) -> Bool {
+  @is_empty(start) and (details.pages != 2 or (start % 2 == 0 and @is_empty(start + 1)))
+}
+
+// The next empty pages from `start` on. There are fewer than `count` if the booklet ends first.
+fn Model.pages_from(self, start: Int, count: Int) -> List<Int> {
+  var found = List<Int>()
+  for page in start..=@pages.size {
+    if found.size == count { break }
+    if @is_empty(page) { found.push(page) }
   }
 
-  true
+  found
 }
 
-fn Model.is_inked(self, details: Details, start: Int) -> Bool {
-  not details.color or not @is_color[start - 1..start - 1 + details.pages].has(false)
+fn Model.is_inked(self, details: Details, pages: [Int]) -> Bool {
+  not details.color or pages.all(page => @is_color[page - 1])
 }
 
-fn Model.put(edit self, placed: Item, start: Int) {
-  for page in start..start + placed.details.pages { @pages[page - 1] = placed.id }
+fn Model.put(edit self, placed: Item, pages: [Int]) {
+  for page in pages { @pages[page - 1] = placed.id }
 }
 
 // These two return what became of the item: its status, or the reason that it waits.
 fn Model.pin(edit self, pinned: Item, page: Int) -> Text {
-  if page + pinned.details.pages > @pages.size + 1 { return "pin_past_end" }
-  if not @is_inked(pinned.details, page) { return "pin_not_in_color" }
-  @put(pinned, page)
+  row = List.filled_by(pinned.details.pages, at => page + at)
+  if row.any(each => each > @pages.size) { return "pin_past_end" }
+  if not @is_inked(pinned.details, row) { return "pin_not_in_color" }
+  @put(pinned, row)
   "pinned"
 }
 
 fn Model.flow(edit self, movable: Item) -> Text {
   var starts = List<Int>()
   for page in @next..=@pages.size {
-    if @is_free(movable.details, page) { starts.push(page) }
+    if @can_open(movable.details, page) { starts.push(page) }
   }
 
   if starts.is_empty() {
     return if @pages[@next - 1..].has("empty") { "no_facing_pages" } else { "no_room" }
   }
 
-  start = starts.first_where(page => @is_inked(movable.details, page)) else return "no_color_pages"
-  @put(movable, start)
-  if start != starts[0] { return "moved_for_color" }
-  @next = start + movable.details.pages
-  "in_order"
+  length = movable.details.pages
+  left = @pages[starts[0] - 1..].count(page => page == "empty")
+  if left < length { return "too_long {length - left}" }
+
+  for start in starts {
+    pages = @pages_from(start, length)
+    if pages.size < length or not @is_inked(movable.details, pages) { continue }
+    @put(movable, pages)
+    if start != starts[0] { return "moved_for_color" }
+    @next = pages[length - 1] + 1
+    return "in_order"
+  }
+
+  "no_color_pages"
 }
 
 // Gives a waiting item a page of filler, and returns whether there was one for it.
 fn Model.squeeze_in(edit self, waiting: Item) -> Bool {
-  if waiting.details.pages == 2 or waiting.details.pin is not none { return false }
+  if waiting.details.pages > 1 or waiting.details.pin is not none { return false }
   for page in 2..@next {
-    if @is_free(waiting.details, page) and @is_inked(waiting.details, page) {
-      @put(waiting, page)
+    if @is_empty(page) and @is_inked(waiting.details, [page]) {
+      @put(waiting, [page])
       return true
     }
   }
@@ -87,13 +107,17 @@ fn booklet_of(sheet_count: Int, colors: [(Int, Side)], wishes: [Wish]) -> Bookle
   booklet.paper.resize(4 * sheet_count)
   for (sheet, side) in colors { booklet.paper.set_color(SheetSide { sheet, side }, true) }
   for at, wish in wishes {
-    pin: Page? = wish.pin.map(page => if wish.is_spread { page.round_up(2) } else { page })
-    pages = if wish.is_spread { 2 } else { 1 }
-    details = Details { title: "Title {at}", pages, color: wish.color, pin }
-    booklet.add(Item { id: "{at}", kind: wish.kind, details }, none) catch :page_pinned {}
+    pin: Page? = wish.pin.map(page => if wish.pages == 2 { page.round_up(2) } else { page })
+    kind: Kind = if wish.pages > 2 { :feature } else { wish.kind }
+    details = Details { title: "Title {at}", pages: wish.pages, color: wish.color, pin }
+    booklet.add(Item { id: "{at}", kind, details }, none) catch :page_pinned {}
   }
 
   booklet
+}
+
+fn explained(listed: WaitingItem) -> Text {
+  if listed.short_by is some(count) { "{listed.reason.name} {count}" } else { listed.reason.name }
 }
 
 // `inks` says if each sheet's outside and inside are in color, starting with the cover.
@@ -156,7 +180,7 @@ fn expect_plan_to_match_model(sheet_count: Int, inks: [Bool], wishes: [Wish]) {
   }
 
   left_out = booklet.items.filter(each => not model.pages.has(each.id))
-  expect plan.waiting.map(each => "{each.id} {each.title} {each.reason.name}")
+  expect plan.waiting.map(each => "{each.id} {each.title} {explained(each)}")
     == left_out.map(each => "{each.id} Title {each.id} {outcomes[each.id]}")
 }
 
@@ -168,7 +192,11 @@ test "the plan matches a plain model" (
 ) {
   expect_plan_to_match_model(sheet_count, inks, wishes.map(wish => Wish {
     kind: wish.kind,
-    is_spread: wish.is_spread,
+    pages: match wish.length {
+      :single => 1
+      :spread => 2
+      :long(pages) => pages
+    },
     color: wish.color,
     pin: wish.pin,
   }))
@@ -182,8 +210,24 @@ test "the plan matches the model at every page count" {
   inks = List.filled_by(2 * sheet_count, _ => rng.below(3) == 0)
   wishes = List.filled_by(page_count / 2 + rng.below(page_count / 2), _ => Wish {
     kind: Kind.all[rng.below(2)],
-    is_spread: rng.below(3) == 0,
+    pages: if rng.below(3) == 0 { 2 } else { 1 },
     color: rng.below(4) == 0,
+    pin: if rng.below(5) == 0 { 1 + rng.below(min(page_count + 4, 512)) } else { none },
+  })
+
+  expect_plan_to_match_model(sheet_count, inks, wishes)
+}
+
+// Most sides are in color, or few long features in color would get any pages.
+test "the plan matches the model with long features, at every page count" {
+  sheet_count = each(1..=128)
+  page_count = 4 * sheet_count
+  var rng = random.new(sheet_count)
+  inks = List.filled_by(2 * sheet_count, _ => rng.below(8) != 0)
+  wishes = List.filled_by(4 + page_count / 8 + rng.below(page_count / 4), _ => Wish {
+    kind: Kind.all[rng.below(2)],
+    pages: 1 + rng.below([1, 2, 6, 32][rng.below(4)]),
+    color: rng.below(3) == 0,
     pin: if rng.below(5) == 0 { 1 + rng.below(min(page_count + 4, 512)) } else { none },
   })
 

@@ -78,6 +78,7 @@ data NewId is Json { id: Text }
 data Added is Json { id: Text, plan: Plan }
 
 fn add_item(caller: SignedIn<Text>, request: Request, new: NewItem) -> Response {
+  actions.check_length(new.kind, new.details.value)
   receipt = database.write(request, caller, (state, tx) => {
     id = tx.new_id()
     added = Item { id, kind: new.kind, details: new.details.value }
