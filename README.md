@@ -29,7 +29,7 @@ It listens on 127.0.0.1:8080 and saves in data/. HOST, PORT and DATA change thos
 Page 1 is now filler, the walk is on pages 2 and 3, and the tea is on the back cover. To add a long
 feature, which gets pages 4 to 7:
 
-    call $ED POST /items '{"kind": "feature", "title": "The old mill", "pages": 4}'
+    call $ED POST /items '{"kind": "feature", "title": "Old mill", "pages": 4, "opens_facing": true}'
 
 ## Routes
 
@@ -41,15 +41,16 @@ feature, which gets pages 4 to 7:
 | `GET /booklet` | | either desk | Returns the plan |
 | `PATCH /booklet` | `page_count`: 4, 8, … 512 | editors | Adds or removes sheets in the middle |
 | `PUT /sheets/:sheet/:side` | `color` | editors | Says if a sheet's `outside` or `inside` is in color. Sheet 1 is the cover |
-| `POST /items` | `kind`, `title`, and optionally `pages`, `color`, `pin`, `before` | its desk | Adds an item, and returns its `id` and the `plan` |
-| `PATCH /items/:id` | any of `title`, `pages`, `color`, `pin` | its desk | Changes only those fields. `"pin": null` unpins |
+| `POST /items` | `kind`, `title`, and optionally `pages`, `color`, `pin`, `opens_facing`, `before` | its desk | Adds an item, and returns its `id` and the `plan` |
+| `PATCH /items/:id` | any of `title`, `pages`, `color`, `pin`, `opens_facing` | its desk | Changes only those fields. `"pin": null` unpins |
 | `POST /items/:id/move` | `before` | its desk, or editors | Moves it in the running order |
 | `DELETE /items/:id` | | its desk | Removes it |
 
 A `feature` belongs to the editors, and an `advertisement` to sales. `pages` is 1, 2 for a spread,
 or 3 to 32 for a long feature, which an advertisement can't be. `pin` is the page that the item
 starts on, and it holds all its pages in a row from there. `before` is the id of the item that it
-goes in front of, or null for the end.
+goes in front of, or null for the end. `opens_facing` is false unless it's given, and makes a long
+feature's first two pages face each other.
 
 Each change applies to the booklet as it is by then, so colleagues' changes merge, and the reply is
 the new plan. A pin on a page that another item is pinned to gets 409 `page_pinned`, and a `before`
@@ -75,7 +76,8 @@ flow around it.
 
 A long feature opens on the next empty page, and the rest of it takes the next empty ones, stepping
 over any that other items have. If it's in color and those aren't, it moves on to the first opening
-from which they all are. If too few are left, it waits whole, and holds up nothing behind it.
+from which they all are. If too few are left, it waits whole, and holds up nothing behind it. If it
+opens facing, it opens on the next empty facing pair, and makes filler as a spread does.
 
 Then the filler is given out. In running order, each item that would wait, and has one page and no
 pin, takes the lowest filler page that's left, or the lowest in color if it's a color item. Its

@@ -51,16 +51,16 @@ spec fn can_print(sheets: Paper, details: Details, page: Int) -> Bool {
   1 <= page <= sheets.page_count() and (not details.color or sheets.is_color_page(page))
 }
 
-// Whether the item may have the pages in a row from this one. A spread has to start on the left.
+// Whether the item may have the pages in a row from this one. A facing pair starts on the left.
 spec fn is_printable(sheets: Paper, details: Details, start: Int) -> Bool {
-  (details.pages != 2 or start % 2 == 0)
+  (not details.needs_facing_pair() or start % 2 == 0)
     and every page in start..start + details.pages { can_print(sheets, details, page) }
 }
 
 // Whether the item could open on the page at this index, and go on to the next one in the list.
 spec fn is_opening(run: [Page], details: Details, at: Int) -> Bool {
   0 <= at < run.size
-    and (details.pages != 2
+    and (not details.needs_facing_pair()
       or (run[at] % 2 == 0 and at + 1 < run.size and run[at + 1] == run[at] + 1))
 }
 
@@ -187,10 +187,10 @@ spec fn has_no_row_with_filler(
   }
 }
 
-// Whether this item is a spread, and is the first one that's in order after the page.
-pub spec fn is_next_spread(booklet: Booklet, spots: [Spot], at: Int, page: Int) -> Bool {
+// Whether this item opens on a facing pair, and is the first one that's in order after the page.
+pub spec fn is_next_pair(booklet: Booklet, spots: [Spot], at: Int, page: Int) -> Bool {
   booklet.items.get(at) is some(each)
-    and each.details.pages == 2
+    and each.details.needs_facing_pair()
     and spots.get(at) is some(spot)
     and spot.outcome is :in_order
     and spot.pages.first() is some(start)
@@ -202,11 +202,11 @@ pub spec fn is_next_spread(booklet: Booklet, spots: [Spot], at: Int, page: Int) 
     }
 }
 
-// Whether a spread had to pass over this page, because it faces an item or is on the cover.
+// Whether a facing pair had to pass over this page, because it faces an item or is on the cover.
 spec fn is_needed_as_filler(booklet: Booklet, spots: [Spot], pages: [Content], page: Int) -> Bool {
   facing = if page % 2 == 0 { page + 1 } else { page - 1 }
   pages.get(facing - 1) is none | some(:item(_))
-    and any at in 0..spots.size { is_next_spread(booklet, spots, at, page) }
+    and any at in 0..spots.size { is_next_pair(booklet, spots, at, page) }
 }
 
 // Whether the item may be given this page, if it would wait otherwise.
@@ -525,7 +525,7 @@ fn first_in(start: Int, end: Int, suits: fn(Int) -> Bool) -> Int? {
 
 // Page 1 is on the right, so pages face each other only if the first is even.
 fn can_open(empty: [Page], details: Details, at: Int) -> Bool {
-  if details.pages != 2 { return true }
+  if details.pages == 1 or (details.pages > 2 and not details.opens_facing) { return true }
   empty[at] % 2 == 0 and at + 1 < empty.size and empty[at + 1] == empty[at] + 1
 }
 

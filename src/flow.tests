@@ -184,3 +184,27 @@ test "a pinned long feature has its pages in a row, or waits and leaves them to 
   expect drawn(8, [feature.in_color()], color_sides_with: [3, 4]) == "..LLLL.."
   expect drawn(512, [long("L", 32).pinned_to(512)]).ends_with(". L:pin_past_end")
 }
+
+fn Details.facing(self) -> Details { Details { ..self, opens_facing: true } }
+
+test "a long feature that opens facing makes filler, which is given out, unless it waits" {
+  front = singles_of("ab") + [single("P").pinned_to(7)]
+  expect drawn(12, front[..] + [long("L", 8).facing(), single("c")]) == "abcLLLPLLLLL"
+  expect drawn(12, front[..] + [long("L", 10).facing(), single("c")])
+    == "abc...P..... L:too_long(2)"
+}
+
+test "a long feature that opens facing waits if no facing pair is empty" {
+  pins = [3, 5, 7].map(page => single("{page}").pinned_to(page))
+  expect drawn(8, pins[..] + [long("L", 5).facing()]) == "..3.5.7. L:no_facing_pages"
+  expect drawn(8, pins[..] + [long("L", 5), long("M", 3).facing()]) == "LL3L5L7L M:no_room"
+}
+
+test "a long feature that's moved for color still opens facing, and leaves no filler" {
+  items = [long("C", 3).in_color().facing(), single("a")]
+  expect drawn(12, items, color_sides_with: [5, 6]) == "a....CCC...."
+}
+
+test "opening facing means nothing for a one-page item" {
+  expect drawn(4, [single("a").facing(), single("b").facing().pinned_to(3)]) == "a.b."
+}

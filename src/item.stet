@@ -12,14 +12,27 @@ pub type Length = Int where 1 <= it <= 32
 pub type AdvertisementLength = Int where 1 <= it <= 2
 
 // The parts of an item that its desk can change. `pin` is the page that it has to start on.
-pub data Details { title: Title, pages: Length = 1, color: Bool = false, pin: Page? = none }
+pub data Details {
+  title: Title,
+  pages: Length = 1,
+  color: Bool = false,
+  pin: Page? = none,
+  opens_facing: Bool = false,  // kept on any item, but it matters only for a long feature
+}
   where not (pages == 2 and pin is some(page) and page % 2 == 1),
-    "must pin a spread to an even page, which is on the left"
+    "must pin a spread to an even page, which is on the left",
+    not (pages > 2 and opens_facing and pin is some(page) and page % 2 == 1),
+    "must pin a feature that opens facing to an even page, which is on the left"
 
 pub Details is Json
 
 pub data Item { id: Text, kind: Kind, details: Details }
   where kind is :feature or details.pages <= 2
+
+// Whether its first two pages have to face each other.
+pub spec fn Details.needs_facing_pair(self) -> Bool {
+  @pages == 2 or (@pages >= 3 and @opens_facing)
+}
 
 spec fn Details.is_pinned_to(self, page: Int) -> Bool {
   @pin is some(pin) and pin <= page < pin + @pages

@@ -285,16 +285,85 @@ test "a feature has up to 32 pages, and an advertisement up to 2" {
   })
 }
 
+// Returns these fields of an item in the plan, as JSON with spaces between them.
+fn fields(plan: Reply, at: Int, names: [Str]) -> Text {
+  names.map(name => plan.json_at("items.{at}.{name}")).join(" ")
+}
+
+test "a long feature stays together as it grows, and after a restart" {
+  with_server(() => {
+    (ed, sal) = (hire("ed", "editorial"), hire("sal", "sales"))
+    _ = ed.patch("/booklet", `{"page_count":12}`)
+    _ = add(sal, `{"kind":"advertisement","title":"P","pin":7}`)
+    _ = add(ed, `{"kind":"feature","title":"a"}`)
+    _ = add(ed, `{"kind":"feature","title":"b"}`)
+    path = "/items/{add(ed, of_length("feature", 5))}"
+    _ = add(ed, `{"kind":"feature","title":"c"}`)
+
+    first = ed.get("/booklet")
+    expect drawn(first) == "abLLLLPLc..."
+    expect fields(first, 3, ["status", "page", "on_pages"]) == `"in_order" 3 [3,4,5,6,8]`
+    expect List.filled_by(12, at => first.json_at("reading_order.{at}.part")).join(" ")
+      == "1 1 1 2 3 4 1 5 1 null null null"
+
+    facing = ed.patch(path, `{"opens_facing":true}`)
+    expect drawn(facing) == "ab+LLLPLLc.."
+    power_loss()
+    start([])
+    expect ed.get("/booklet").body == facing.body
+
+    full = ed.patch(path, `{"pages":8}`)
+    expect drawn(full) == "abcLLLPLLLLL" and full.text_at("items.4.status") == "moved_for_room"
+
+    over = ed.patch(path, `{"pages":10}`)
+    expect drawn(over) == "abc...P..... L:too_long" and over.int_at("waiting.0.short_by") == 2
+    expect fields(over, 3, ["page", "on_pages"]) == "null []"
+    expect over.text_at("items.4.status") == "in_order"
+    expect drawn(ed.patch("/booklet", `{"page_count":16}`)) == "ab+LLLPLLLLLLLc."
+  })
+}
+
+test "a pinned long feature keeps other pins out, and opens facing only from an even page" {
+  with_server(() => {
+    (ed, sal) = (hire("ed", "editorial"), hire("sal", "sales"))
+    _ = ed.patch("/booklet", `{"page_count":12}`)
+    path = "/items/{add(ed, `{"kind":"feature","title":"L","pages":4,"pin":5}`)}"
+    expect fields(ed.get("/booklet"), 0, ["status", "on_pages"]) == `"pinned" [5,6,7,8]`
+
+    overlap = sal.post("/items", `{"kind":"advertisement","title":"P","pin":8}`)
+    expect overlap.status() == 409 and overlap.text_at("error") == "page_pinned"
+    _ = add(sal, `{"kind":"advertisement","title":"P","pin":9,"opens_facing":true}`)
+
+    before = ed.get("/booklet")
+    grown = ed.patch(path, `{"pages":5}`)
+    expect grown.status() == 409 and grown.text_at("error") == "page_pinned"
+    for body in [`{"pages":2}`, `{"opens_facing":true}`] {
+      expect ed.patch(path, body).status() == 400
+    }
+
+    odd = `{"kind":"feature","title":"M","pages":3,"pin":1,"opens_facing":true}`
+    expect ed.post("/items", odd).status() == 400
+    expect ed.get("/booklet").body == before.body
+
+    expect drawn(ed.patch(path, `{"color":true}`)) == "........P... L:pin_not_in_color"
+    expect drawn(ed.patch("/booklet", `{"page_count":4}`)) == ".... L:pin_past_end P:pin_past_end"
+  })
+}
+
 test "a PATCH changes the fields that it has, and no others" {
   with_server(() => {
     sal = hire("sal", "sales")
-    names = ["title", "pages", "color", "pin"]
-    (old_values, new_values) = ([`"a"`, "2", "true", "2"], [`"b"`, "1", "false", "null"])
+    names = ["title", "pages", "color", "pin", "opens_facing"]
+    (old_values, new_values) =
+      ([`"a"`, "2", "true", "2", "true"], [`"b"`, "1", "false", "null", "false"])
 
     // Each bit says if one field is sent.
-    for bits in 0..16 {
-      id = add(sal, `{"kind":"advertisement","title":"a","pages":2,"color":true,"pin":2}`)
-      sent = [0, 1, 2, 3].filter(at => ((bits >> at) & 1) == 1)
+    for bits in 0..32 {
+      id = add(
+        sal,
+        `{"kind":"advertisement","title":"a","pages":2,"color":true,"pin":2,"opens_facing":true}`,
+      )
+      sent = [0, 1, 2, 3, 4].filter(at => ((bits >> at) & 1) == 1)
       fields = sent.map(at => "\"{names[at]}\":{new_values[at]}").join(",")
       plan = sal.patch("/items/{id}", "\{{fields}}")
       for at, name in names {
@@ -324,9 +393,11 @@ test "the plan's JSON is as README.md describes it" {
       "outside":\{"left":4,"right":1,"color":false},"inside":\{"left":2,"right":3,"color":true}}],
       "waiting":[\{"id":"{advertisement}","title":"a","reason":"pin_past_end"}],
       "items":[\{"id":"{feature}","kind":"feature","title":"F",
-      "pages":2,"color":true,"pin":null,"status":"in_order","page":2,"on_pages":[2,3]},
+      "pages":2,"color":true,"pin":null,"opens_facing":false,
+      "status":"in_order","page":2,"on_pages":[2,3]},
       \{"id":"{advertisement}","kind":"advertisement","title":"a",
-      "pages":1,"color":false,"pin":5,"status":"waiting","page":null,"on_pages":[]}]}
+      "pages":1,"color":false,"pin":5,"opens_facing":false,
+      "status":"waiting","page":null,"on_pages":[]}]}
       """
     expect sal.get("/booklet").body == expected.lines().join("")
   })
@@ -380,6 +451,25 @@ test "when two people pin the same page at the same time, only one gets it" {
       simulate(only: [], () => tasks.map_index(2, at => sellers[at].post("/items", body).status()))
     expect statuses.has(201) and statuses.has(409)
     expect drawn(sellers[0].get("/booklet")) == "...a"
+  })
+}
+
+test "when a feature grows onto a page just as it's pinned, only one of them gets it" {
+  with_server(() => {
+    (ed, sal) = (hire("ed", "editorial"), hire("sal", "sales"))
+    id = add(ed, `{"kind":"feature","title":"L","pages":3,"pin":1}`)
+    calls = [
+      (ed, "PATCH", "/items/{id}", `{"pages":4}`),
+      (sal, "POST", "/items", `{"kind":"advertisement","title":"P","pin":4}`),
+    ]
+
+    statuses = simulate(only: [], () => tasks.map_index(2, at => {
+      (client, method, path, body) = calls[at]
+      client.call(method, path, body).status()
+    }))
+
+    pages = drawn(ed.get("/booklet"))
+    expect (statuses[0], statuses[1], pages[..]) is (200, 409, "LLLL") | (409, 201, "LLLP")
   })
 }
 

@@ -37,6 +37,7 @@ pub data PlannedItem {
   pages: Length,
   color: Bool,
   pin: Page?,
+  opens_facing: Bool,
   status: Status,
   page: Page?,
   on_pages: List<Page>,
@@ -55,7 +56,8 @@ spec fn is_well_placed(pages: [PlannedPage], at: Int, shown: Item) -> Bool {
     and page.part is some(part)
     and (page.color or not shown.details.color)
     and (shown.details.pin is none or shown.details.pin == number - part + 1)
-    and (shown.details.pages != 2
+    and (not shown.details.needs_facing_pair()
+      or part > 2
       or (pages.get(facing - 1) is some(other) and other.id == shown.id))
 }
 
@@ -66,14 +68,19 @@ spec fn PlannedItem.describes(self, asked: Item) -> Bool {
     and @pages == asked.details.pages
     and @color == asked.details.color
     and @pin == asked.details.pin
+    and @opens_facing == asked.details.opens_facing
+}
+
+spec fn PlannedItem.needs_facing_pair(self) -> Bool {
+  @pages == 2 or (@pages >= 3 and @opens_facing)
 }
 
 spec fn PlannedItem.is_on(self, page: Int) -> Bool { @on_pages.has(page) }
 
-// Whether the reading order has all the pages that the item would need from `start` on, facing each
-// other if it's a spread, and in color if it's in color.
+// Whether the reading order has all the pages that the item would need in a row from `start`,
+// opening on a facing pair if it has to, and in color if it's in color.
 spec fn PlannedItem.suits(self, pages: [PlannedPage], start: Int) -> Bool {
-  (@pages != 2 or start % 2 == 0) and every page in start..start + @pages {
+  (not @needs_facing_pair() or start % 2 == 0) and every page in start..start + @pages {
     pages.get(page - 1) is some(found) and (found.color or not @color)
   }
 }
@@ -89,10 +96,10 @@ spec fn Plan.is_left_after(self, position: Int, page: Int) -> Bool {
     or any at, each in @items { at > position and each.pin is none and each.is_on(page) }
 }
 
-// Whether this item is a spread, and is the first one that's in order after the page.
-spec fn Plan.is_next_spread(self, at: Int, page: Int) -> Bool {
+// Whether this item opens on a facing pair, and is the first one that's in order after the page.
+spec fn Plan.is_next_pair(self, at: Int, page: Int) -> Bool {
   @items.get(at) is some(each)
-    and each.pages == 2
+    and each.needs_facing_pair()
     and each.status is :in_order
     and each.page is some(start)
     and page < start
@@ -257,13 +264,13 @@ pub fn Plan.of(booklet: Booklet) -> Plan {
     }
   }
 
-  // Filler is only where a spread needs it: the next item in order is a spread, and that couldn't
+  // Filler is only where a facing pair needs it: the next item in order opens on one, and couldn't
   // use this page, since it's the front cover or faces another item.
   claim every index, page in result.reading_order {
     if page.content is :filler {
       facing = if index % 2 == 1 { index + 1 } else { index - 1 }
       (index == 0 or (result.reading_order.get(facing) is some(other) and other.content is :item))
-        and any at in 0..result.items.size { result.is_next_spread(at, index + 1) }
+        and any at in 0..result.items.size { result.is_next_pair(at, index + 1) }
     }
   }
 
@@ -321,10 +328,10 @@ pub fn Plan.of(booklet: Booklet) -> Plan {
     if plan.items[at].page is some(start) { plan.reading_order[start - 1].id == each.id }
   }
 
-  // The spread that needs a page of filler is the same one as in the layout.
+  // The item that needs a page of filler is the same one as in the layout.
   prove every page in 1..plan.page_count + 1 {
     every at in 0..plan.items.size {
-      if flow.is_next_spread(booklet, layout.spots, at, page) { plan.is_next_spread(at, page) }
+      if flow.is_next_pair(booklet, layout.spots, at, page) { plan.is_next_pair(at, page) }
     }
   }
 
@@ -388,6 +395,7 @@ fn planned_item(shown: Item, spot: Spot) -> PlannedItem {
     pages: shown.details.pages,
     color: shown.details.color,
     pin: shown.details.pin,
+    opens_facing: shown.details.opens_facing,
     status: match spot.outcome {
       :pinned => :pinned
       :in_order => :in_order

@@ -8,9 +8,9 @@ type SmallPage = Int where 1 <= it <= 18
 type FewPages = Int where 3 <= it <= 7
 type FewSheets = Int where 1 <= it <= 4
 
-data Wish { kind: Kind, pages: Length, color: Bool, pin: Page? }
+data Wish { kind: Kind, pages: Length, color: Bool, pin: Page?, opens_facing: Bool = false }
 type SmallLength = single | spread | long(FewPages)
-data SmallWish { kind: Kind, length: SmallLength, color: Bool, pin: SmallPage? }
+data SmallWish { kind: Kind, length: SmallLength, color: Bool, pin: SmallPage?, opens_facing: Bool }
 
 // Stacks the sheets, folds them, and returns the side that each page is on, in reading order.
 fn folded(sheet_count: Int) -> List<(Int, Side)> {
@@ -31,8 +31,17 @@ data Model { is_color: List<Bool>, pages: List<Text>, next: Int = 1 }
 
 fn Model.is_empty(self, page: Int) -> Bool { page <= @pages.size and @pages[page - 1] == "empty" }
 
+fn starts_on_left(pages: Int, opens_facing: Bool) -> Bool {
+  match pages {
+    1 => false
+    2 => true
+    else => opens_facing
+  }
+}
+
 fn Model.can_open(self, details: Details, start: Int) -> Bool {
-  @is_empty(start) and (details.pages != 2 or (start % 2 == 0 and @is_empty(start + 1)))
+  if not starts_on_left(details.pages, details.opens_facing) { return @is_empty(start) }
+  start % 2 == 0 and @is_empty(start) and @is_empty(start + 1)
 }
 
 // The next empty pages from `start` on. There are fewer than `count` if the booklet ends first.
@@ -107,9 +116,11 @@ fn booklet_of(sheet_count: Int, colors: [(Int, Side)], wishes: [Wish]) -> Bookle
   booklet.paper.resize(4 * sheet_count)
   for (sheet, side) in colors { booklet.paper.set_color(SheetSide { sheet, side }, true) }
   for at, wish in wishes {
-    pin: Page? = wish.pin.map(page => if wish.pages == 2 { page.round_up(2) } else { page })
-    kind: Kind = if wish.pages > 2 { :feature } else { wish.kind }
-    details = Details { title: "Title {at}", pages: wish.pages, color: wish.color, pin }
+    Wish { pages, color, opens_facing, .. } = wish
+    is_left = starts_on_left(pages, opens_facing)
+    pin: Page? = wish.pin.map(page => if is_left { page.round_up(2) } else { page })
+    kind: Kind = if pages > 2 { :feature } else { wish.kind }
+    details = Details { title: "Title {at}", pages, color, pin, opens_facing }
     booklet.add(Item { id: "{at}", kind, details }, none) catch :page_pinned {}
   }
 
@@ -173,6 +184,7 @@ fn expect_plan_to_match_model(sheet_count: Int, inks: [Bool], wishes: [Wish]) {
     Item { kind, details, .. } = booklet.items[at]
     expect each.kind == kind and each.title == details.title and each.pages == details.pages
     expect each.color == details.color and each.pin == details.pin
+    expect each.opens_facing == details.opens_facing
     expect each.page == model.pages.find(each.id).map(index => index + 1)
     expect each.on_pages
       == plan.reading_order.filter(page => page.id == each.id).map(page => page.page)
@@ -199,6 +211,7 @@ test "the plan matches a plain model" (
     },
     color: wish.color,
     pin: wish.pin,
+    opens_facing: wish.opens_facing,
   }))
 }
 
@@ -228,6 +241,7 @@ test "the plan matches the model with long features, at every page count" {
     kind: Kind.all[rng.below(2)],
     pages: 1 + rng.below([1, 2, 6, 32][rng.below(4)]),
     color: rng.below(3) == 0,
+    opens_facing: rng.below(2) == 0,
     pin: if rng.below(5) == 0 { 1 + rng.below(min(page_count + 4, 512)) } else { none },
   })
 
