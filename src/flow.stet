@@ -92,9 +92,9 @@ spec fn honors(sheets: Paper, details: Details, spot: Spot) -> Bool {
     }
 }
 
-spec fn could_go_at(sheets: Paper, pages: [Content], details: Details, start: Int) -> Bool {
+spec fn could_go_at(sheets: Paper, empty: [Page], details: Details, start: Int) -> Bool {
   is_printable(sheets, details, start)
-    and every page in start..start + details.pages { pages.get(page - 1) is some(:empty) }
+    and every page in start..start + details.pages { empty.has(page) }
 }
 
 spec fn pin_covers(sheets: Paper, details: Details, page: Int) -> Bool {
@@ -358,7 +358,7 @@ pub fn take_turns(booklet: Booklet) -> Layout {
     }
   }
 
-  var pages = place_pins(booklet), spots = List<Spot>()
+  var pages = place_pins(booklet), empty = empty_pages(pages), spots = List<Spot>()
   for at, each in booklet.items {
     invariant spots.size == at and pages.size == booklet.paper.page_count()
 
@@ -384,7 +384,7 @@ pub fn take_turns(booklet: Booklet) -> Layout {
     }
 
     // So `find_spot`, which looks for empty pages, finds the first fit among the open ones.
-    invariant empty_pages(pages) == open_pages(booklet, spots)
+    invariant empty == empty_pages(pages) and empty == open_pages(booklet, spots)
 
     invariant every done in 0..at {
       details = booklet.items[done].details
@@ -400,11 +400,12 @@ pub fn take_turns(booklet: Booklet) -> Layout {
 
     spot = match each.details.pin {
       some(pin) => pinned_spot(booklet.paper, each.details, pin)
-      none => find_spot(booklet.paper, pages, each.details)
+      none => find_spot(booklet.paper, empty, each.details)
     }
 
     if each.details.pin is none { occupy(edit pages, spot.pages, at) }
     if spot.outcome is :in_order { add_filler(edit pages, before: spot.pages[0]) }
+    if not spot.pages.is_empty() { empty.retain(page => pages[page - 1] is :empty) }
     spots.push(spot)
   }
 
@@ -455,17 +456,18 @@ fn pinned_spot(sheets: Paper, details: Details, pin: Page) -> Spot {
 
 fn waits(reason: Reason) -> Spot { Spot { outcome: :waiting(reason) } }
 
-fn find_spot(sheets: Paper, pages: [Content], details: Details) -> Spot {
-  require pages.size == sheets.page_count() and details.pin is none
+// `empty` lists the empty pages in order, so the ones that an item takes are next to each other in
+// it.
+fn find_spot(sheets: Paper, empty: [Page], details: Details) -> Spot {
+  require details.pin is none
+  proved require is_ascending(empty) and every page in empty { page <= sheets.page_count() }
   claim honors(sheets, details, result)
-  claim is_first_fit(sheets, empty_pages(pages), details, result)
-  claim every page in result.pages { pages[page - 1] is :empty }
+  claim is_first_fit(sheets, empty, details, result)
+  claim every page in result.pages { empty.has(page) }
   claim if result.outcome is :waiting(_) {
-    every start in 1..pages.size + 1 { not could_go_at(sheets, pages, details, start) }
+    every start in 1..sheets.page_count() + 1 { not could_go_at(sheets, empty, details, start) }
   }
 
-  // An item's pages are always next to each other in this list.
-  empty = empty_pages(pages)
   if empty.is_empty() { return waits(:no_room) }
   turn =
     first_in(0, empty.size, at => can_open(empty, details, at)) else return waits(:no_facing_pages)
@@ -473,16 +475,37 @@ fn find_spot(sheets: Paper, pages: [Content], details: Details) -> Spot {
   short_by = turn + details.pages - empty.size
   if short_by > 0 { return Spot { outcome: :waiting(:too_long), short_by } }
 
-  opening = first_in(
-    turn,
-    empty.size - details.pages + 1,
-    at => can_open(empty, details, at) and has_ink(sheets, details, empty[at..at + details.pages]),
-  ) else return waits(:no_color_pages)
+  opening = if details.color {
+    find_color_opening(sheets, empty, details) else return waits(:no_color_pages)
+  } else {
+    turn
+  }
 
   Spot {
     outcome: if opening == turn { :in_order } else { :moved_for_color },
     pages: copy empty[opening..opening + details.pages],
   }
+}
+
+// No opening in front of a black-and-white page can get past it, so the search goes on from the
+// last such page that the item would have had.
+fn find_color_opening(sheets: Paper, empty: [Page], details: Details) -> Size? {
+  require details.color
+  proved require every page in empty { page <= sheets.page_count() }
+  claim if result is some(at) { fits_from(sheets, empty, details, at) }
+  claim every at in 0..(result else empty.size) { not fits_from(sheets, empty, details, at) }
+
+  var at = 0
+  while at + details.pages <= empty.size {
+    if can_open(empty, details, at) {
+      run = empty[at..at + details.pages]
+      at += run.find_last_where(page => not sheets.is_color_page(page)) else return at
+    }
+
+    at += 1
+  }
+
+  none
 }
 
 fn empty_pages(pages: [Content]) -> List<Page> {

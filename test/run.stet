@@ -2,43 +2,14 @@
 // the server to see that the booklet is on the disk. It's run in an empty folder, with the
 // program's path in PROGRAM, a free port in PORT and its address in URL.
 import exec
-import json { Json }
-import settings
+import json
 import web
+import ./built { Listed, Plan, Planned, log_in_as_editor, send, start }
 
 const page_count = 512
 const item_count = 1_000
-const login = `{"name":"boss","password":"a long password"}`
 
-data Session is Json { token: Text }
-data Listed is Json { id: Text }
-data Planned is Json { id: Text, status: Text, page: Int? }
-data Plan is Json { page_count: Int, items: List<Planned>, waiting: List<Listed> }
-
-// Starts the server, and waits until it says that it's ready.
-fn start() -> exec.Child {
-  program = settings.program("PROGRAM") else panic("PROGRAM isn't set")
-  options = exec.Start {
-    output: :pipe,
-    error: :inherit,
-    overrides: exec.any_environment(),
-    settings: [
-      exec.EnvVar { name: "ADMIN_NAME", value: "boss" },
-      exec.EnvVar { name: "ADMIN_PASSWORD", value: "a long password" },
-    ],
-  }
-
-  :started(server) = exec.start(program, options) else panic("the server didn't start")
-  if Exec.stream(server, :output)?.next() is none { panic("the server didn't start") }
-  server
-}
-
-// Fails unless the server answers with a 2xx.
-fn send(api: web.Client, method: Str, path: Url, body: Str) {
-  _ = api.request(path, web.Request { method, body: :bytes("application/json", body) })
-}
-
-// Color spreads on black-and-white paper are the slowest to lay out, since each tries every page.
+// Color spreads on black-and-white paper are slow to lay out, since each tries every page.
 fn color_spread(title: Str) -> Text {
   json.object()
     .put("kind", "feature")
@@ -79,10 +50,8 @@ fn crowd_with_single_pages(api: web.Client, items: [Planned]) {
 }
 
 fn main() {
-  url = settings.url("URL") else panic("URL isn't set")
-  var api = web.Client { site: web.site(url) }, server = start()
-  api.auth = web.bearer_from_secret(api.post_json<Session>("/login", login).token, url)
-  send(api, "PUT", "/staff/boss", `{"desk":"editorial"}`)
+  var server = start()
+  api = log_in_as_editor()
   send(api, "PATCH", "/booklet", json.object().put("page_count", page_count).finish())
   for _ in 1..item_count { send(api, "POST", "/items", color_spread("📰".repeat(200))) }
   if add_once(api) != add_once(api) { panic("a retry got another id") }
