@@ -67,7 +67,7 @@ that has been removed gets 409 `no_such_anchor`. Send an `idempotency-key` heade
   `short_by`, the number of pages to cut.
 - `items` is the running order, with each item's fields and its `status`: `pinned`, `in_order`,
   `moved_for_color`, `moved_for_room` or `waiting`. `on_pages` lists its pages in order, and `page`
-  is the first of them. If it waits, they're empty and null.
+  is the first of them. If it waits, the list is empty and `page` is null.
 
 Pinned items are placed first. Then each of the others, in running order, takes the next empty page,
 or the next empty facing pair if it's a spread. Pages that a spread passes over become filler. A
@@ -90,25 +90,29 @@ Proved of the plan, for every booklet:
 - The page count is a multiple of four. `sheets` has each page exactly once, where folding puts it.
   Each side has the color that was chosen for it, and that the reading order shows for its pages.
 - `items` has each item as it was asked for, in running order. The reading order shows it on just
-  the one or two pages that it says it has, so no two items share a page. If it has none, it's in the
-  waiting list, once.
-- A spread's pages face each other, a color item is only on color sides, and a pinned item is only
-  on its page. No two items are pinned to one page.
-- A pinned item waits only if its pin can't be printed. Any other waits only if it couldn't go on
-  the `empty` pages, even with the pages of the movable items behind it.
+  the pages in its `on_pages`, so no two items share a page. If it has none, it's in the waiting
+  list, once.
+- An item is printed whole or not at all, and its parts come in reading order. Between its first page
+  and its last there's no filler and no empty page, only items that are pinned or moved for color.
+- A spread's pages face each other, as do the first two of a long feature that opens facing. A color
+  item is only on color sides, and a pinned item is only on the pages in a row from its pin. No page
+  is held by two pins.
+- A pinned item waits only if its pin can't be printed. Any other waits only if it didn't fit in its
+  turn, and couldn't go on a row of `empty` pages, even with those of the movable items behind it.
 - Each movable item takes the first pages that suit it when its turn comes, if there are any. None
-  gets ahead of an earlier one that's `in_order`, except by being moved for room. Each `status` and
-  `reason` is the right one.
+  gets ahead of any page of an earlier one that's `in_order`, except by being moved for room. Each
+  `status`, `reason` and `short_by` is the right one.
 - No one-page item without a pin waits while there's filler that suits it, other than page 1.
 - Only such an item is moved for room, and only if it got no page in its turn. It has the lowest
   filler page that suits it, other than page 1 and those that went to items ahead of it.
 - Giving out filler changes nothing else: every other item keeps its pages, `status` and `reason`.
-- A page is filler only if the next item in order is a spread that couldn't use it, because it's the
-  front cover or faces another item.
+- A page is filler only if the next item in order has to open on a facing pair and couldn't use it,
+  because it's the front cover or faces another item.
 
 Proved of each request to a booklet route, in src/actions.stet:
 - One whose fields are valid is accepted exactly when the member's desk may do it, the items or the
-  sheet that it names exist, its pin is free, and it doesn't add a 1,001st item.
+  sheet that it names exist, its pin is free, and it doesn't add a 1,001st item. A change that gives
+  an advertisement more than two pages is refused.
 - The plan that a member is shown is that of the booklet as it then is.
 - Adding, changing, moving or removing an item leaves the paper, the other items and their order as
   they were. An added or moved item is just in front of its `before`, and a changed one keeps its
@@ -129,7 +133,7 @@ Where the proofs stop:
   unused is checked at run time.
 - That src/routes.stet hands the real caller and the request's own fields to src/actions.stet is only
   tested, except that a change can't break the rules on who may make it. So is that it answers each
-  change with the plan.
+  change with the plan, and that adding an advertisement of more than two pages gets 400.
 - The proof about those without a desk covers the seven routes listed in its type `Ask`, and not
   the time that a reply takes, which for a refused change grows a little with the number of items.
   The account and staff routes, and what a retry is told, are only tested.
@@ -143,5 +147,5 @@ Tested:
   Names with each printable ASCII character are tried from joining to dismissal.
 - On two simulated servers whose booklets differ: that a stranger, a dismissed member, an admin
   without a desk and someone who isn't signed in get the same replies from both.
-- On the built server: the largest booklet, of 512 pages and 1,000 items, and giving out the most
-  filler that it can have.
+- On the built server: the largest booklet, of 512 pages and 1,000 items, giving out the most filler
+  that it can have, and 1,000 color features of 32 pages.

@@ -7,6 +7,8 @@
 // color pages and leaves no filler, so that the items behind it flow around it as they do a pin.
 //
 // Once every item has had its turn, the filler is given out to those that would wait.
+part proofs/flow
+
 import json { Json }
 import ./booklet { Booklet }
 import ./item { Details, Length }
@@ -40,7 +42,11 @@ pub data Layout {
   pages: List<Content>,  // in reading order, so page 1 is at 0
 }
 
-pub spec fn is_ascending(run: [Page]) -> Bool {
+pub spec fn includes(run: [Int], page: Int) -> Bool {
+  any each in run { each == page }
+}
+
+pub spec fn is_ascending(run: [Int]) -> Bool {
   every later in 0..run.size {
     every earlier in 0..later { run[earlier] < run[later] }
   }
@@ -52,20 +58,20 @@ spec fn can_print(sheets: Paper, details: Details, page: Int) -> Bool {
 }
 
 // Whether the item may have the pages in a row from this one. A facing pair starts on the left.
-spec fn is_printable(sheets: Paper, details: Details, start: Int) -> Bool {
+pub spec fn is_printable(sheets: Paper, details: Details, start: Int) -> Bool {
   (not details.needs_facing_pair() or start % 2 == 0)
     and every page in start..start + details.pages { can_print(sheets, details, page) }
 }
 
 // Whether the item could open on the page at this index, and go on to the next one in the list.
-spec fn is_opening(run: [Page], details: Details, at: Int) -> Bool {
+spec fn is_opening(run: [Int], details: Details, at: Int) -> Bool {
   0 <= at < run.size
     and (not details.needs_facing_pair()
       or (run[at] % 2 == 0 and at + 1 < run.size and run[at + 1] == run[at] + 1))
 }
 
 // Whether these pages would print the whole item, in order.
-spec fn prints_whole(sheets: Paper, details: Details, run: [Page]) -> Bool {
+spec fn prints_whole(sheets: Paper, details: Details, run: [Int]) -> Bool {
   run.size == details.pages
     and is_ascending(run)
     and is_opening(run, details, 0)
@@ -92,9 +98,9 @@ spec fn honors(sheets: Paper, details: Details, spot: Spot) -> Bool {
     }
 }
 
-spec fn could_go_at(sheets: Paper, empty: [Page], details: Details, start: Int) -> Bool {
+spec fn could_go_at(sheets: Paper, empty: [Int], details: Details, start: Int) -> Bool {
   is_printable(sheets, details, start)
-    and every page in start..start + details.pages { empty.has(page) }
+    and every page in start..start + details.pages { includes(empty, page) }
 }
 
 spec fn pin_covers(sheets: Paper, details: Details, page: Int) -> Bool {
@@ -113,7 +119,7 @@ spec fn is_open(booklet: Booklet, spots: [Spot], page: Int) -> Bool {
 }
 
 spec fn uses_up(spot: Spot, page: Int) -> Bool {
-  spot.pages.has(page)
+  includes(spot.pages, page)
     or (spot.outcome is :in_order and spot.pages.first() is some(start) and page < start)
 }
 
@@ -122,34 +128,62 @@ spec fn open_pages(booklet: Booklet, spots: [Spot]) -> [Int] {
   range_list(1, booklet.paper.page_count() + 1).filter(page => is_open(booklet, spots, page))
 }
 
+// Whether the list has just the empty pages, in order.
+spec fn lists_empty_pages(empty: [Int], pages: [Content]) -> Bool {
+  is_ascending(empty)
+    and (every page in empty { pages.get(page - 1) is some(:empty) })
+    and every index, content in pages {
+      if content is :empty { includes(empty, index + 1) }
+    }
+}
+
+spec fn facing_page(page: Int) -> Int {
+  if page % 2 == 0 { page + 1 } else { page - 1 }
+}
+
 // Whether the item could have the open page at this index and the next ones, with none left out.
-spec fn fits_from(sheets: Paper, open: [Page], details: Details, at: Int) -> Bool {
+spec fn fits_from(sheets: Paper, open: [Int], details: Details, at: Int) -> Bool {
   is_opening(open, details, at)
     and at + details.pages <= open.size
     and every index in at..at + details.pages { can_print(sheets, details, open[index]) }
 }
 
+spec fn is_first_opening(open: [Int], details: Details, at: Int) -> Bool {
+  is_opening(open, details, at)
+    and every earlier in 0..at { not is_opening(open, details, earlier) }
+}
+
 // Whether a movable item got the first open pages that suit it, or there are none and it waits for
 // the right reason.
-spec fn is_first_fit(sheets: Paper, open: [Page], details: Details, spot: Spot) -> Bool {
+spec fn is_first_fit(sheets: Paper, open: [Int], details: Details, spot: Spot) -> Bool {
   opaque
-  turn = range_list(0, open.size).find_where(at => is_opening(open, details, at))
-  match range_list(0, open.size).find_where(at => fits_from(sheets, open, details, at)) {
-    some(at) => spot.pages == open[at..at + details.pages]
-      and spot.outcome == if turn == at { :in_order } else { :moved_for_color }
-    none => spot.outcome is :waiting(reason) and match reason {
+  if spot.outcome is :waiting(reason) {
+    (every at in 0..open.size { not fits_from(sheets, open, details, at) }) and match reason {
       :no_room => open.is_empty()
-      :no_facing_pages => not open.is_empty() and turn is none
-      :too_long => turn is some(at) and spot.short_by == details.pages - (open.size - at)
-      :no_color_pages => turn is some(at) and open.size - at >= details.pages
+      :no_facing_pages => not open.is_empty()
+        and every at in 0..open.size { not is_opening(open, details, at) }
+      :too_long => any at in 0..open.size {
+        is_first_opening(open, details, at) and spot.short_by == details.pages - (open.size - at)
+      }
+      :no_color_pages => any at in 0..open.size {
+        is_opening(open, details, at) and open.size - at >= details.pages
+      }
       :pin_past_end | :pin_not_in_color => false
+    }
+  } else {
+    any at in 0..open.size {
+      fits_from(sheets, open, details, at)
+        and (every earlier in 0..at { not fits_from(sheets, open, details, earlier) })
+        and spot.pages == open[at..at + details.pages]
+        and spot.outcome
+          == if is_first_opening(open, details, at) { :in_order } else { :moved_for_color }
     }
   }
 }
 
 // Whether the page is empty, or has a movable item that's behind this position in the running
 // order.
-spec fn is_left_after(booklet: Booklet, pages: [Content], position: Int, page: Int) -> Bool {
+pub spec fn is_left_after(booklet: Booklet, pages: [Content], position: Int, page: Int) -> Bool {
   match pages.get(page - 1) {
     some(:item(at)) =>
       at > position and booklet.items.get(at) is some(later) and later.details.pin is none
@@ -204,9 +238,38 @@ pub spec fn is_next_pair(booklet: Booklet, spots: [Spot], at: Int, page: Int) ->
 
 // Whether a facing pair had to pass over this page, because it faces an item or is on the cover.
 spec fn is_needed_as_filler(booklet: Booklet, spots: [Spot], pages: [Content], page: Int) -> Bool {
-  facing = if page % 2 == 0 { page + 1 } else { page - 1 }
-  pages.get(facing - 1) is none | some(:item(_))
+  pages.get(facing_page(page) - 1) is none | some(:item(_))
     and any at in 0..spots.size { is_next_pair(booklet, spots, at, page) }
+}
+
+// Whether no movable item gets ahead of one that's in order, except by being moved for room.
+spec fn keeps_running_order(spots: [Spot]) -> Bool {
+  every later, spot in spots {
+    every earlier in 0..later {
+      if spots[earlier].outcome is :in_order
+          and spot.outcome is :in_order | :moved_for_color
+          and spot.pages.first() is some(start) {
+        every page in spots[earlier].pages { page < start }
+      }
+    }
+  }
+}
+
+// Whether the page has an item that's pinned or moved for color.
+spec fn may_be_stepped_over(booklet: Booklet, spots: [Spot], content: Content) -> Bool {
+  content is :item(at)
+    and ((booklet.items.get(at) is some(each) and each.details.pin is not none)
+      or (spots.get(at) is some(spot) and spot.outcome is :moved_for_color))
+}
+
+// Whether there's nothing else between the item's first page and its last.
+spec fn is_kept_together(booklet: Booklet, spots: [Spot], pages: [Content], at: Int) -> Bool {
+  run = spots[at].pages
+  run.is_empty() or every index, content in pages {
+    if run[0] <= index + 1 <= run[run.size - 1] {
+      content == :item(at) or may_be_stepped_over(booklet, spots, content)
+    }
+  }
 }
 
 // Whether the item may be given this page, if it would wait otherwise.
@@ -254,8 +317,16 @@ pub fn lay_out(booklet: Booklet) -> Layout {
   claim result.spots.size == booklet.items.size and result.pages.size == booklet.paper.page_count()
   claim every at, each in booklet.items { honors(booklet.paper, each.details, result.spots[at]) }
   claim every at, spot in result.spots {
-    every index, content in result.pages { (content == :item(at)) == spot.pages.has(index + 1) }
+    every index, content in result.pages {
+      (content == :item(at)) == includes(spot.pages, index + 1)
+    }
   }
+
+  claim every at in 0..booklet.items.size {
+    is_kept_together(booklet, result.spots, result.pages, at)
+  }
+
+  claim keeps_running_order(result.spots)
 
   // Nothing that had pages moves, and those that waited take the lowest filler in running order.
   claim only_gives_out_filler(take_turns(booklet), result)
@@ -311,7 +382,13 @@ pub fn take_turns(booklet: Booklet) -> Layout {
 
   // The reading order shows each item on its own pages and no others, so no two share a page.
   claim every at, spot in result.spots {
-    every index, content in result.pages { (content == :item(at)) == spot.pages.has(index + 1) }
+    every index, content in result.pages {
+      (content == :item(at)) == includes(spot.pages, index + 1)
+    }
+  }
+
+  claim every at in 0..booklet.items.size {
+    is_kept_together(booklet, result.spots, result.pages, at)
   }
 
   // A movable item waits only if it couldn't go on empty pages, even with those of the movable
@@ -331,15 +408,7 @@ pub fn take_turns(booklet: Booklet) -> Layout {
     }
   }
 
-  // No movable item gets ahead of one that's in order.
-  claim every later, spot in result.spots {
-    every earlier in 0..later {
-      if result.spots[earlier].outcome is :in_order
-          and spot.outcome is :in_order | :moved_for_color {
-        every page in result.spots[earlier].pages { page < spot.pages[0] }
-      }
-    }
-  }
+  claim keeps_running_order(result.spots)
 
   // Each movable item takes the first pages that it can, and only those that are left are empty.
   claim every at, each in booklet.items {
@@ -350,7 +419,9 @@ pub fn take_turns(booklet: Booklet) -> Layout {
   }
 
   claim every spot in result.spots { spot.outcome is not :moved_for_room }
-  claim empty_pages(result.pages) == open_pages(booklet, result.spots)
+  claim every index, content in result.pages {
+    (content is :empty) == is_open(booklet, result.spots, index + 1)
+  }
 
   claim every index, content in result.pages {
     if content is :filler {
@@ -363,8 +434,16 @@ pub fn take_turns(booklet: Booklet) -> Layout {
     invariant spots.size == at and pages.size == booklet.paper.page_count()
 
     invariant every done in 0..at {
-      every index, content in pages { (content == :item(done)) == spots[done].pages.has(index + 1) }
+      every index, content in pages {
+        (content == :item(done)) == includes(spots[done].pages, index + 1)
+      }
     }
+
+    invariant every done in 0..at {
+      honors(booklet.paper, booklet.items[done].details, spots[done])
+    }
+
+    invariant every done in 0..at { is_kept_together(booklet, spots, pages, done) }
 
     // An item that's still to come has only the pages that it's pinned to.
     invariant every left in at..booklet.items.size {
@@ -383,8 +462,20 @@ pub fn take_turns(booklet: Booklet) -> Layout {
       }
     }
 
+    invariant only_fixed_items_are_behind_a_gap(booklet, spots, pages)
+
     // So `find_spot`, which looks for empty pages, finds the first fit among the open ones.
-    invariant empty == empty_pages(pages) and empty == open_pages(booklet, spots)
+    invariant lists_empty_pages(empty, pages)
+    invariant every index, content in pages {
+      (content is :empty) == is_open(booklet, spots, index + 1)
+    }
+
+    invariant every done in 0..at {
+      details = booklet.items[done].details
+      if details.pin is none {
+        is_first_fit(booklet.paper, open_pages(booklet, spots[..done]), details, spots[done])
+      }
+    }
 
     invariant every done in 0..at {
       details = booklet.items[done].details
@@ -398,15 +489,36 @@ pub fn take_turns(booklet: Booklet) -> Layout {
       if content is :filler { is_needed_as_filler(booklet, spots, pages, index + 1) }
     }
 
+    proof empty_pages_are_the_open_ones(booklet, spots, pages, empty)
+    spec was = pages
     spot = match each.details.pin {
       some(pin) => pinned_spot(booklet.paper, each.details, pin)
       none => find_spot(booklet.paper, empty, each.details)
+    }
+
+    prove if each.details.pin is none and spot.outcome is :waiting(_) {
+      has_nowhere_to_go(booklet, pages, at, each.details)
+        and (each.details.pages == 1 or has_no_row_with_filler(booklet, pages, at, each.details))
+    } by {
+      filler_would_not_help(booklet, spots, pages, empty, each.details)
     }
 
     if each.details.pin is none { occupy(edit pages, spot.pages, at) }
     if spot.outcome is :in_order { add_filler(edit pages, before: spot.pages[0]) }
     if not spot.pages.is_empty() { empty.retain(page => pages[page - 1] is :empty) }
     spots.push(spot)
+    prove is_kept_together(booklet, spots, pages, at)
+    prove every done in 0..at {
+      details = booklet.items[done].details
+      (if has_nowhere_to_go(booklet, was, done, details) {
+        has_nowhere_to_go(booklet, pages, done, details)
+      })
+        and if has_no_row_with_filler(booklet, was, done, details) {
+          has_no_row_with_filler(booklet, pages, done, details)
+        }
+    } by {
+      taking_pages_makes_no_room(booklet, was, pages, done, booklet.items[done].details)
+    }
   }
 
   Layout { spots, pages }
@@ -447,6 +559,9 @@ fn place_pins(booklet: Booklet) -> List<Content> {
 fn pinned_spot(sheets: Paper, details: Details, pin: Page) -> Spot {
   require details.pin == pin
   claim honors(sheets, details, result)
+  claim every page in 1..sheets.page_count() + 1 {
+    includes(result.pages, page) == pin_covers(sheets, details, page)
+  }
 
   if pin + details.pages - 1 > sheets.page_count() { return waits(:pin_past_end) }
   run = List<Page>.filled_by(details.pages, at => pin + at)
@@ -463,15 +578,33 @@ fn find_spot(sheets: Paper, empty: [Page], details: Details) -> Spot {
   proved require is_ascending(empty) and every page in empty { page <= sheets.page_count() }
   claim honors(sheets, details, result)
   claim is_first_fit(sheets, empty, details, result)
-  claim every page in result.pages { empty.has(page) }
+  claim every page in result.pages { includes(empty, page) }
+
+  // It steps over no empty page, and passes one in its turn only if that's not half of an empty
+  // pair.
+  claim every page in empty {
+    if result.outcome is not :waiting(_)
+        and result.pages[0] <= page <= result.pages[details.pages - 1] {
+      includes(result.pages, page)
+    }
+  }
+
+  claim every page in empty {
+    if result.outcome is :in_order and page < result.pages[0] {
+      details.needs_facing_pair() and not includes(empty, facing_page(page))
+    }
+  }
+
   claim if result.outcome is :waiting(_) {
     every start in 1..sheets.page_count() + 1 { not could_go_at(sheets, empty, details, start) }
   }
 
+  proof a_row_is_a_fit(sheets, empty, details)
   if empty.is_empty() { return waits(:no_room) }
   turn =
     first_in(0, empty.size, at => can_open(empty, details, at)) else return waits(:no_facing_pages)
 
+  prove is_first_opening(empty, details, turn)
   short_by = turn + details.pages - empty.size
   if short_by > 0 { return Spot { outcome: :waiting(:too_long), short_by } }
 
@@ -481,6 +614,8 @@ fn find_spot(sheets: Paper, empty: [Page], details: Details) -> Spot {
     turn
   }
 
+  prove fits_from(sheets, empty, details, opening)
+  prove is_first_opening(empty, details, opening) == (opening == turn)
   Spot {
     outcome: if opening == turn { :in_order } else { :moved_for_color },
     pages: copy empty[opening..opening + details.pages],
@@ -509,6 +644,8 @@ fn find_color_opening(sheets: Paper, empty: [Page], details: Details) -> Size? {
 }
 
 fn empty_pages(pages: [Content]) -> List<Page> {
+  claim lists_empty_pages(result, pages)
+
   var empty = List<Page>()
   for at, content in pages {
     if content is :empty { empty.push(at + 1) }
@@ -553,6 +690,11 @@ fn can_open(empty: [Page], details: Details, at: Int) -> Bool {
 }
 
 fn occupy(edit pages: List<Content>, run: [Page], position: Size) {
+  claim pages.size == (old pages).size
+  claim every at, was in old pages {
+    pages[at] == if includes(run, at + 1) { :item(position) } else { was }
+  }
+
   for page in run { pages[page - 1] = :item(position) }
 }
 

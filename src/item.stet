@@ -42,6 +42,14 @@ spec fn Details.is_pinned_to(self, page: Int) -> Bool {
 pub fn Details.clashes_with(self, other: Details) -> Bool {
   claim result == (@pin is some(pin) and any page in pin..pin + @pages { other.is_pinned_to(page) })
 
+  // If they overlap, they both want the later of the two pins.
+  prove if @pin is some(mine)
+      and other.pin is some(theirs)
+      and mine < theirs + other.pages
+      and theirs < mine + @pages {
+    other.is_pinned_to(max(mine, theirs))
+  }
+
   @pin is some(mine)
     and other.pin is some(theirs)
     and mine < theirs + other.pages

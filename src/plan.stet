@@ -75,7 +75,7 @@ spec fn PlannedItem.needs_facing_pair(self) -> Bool {
   @pages == 2 or (@pages >= 3 and @opens_facing)
 }
 
-spec fn PlannedItem.is_on(self, page: Int) -> Bool { @on_pages.has(page) }
+spec fn PlannedItem.is_on(self, page: Int) -> Bool { flow.includes(@on_pages, page) }
 
 // Whether the reading order has all the pages that the item would need in a row from `start`,
 // opening on a facing pair if it has to, and in color if it's in color.
@@ -214,6 +214,18 @@ pub fn Plan.of(booklet: Booklet) -> Plan {
       }
   }
 
+  // Between its first page and its last, there are only items that are pinned or moved for color.
+  claim every each in result.items {
+    if each.page is some(first) and each.on_pages.last() is some(last) {
+      every page in first..last + 1 {
+        each.is_on(page)
+          or result.items.any(
+            other => other.status is :pinned | :moved_for_color and other.is_on(page)
+          )
+      }
+    }
+  }
+
   // The reading order and the waiting list show nothing but the booklet's items, by their titles.
   claim every page in result.reading_order {
     if page.content is :item {
@@ -326,6 +338,41 @@ pub fn Plan.of(booklet: Booklet) -> Plan {
 
   prove every at, each in booklet.items {
     if plan.items[at].page is some(start) { plan.reading_order[start - 1].id == each.id }
+  }
+
+  // A page's `part` says where it is in its item's list, which has the pin and the facing pair
+  // first.
+  prove every at, each in booklet.items {
+    every index, page in plan.reading_order {
+      if page.id == each.id {
+        page.part is some(part)
+          and 1 <= part <= each.details.pages
+          and layout.spots[at].pages.get(part - 1) == index + 1
+      }
+    }
+  }
+
+  prove every at, each in booklet.items {
+    if each.details.needs_facing_pair() and plan.items[at].page is some(start) {
+      start % 2 == 0
+        and layout.spots[at].pages.get(1) == start + 1
+        and plan.reading_order[start].id == each.id
+    }
+  }
+
+  // The plan and the layout agree on which pages an item could have had.
+  prove every at in 0..plan.items.size {
+    every page in 1..plan.page_count + 1 {
+      if plan.is_left_after(at, page) { flow.is_left_after(booklet, layout.pages, at, page) }
+    }
+  }
+
+  prove every at, each in plan.items {
+    every start in 1..plan.page_count + 1 {
+      if each.suits(plan.reading_order, start) {
+        flow.is_printable(booklet.paper, booklet.items[at].details, start)
+      }
+    }
   }
 
   // The item that needs a page of filler is the same one as in the layout.
