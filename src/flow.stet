@@ -256,7 +256,7 @@ spec fn keeps_running_order(spots: [Spot]) -> Bool {
 }
 
 // Whether the page has an item that's pinned or moved for color.
-spec fn may_be_stepped_over(booklet: Booklet, spots: [Spot], content: Content) -> Bool {
+pub spec fn may_be_stepped_over(booklet: Booklet, spots: [Spot], content: Content) -> Bool {
   content is :item(at)
     and ((booklet.items.get(at) is some(each) and each.details.pin is not none)
       or (spots.get(at) is some(spot) and spot.outcome is :moved_for_color))
@@ -354,10 +354,6 @@ pub fn lay_out(booklet: Booklet) -> Layout {
   if not layout.pages.has(:filler) { return layout }
   for at, each in booklet.items {
     invariant only_gives_out_filler(turns, layout)
-    invariant every left in at..booklet.items.size { layout.spots[left] == turns.spots[left] }
-    invariant every other, placed in booklet.items {
-      honors(booklet.paper, placed.details, layout.spots[other])
-    }
 
     invariant every done in 0..at {
       if turns.spots[done].outcome is :waiting(_) {
@@ -604,7 +600,6 @@ fn find_spot(sheets: Paper, empty: [Page], details: Details) -> Spot {
   turn =
     first_in(0, empty.size, at => can_open(empty, details, at)) else return waits(:no_facing_pages)
 
-  prove is_first_opening(empty, details, turn)
   short_by = turn + details.pages - empty.size
   if short_by > 0 { return Spot { outcome: :waiting(:too_long), short_by } }
 
@@ -614,8 +609,6 @@ fn find_spot(sheets: Paper, empty: [Page], details: Details) -> Spot {
     turn
   }
 
-  prove fits_from(sheets, empty, details, opening)
-  prove is_first_opening(empty, details, opening) == (opening == turn)
   Spot {
     outcome: if opening == turn { :in_order } else { :moved_for_color },
     pages: copy empty[opening..opening + details.pages],

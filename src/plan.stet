@@ -360,6 +360,20 @@ pub fn Plan.of(booklet: Booklet) -> Plan {
     }
   }
 
+  // Only a long feature without a pin can have pages that aren't in a row.
+  prove every each in plan.items {
+    if each.page is some(start) and (each.pages <= 2 or each.pin is not none) {
+      every page in start..start + each.pages { each.on_pages.get(page - start) == page }
+    }
+  }
+
+  // What the layout lets a long feature step over is shown as pinned or moved for color.
+  prove every index, content in layout.pages {
+    if content is :item(at) and flow.may_be_stepped_over(booklet, layout.spots, content) {
+      plan.items[at].status is :pinned | :moved_for_color and plan.items[at].is_on(index + 1)
+    }
+  }
+
   // The plan and the layout agree on which pages an item could have had.
   prove every at in 0..plan.items.size {
     every page in 1..plan.page_count + 1 {

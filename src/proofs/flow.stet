@@ -9,10 +9,7 @@ proof fn row_is_together(empty: [Int], at: Int, count: Int) {
   claim every index in at..at + count { empty[index] == empty[at] + index - at }
   decreases count
 
-  if count > 1 {
-    row_is_together(empty, at, count - 1)
-    prove includes(empty, empty[at] + count - 1)
-  }
+  if count > 1 { row_is_together(empty, at, count - 1) }
 }
 
 proof fn a_row_is_a_fit(sheets: Paper, empty: [Int], details: Details) {
@@ -39,13 +36,11 @@ proof fn empty_pages_are_the_open_ones(
 
   open = open_pages(booklet, spots)
   prove is_ascending(open)
-  prove every page in open { empty.has(page) }
   filter_is(range_list(1, pages.size + 1), page => is_open(booklet, spots, page))
   prove every page in empty {
     range_list(1, pages.size + 1)[page - 1] == page and is_open(booklet, spots, page)
   }
 
-  prove every page in empty { open.has(page) }
   same_members_sorted(empty, open, (a, b) => a < b)
 }
 
@@ -76,32 +71,6 @@ spec fn has_no_gap_in_order(spots: [Spot], pages: [Content]) -> Bool {
   }
 }
 
-// Filler faces an item, and an item comes between it and the first empty page. So a row of several
-// pages with no item in it has no filler either.
-proof fn row_has_no_filler(
-  booklet: Booklet,
-  spots: [Spot],
-  pages: [Content],
-  start: Int,
-  end: Int,
-) {
-  require 1 <= start
-    and end <= pages.size + 1
-    and (end >= start + 3 or (end == start + 2 and start % 2 == 0))
-  require every page in start..end { pages[page - 1] is :filler | :empty }
-  require every index, content in pages {
-    if content is :filler { is_needed_as_filler(booklet, spots, pages, index + 1) }
-  }
-
-  require has_no_gap_in_order(spots, pages)
-
-  claim every page in start..end { pages[page - 1] is :empty }
-
-  left = start + start % 2
-  prove pages[left - 1] is :filler | :empty and pages[left] is :filler | :empty
-  prove pages[left - 1] is :empty
-}
-
 proof fn filler_would_not_help(
   booklet: Booklet,
   spots: [Spot],
@@ -126,11 +95,8 @@ proof fn filler_would_not_help(
   claim has_nowhere_to_go(booklet, pages, spots.size, details)
   claim details.pages == 1 or has_no_row_with_filler(booklet, pages, spots.size, details)
 
-  prove every page in 1..pages.size + 1 {
-    is_left_after(booklet, pages, spots.size, page) == (pages[page - 1] is :empty)
-  }
-
-  prove every page in 1..pages.size + 1 { includes(empty, page) == (pages[page - 1] is :empty) }
+  // Filler faces an item, and an item comes between it and the first empty page. So a row of
+  // several pages with no item in it has no filler either.
   prove every start in 1..pages.size {
     if details.pages >= 2
         and is_printable(booklet.paper, details, start)
@@ -139,9 +105,6 @@ proof fn filler_would_not_help(
         } {
       could_go_at(booklet.paper, empty, details, start)
     }
-  } by {
-    prove can_print(booklet.paper, details, start + details.pages - 1)
-    row_has_no_filler(booklet, spots, pages, start, start + details.pages)
   }
 }
 
