@@ -197,7 +197,8 @@ test "a long feature that opens facing makes filler, which is given out, unless 
 test "a long feature that opens facing waits if no facing pair is empty" {
   pins = [3, 5, 7].map(page => single("{page}").pinned_to(page))
   expect drawn(8, pins[..] + [long("L", 5).facing()]) == "..3.5.7. L:no_facing_pages"
-  expect drawn(8, pins[..] + [long("L", 5), long("M", 3).facing()]) == "LL3L5L7L M:no_room"
+  extra = each(long("M", 3), long("M", 3).facing())
+  expect drawn(8, pins[..] + [long("L", 5), extra]) == "LL3L5L7L M:no_room"
 }
 
 test "a long feature that's moved for color still opens facing, and leaves no filler" {
