@@ -1,7 +1,12 @@
 # Notes
 
 ## Open questions
-None.
+- What should a resize do if it would put a cover that's pinned by name on a page that a numbered pin
+  holds, as when one item has `"back_cover"`, another has 12, and the booklet goes to 12 pages? The
+  ticket doesn't say. Following the cover would promise that page twice, against rule 4, so the
+  resize is refused until one of the pins is changed. An editor may have to ask sales for that. The
+  other way is to resize and let one of the two wait, which needs a change to rule 4 and a choice of
+  which one.
 
 ## What must always hold
 1. The page count is a multiple of four, and every page is printed on exactly one side of one sheet.
@@ -21,6 +26,8 @@ None.
 10. A long feature is printed whole or not at all, and its parts come in reading order.
 11. Between a long feature's first page and its last there's no filler and no empty page, only items
     that are pinned or moved for color.
+12. An item that's pinned to a cover by name is never printed on any other page, whatever the page
+    count.
 
 ## Other rules
 - A server has one booklet. A new one is one black-and-white sheet with no items.
@@ -46,8 +53,13 @@ None.
 - A name with an @ after its first character, such as an email address, can't join, and gets 400
   `bad_name`. A member who already has such a name can't be given a desk, and has to join again.
 - A title has 1 to 200 characters, and may be all spaces. An item's kind can't be changed.
-- A pin is a page number, so one on the back cover doesn't follow it when the page count changes.
-- A pin may name any page up to 512, even past the end. The pin of a spread, or of a long feature that
+- A pin is a page number, `"back_cover"` or `"inside_back_cover"`. A name follows its cover when the
+  page count changes, and a number stays on that number, even if it's the last page just now.
+- Only a one-page item may have a named pin. A request that would leave a longer one with it gets 400.
+- A named pin holds the page that its cover is on now, and none that it may be on after a resize.
+- A resize that would bring a named pin onto a page that another pin holds gets 409 `page_pinned`, and
+  changes nothing. That's so even if either item would wait.
+- A pin may be any number up to 512, even past the end. The pin of a spread, or of a long feature that
   opens facing, has to be even, or it gets 400.
 - A pinned item takes all its pages in a row from the pin, and steps over nothing.
 - An item whose pin can't be printed waits and keeps its pin. It's never printed somewhere else.
