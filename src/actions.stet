@@ -35,7 +35,7 @@ pub fn resize(edit state: State, member_id: Str, page_count: PageCount) {
   }
 
   access.permit(state, member_id, :change_paper)
-  state.booklet.paper.resize(page_count)
+  state.booklet.resize(page_count)
 }
 
 pub fn set_color(edit state: State, member_id: Str, place: SheetSide, is_color: Bool) {
@@ -48,7 +48,7 @@ pub fn set_color(edit state: State, member_id: Str, place: SheetSide, is_color: 
 
   access.permit(state, member_id, :change_paper)
   if not state.booklet.paper.has(place) { fail error.new(404, "There's no such sheet.") }
-  state.booklet.paper.set_color(place, is_color)
+  state.booklet.set_color(place, is_color)
 }
 
 pub fn add_item(edit state: State, member_id: Str, take new: Item, anchor: Str?) {

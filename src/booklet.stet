@@ -4,12 +4,12 @@
 // still means the same after a colleague's.
 import server/store
 import ./item { Details, Item, Kind }
-import ./paper { Paper }
+import ./paper { PageCount, Paper, SheetSide }
 
 pub const max_items = 1_000
 
 pub type Booklet {
-  pub paper: Paper = Paper(),
+  pub readonly paper: Paper = Paper(),
   pub readonly items: List<Item> = [],  // in running order
 }
   claim @items.size <= max_items
@@ -79,6 +79,14 @@ pub spec fn is_just_before(items: [Item], wanted: Item, anchor: Str?) -> Bool {
       none => at + 1 == items.size
     }
   }
+}
+
+pub fn Booklet.resize(edit self, page_count: PageCount) { @paper.resize(page_count) }
+
+pub fn Booklet.set_color(edit self, place: SheetSide, is_color: Bool) {
+  require @paper.has(place)
+
+  @paper.set_color(place, is_color)
 }
 
 pub fn Booklet.add(edit self, take new: Item, anchor: Str?) {

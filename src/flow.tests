@@ -5,8 +5,8 @@ import ./paper { PageCount }
 // an empty page. Then it lists those that wait.
 fn drawn(page_count: PageCount, items: [Details], color_sides_with: [Page] = []) -> Text {
   var booklet = Booklet()
-  booklet.paper.resize(page_count)
-  for page in color_sides_with { booklet.paper.set_color(booklet.paper.side_with(page), true) }
+  booklet.resize(page_count)
+  for page in color_sides_with { booklet.set_color(booklet.paper.side_with(page), true) }
   for details in items {
     booklet.add(Item { id: details.title, kind: :feature, details }, none)
   }

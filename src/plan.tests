@@ -113,8 +113,8 @@ fn Model.squeeze_in(edit self, waiting: Item) -> Bool {
 
 fn booklet_of(sheet_count: Int, colors: [(Int, Side)], wishes: [Wish]) -> Booklet {
   var booklet = Booklet()
-  booklet.paper.resize(4 * sheet_count)
-  for (sheet, side) in colors { booklet.paper.set_color(SheetSide { sheet, side }, true) }
+  booklet.resize(4 * sheet_count)
+  for (sheet, side) in colors { booklet.set_color(SheetSide { sheet, side }, true) }
   for at, wish in wishes {
     Wish { pages, color, opens_facing, .. } = wish
     is_left = starts_on_left(pages, opens_facing)

@@ -31,7 +31,7 @@ test "only an admin says who works at which desk" {
 
 test "only an editor changes the paper" {
   who = each("admin", "ed", "sal", "stranger")
-  expect is_allowed(who, state => state.booklet.paper.resize(8)) == (who == "ed")
+  expect is_allowed(who, state => state.booklet.resize(8)) == (who == "ed")
 }
 
 test "only an item's own desk adds, changes or removes it" {
