@@ -23,7 +23,7 @@ It listens on 127.0.0.1:8080 and saves in data/. HOST, PORT and DATA change thos
     call $ED PATCH /booklet '{"page_count": 8}'
     call $ED PUT /sheets/1/outside '{"color": true}'
     call $ED POST /items '{"kind": "feature", "title": "Harbor walk", "pages": 2}'
-    call $SAL POST /items '{"kind": "advertisement", "title": "Tea", "color": true, "pin": 8}'
+    call $SAL POST /items '{"kind": "advertisement", "title": "Tea", "color": true, "pin": "back_cover"}'
     call $SAL GET /booklet
 
 Page 1 is now filler, the walk is on pages 2 and 3, and the tea is on the back cover. To add a long
@@ -52,9 +52,14 @@ starts on, and it holds all its pages in a row from there. `before` is the id of
 goes in front of, or null for the end. `opens_facing` is false unless it's given, and makes a long
 feature's first two pages face each other.
 
+A one-page item's `pin` may also be `"back_cover"`, which is the last page, or `"inside_back_cover"`,
+the one before it. It then follows its cover when the page count changes, and `items` shows the name
+as its `pin`. A pin that's a number stays on that number.
+
 Each change applies to the booklet as it is by then, so colleagues' changes merge, and the reply is
-the new plan. A pin on a page that another item is pinned to gets 409 `page_pinned`, and a `before`
-that has been removed gets 409 `no_such_anchor`. Send an `idempotency-key` header to make a retry safe.
+the new plan. A pin on a page that another item is pinned to gets 409 `page_pinned`, and so does a
+resize that would bring a named pin onto such a page. A `before` that has been removed gets 409
+`no_such_anchor`. Send an `idempotency-key` header to make a retry safe.
 
 ## The plan
 

@@ -27,7 +27,9 @@ pub fn show_plan(state: State, member_id: Str) -> Plan {
 }
 
 pub fn resize(edit state: State, member_id: Str, page_count: PageCount) {
-  claim succeeds == works_at(old state, member_id, :editorial)
+  claim succeeds
+    == (works_at(old state, member_id, :editorial)
+      and (old state).booklet.keeps_pins_apart(page_count))
   claim state.booklet.items == old state.booklet.items
   claim if succeeds {
     state.booklet.paper.page_count() == page_count
@@ -35,7 +37,12 @@ pub fn resize(edit state: State, member_id: Str, page_count: PageCount) {
   }
 
   access.permit(state, member_id, :change_paper)
-  state.booklet.resize(page_count)
+  state.booklet.resize(page_count) catch refusal {
+    fail error.conflict(
+      "An item that's pinned to a cover would move to a page that another item is pinned to.",
+      code: "{refusal}",
+    )
+  }
 }
 
 pub fn set_color(edit state: State, member_id: Str, place: SheetSide, is_color: Bool) {

@@ -16,7 +16,8 @@ pub type Booklet {
   // allow(slow-guard): The claim above keeps the list short.
   claim every a in 0..@items.size {
     every b in 0..a {
-      @items[a].id != @items[b].id and not @items[a].details.clashes_with(@items[b].details)
+      @items[a].id != @items[b].id
+        and not @items[a].details.clashes_with(@items[b].details, @paper.page_count())
     }
   }
 
@@ -43,8 +44,8 @@ fn Booklet.position_before(self, anchor: Str?) -> Size {
 }
 
 // A pin holds its page even while its item waits, so that the page isn't promised twice.
-fn Booklet.check_pin(self, id: Str, details: Details) {
-  if @items.any(each => each.id != id and each.details.clashes_with(details)) {
+fn Booklet.check_pin(self, id: Str, details: Details, page_count: PageCount) {
+  if @items.any(each => each.id != id and each.details.clashes_with(details, page_count)) {
     fail Refusal.page_pinned
   }
 }
@@ -56,7 +57,18 @@ pub spec fn Booklet.has_anchor(self, anchor: Str?) -> Bool {
 }
 
 pub spec fn Booklet.is_pin_free(self, id: Str, details: Details) -> Bool {
-  every each in @items { each.id == id or not each.details.clashes_with(details) }
+  every each in @items {
+    each.id == id or not each.details.clashes_with(details, @paper.page_count())
+  }
+}
+
+// Whether no page would be promised to two items if the booklet had this many.
+pub spec fn Booklet.keeps_pins_apart(self, page_count: PageCount) -> Bool {
+  every one in @items {
+    every other in @items {
+      one.id == other.id or not one.details.clashes_with(other.details, page_count)
+    }
+  }
 }
 
 pub spec fn Booklet.can_take(self, new: Item, anchor: Str?) -> Bool {
@@ -81,7 +93,22 @@ pub spec fn is_just_before(items: [Item], wanted: Item, anchor: Str?) -> Bool {
   }
 }
 
-pub fn Booklet.resize(edit self, page_count: PageCount) { @paper.resize(page_count) }
+// A named pin follows its cover, so this fails if another pin holds the page that it would move to.
+pub fn Booklet.resize(edit self, page_count: PageCount) {
+  claim succeeds == (old self).keeps_pins_apart(page_count)
+  claim @items == old @items
+  claim if succeeds {
+    @paper.page_count() == page_count and @paper.keeps_colors_of(old @paper)
+  } else {
+    @paper == old @paper
+  }
+
+  for each in @items {
+    if each.details.pin is some(:cover(_)) { @check_pin(each.id, each.details, page_count) }
+  }
+
+  @paper.resize(page_count)
+}
 
 pub fn Booklet.set_color(edit self, place: SheetSide, is_color: Bool) {
   require @paper.has(place)
@@ -99,7 +126,7 @@ pub fn Booklet.add(edit self, take new: Item, anchor: Str?) {
   }
 
   if @items.size >= max_items { fail Refusal.too_many_items }
-  @check_pin(new.id, new.details)
+  @check_pin(new.id, new.details, @paper.page_count())
   @items.insert(@position_before(anchor), new)
 }
 
@@ -152,6 +179,6 @@ pub fn Booklet.revise(edit self, id: Str, take details: Details) {
   }
 
   at = @position(id) else fail Refusal.no_such_item
-  @check_pin(id, details)
+  @check_pin(id, details, @paper.page_count())
   @items[at].details = details
 }

@@ -1,3 +1,5 @@
+import ./item { Cover, Length, Pin }
+
 fn feature(id: Str) -> Item {
   Item { id, kind: :feature, details: Details { title: "Untitled" } }
 }
@@ -49,23 +51,71 @@ test "a booklet has at most 1,000 items" {
 
 test "a page is promised to only one item" {
   var booklet = booklet_of(["a", "b"])
-  booklet.revise("a", Details { title: "Spread", pages: 2, pin: 2 })
-  clashing = Details { title: "Late", pin: each(2, 3) }
+  booklet.revise("a", Details { title: "Spread", pages: 2, pin: :page(2) })
+  clashing = Details { title: "Late", pin: :page(each(2, 3)) }
   expect booklet.revise("b", clashing) fails :page_pinned
   expect booklet.add(Item { ..feature("c"), details: clashing }, none) fails :page_pinned
 
   // An item isn't in its own way, and its neighbors' pages are free.
-  booklet.revise("b", Details { title: "Neighbor", pin: each(1, 4) })
+  booklet.revise("b", Details { title: "Neighbor", pin: :page(each(1, 4)) })
   booklet.revise("a", clashing)
 }
+
+fn pinned(pin: Pin, pages: Length = 1) -> Details { Details { title: "Pinned", pages, pin } }
 
 // The booklet has four pages, so this feature waits.
 test "a long feature holds every one of its pages against other pins" {
   var booklet = booklet_of(["a", "b"])
-  booklet.revise("a", Details { title: "Long", pages: 4, pin: 5 })
-  expect booklet.revise("b", Details { title: "Inside", pin: each(5..=8) }) fails :page_pinned
-  expect booklet.revise("b", Details { title: "Around", pages: 9, pin: 2 }) fails :page_pinned
+  booklet.revise("a", pinned(:page(5), pages: 4))
+  expect booklet.revise("b", pinned(:page(each(5..=8)))) fails :page_pinned
+  expect booklet.revise("b", pinned(:page(2), pages: 9)) fails :page_pinned
 
-  booklet.revise("b", Details { title: "Neighbor", pin: 9 })
-  expect booklet.revise("a", Details { title: "Longer", pages: 5, pin: 5 }) fails :page_pinned
+  booklet.revise("b", pinned(:page(9)))
+  expect booklet.revise("a", pinned(:page(5), pages: 5)) fails :page_pinned
+}
+
+// The booklet has four pages.
+test "a named pin holds the page that its cover is on, whichever pin came first" {
+  (back, inside) = (pinned(:cover(:back_cover)), pinned(:cover(:inside_back_cover)))
+  (one, other) = each(
+    (back, back),
+    (back, pinned(:page(4))),
+    (back, pinned(:page(4), pages: 2)),
+    (inside, inside),
+    (inside, pinned(:page(3))),
+    (inside, pinned(:page(1), pages: 3)),
+  )
+
+  (first, second) = each((one, other), (other, one))
+  var booklet = booklet_of(["a", "b"])
+  booklet.revise("a", first)
+  expect booklet.revise("b", second) fails :page_pinned
+  expect booklet.add(Item { ..feature("c"), details: second }, none) fails :page_pinned
+}
+
+test "a resize is refused only if it would bring a named pin onto another pin's page" {
+  (cover, other, refused_count) = each<(Cover, Details, Int?)>(
+    (:back_cover, pinned(:page(8)), 8),
+    (:back_cover, pinned(:page(16)), 16),
+    (:back_cover, pinned(:page(16), pages: 2), 16),
+    (:back_cover, pinned(:page(5), pages: 3), none),
+    (:back_cover, pinned(:cover(:inside_back_cover)), none),
+    (:inside_back_cover, pinned(:page(5), pages: 3), 8),
+    (:inside_back_cover, pinned(:page(511)), 512),
+    (:inside_back_cover, pinned(:page(16)), none),
+  )
+
+  var booklet = booklet_of(each(["a", "b"], ["b", "a"]))
+  booklet.resize(12)
+  booklet.revise("a", pinned(:cover(cover)))
+  booklet.revise("b", other)
+  for page_count in 4..=512 by 4 {
+    if refused_count == page_count {
+      was = booklet.paper
+      expect booklet.resize(page_count) fails :page_pinned
+      expect booklet.paper == was
+    } else {
+      booklet.resize(page_count)
+    }
+  }
 }

@@ -83,12 +83,13 @@ spec fn honors(sheets: Paper, details: Details, spot: Spot) -> Bool {
   (spot.outcome is :waiting(_) or prints_whole(sheets, details, spot.pages))
     and (spot.short_by is not none) == (spot.outcome is :waiting(:too_long))
     and match spot.outcome {
-      :pinned => details.pin is some(pin) and every at, page in spot.pages { page == pin + at }
+      :pinned => details.pinned_page(sheets.page_count()) is some(pin)
+        and every at, page in spot.pages { page == pin + at }
       :in_order => details.pin is none
       :moved_for_color => details.pin is none and details.color
       :moved_for_room => details.pin is none and details.pages == 1 and spot.pages[0] != 1
       :waiting(reason) => spot.pages.is_empty()
-        and if details.pin is some(pin) {
+        and if details.pinned_page(sheets.page_count()) is some(pin) {
           is_past_end = pin + details.pages - 1 > sheets.page_count()
           not is_printable(sheets, details, pin)
             and reason == if is_past_end { :pin_past_end } else { :pin_not_in_color }
@@ -104,7 +105,7 @@ spec fn could_go_at(sheets: Paper, empty: [Int], details: Details, start: Int) -
 }
 
 spec fn pin_covers(sheets: Paper, details: Details, page: Int) -> Bool {
-  details.pin is some(pin)
+  details.pinned_page(sheets.page_count()) is some(pin)
     and is_printable(sheets, details, pin)
     and pin <= page < pin + details.pages
 }
@@ -487,7 +488,7 @@ pub fn take_turns(booklet: Booklet) -> Layout {
 
     proof empty_pages_are_the_open_ones(booklet, spots, pages, empty)
     spec was = pages
-    spot = match each.details.pin {
+    spot = match each.details.pinned_page(booklet.paper.page_count()) {
       some(pin) => pinned_spot(booklet.paper, each.details, pin)
       none => find_spot(booklet.paper, empty, each.details)
     }
@@ -544,7 +545,7 @@ fn place_pins(booklet: Booklet) -> List<Content> {
       }
     }
 
-    if each.details.pin is some(pin) {
+    if each.details.pinned_page(booklet.paper.page_count()) is some(pin) {
       occupy(edit pages, pinned_spot(booklet.paper, each.details, pin).pages, at)
     }
   }
@@ -553,7 +554,7 @@ fn place_pins(booklet: Booklet) -> List<Content> {
 }
 
 fn pinned_spot(sheets: Paper, details: Details, pin: Page) -> Spot {
-  require details.pin == pin
+  require details.pinned_page(sheets.page_count()) == pin
   claim honors(sheets, details, result)
   claim every page in 1..sheets.page_count() + 1 {
     includes(result.pages, page) == pin_covers(sheets, details, page)

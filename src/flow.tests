@@ -47,7 +47,7 @@ test "what doesn't fit waits, and doesn't hold up what does" {
     == "+AAc B:no_facing_pages d:no_room"
 }
 
-fn Details.pinned_to(self, pin: Page) -> Details { Details { ..self, pin } }
+fn Details.pinned_to(self, pin: Page) -> Details { Details { ..self, pin: :page(pin) } }
 
 test "items flow around pins, wherever those are in the running order" {
   expect drawn(8, [

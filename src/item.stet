@@ -1,6 +1,7 @@
 // A feature or an advertisement.
 import json { Json }
-import ./paper { Page }
+import server/store
+import ./paper { Page, PageCount }
 
 pub type Kind = feature | advertisement
 pub Kind is Json
@@ -11,20 +12,64 @@ pub type Title = Text where 1 <= it.char_count() <= 200
 pub type Length = Int where 1 <= it <= 32
 pub type AdvertisementLength = Int where 1 <= it <= 2
 
-// The parts of an item that its desk can change. `pin` is the page that it has to start on.
+pub type Cover = back_cover | inside_back_cover
+
+// Where an item has to start. In JSON it's a page's number or a cover's name.
+pub type Pin = page(Page) | cover(Cover)
+pub Pin is Json { tag = :untagged }
+
+pub fn Pin.page_in(self, page_count: PageCount) -> Page {
+  match self {
+    :page(page) => page
+    :cover(:back_cover) => page_count
+    :cover(:inside_back_cover) => page_count - 1
+  }
+}
+
+// The parts of an item that its desk can change.
 pub data Details {
   title: Title,
   pages: Length = 1,
   color: Bool = false,
-  pin: Page? = none,
+  pin: Pin? = none,
   opens_facing: Bool = false,  // kept on any item, but it matters only for a long feature
+}
+  where not (pages == 2 and pin is some(:page(page)) and page % 2 == 1),
+    "must pin a spread to an even page, which is on the left",
+    not (pages > 2 and opens_facing and pin is some(:page(page)) and page % 2 == 1),
+    "must pin a feature that opens facing to an even page, which is on the left",
+    not (pages > 1 and pin is some(:cover(_))), "must have one page to be pinned to a cover by name"
+
+pub Details is Json
+
+pub Details is store.Row {
+  version = 2
+
+  fn upgrade(take old: DetailsV1) -> Details {
+    Details {
+      title: old.title,
+      pages: old.pages,
+      color: old.color,
+      pin: old.pin.map(page => Pin.page(page)),
+      opens_facing: old.opens_facing,
+    }
+  }
+}
+
+// Details as they were saved when a pin could only be a number.
+data DetailsV1 {
+  title: Title,
+  pages: Length = 1,
+  color: Bool = false,
+  pin: Page? = none,
+  opens_facing: Bool = false,
 }
   where not (pages == 2 and pin is some(page) and page % 2 == 1),
     "must pin a spread to an even page, which is on the left",
     not (pages > 2 and opens_facing and pin is some(page) and page % 2 == 1),
     "must pin a feature that opens facing to an even page, which is on the left"
 
-pub Details is Json
+pub DetailsV1 is store.Row
 
 pub data Item { id: Text, kind: Kind, details: Details }
   where kind is :feature or details.pages <= 2
@@ -34,24 +79,29 @@ pub spec fn Details.needs_facing_pair(self) -> Bool {
   @pages == 2 or (@pages >= 3 and @opens_facing)
 }
 
-spec fn Details.is_pinned_to(self, page: Int) -> Bool {
-  @pin is some(pin) and pin <= page < pin + @pages
+// Returns the page that it has to start on in a booklet of this size, if it's pinned.
+pub fn Details.pinned_page(self, page_count: PageCount) -> Page? { (try @pin).page_in(page_count) }
+
+spec fn Details.is_pinned_to(self, page: Int, page_count: PageCount) -> Bool {
+  @pinned_page(page_count) is some(pin) and pin <= page < pin + @pages
 }
 
-// Returns whether both are pinned, and want the same page.
-pub fn Details.clashes_with(self, other: Details) -> Bool {
-  claim result == (@pin is some(pin) and any page in pin..pin + @pages { other.is_pinned_to(page) })
+// Returns whether both are pinned, and want the same page in a booklet of this size.
+pub fn Details.clashes_with(self, other: Details, page_count: PageCount) -> Bool {
+  claim result
+    == (@pinned_page(page_count) is some(pin)
+      and any page in pin..pin + @pages { other.is_pinned_to(page, page_count) })
 
   // If they overlap, they both want the later of the two pins.
-  prove if @pin is some(mine)
-      and other.pin is some(theirs)
+  prove if @pinned_page(page_count) is some(mine)
+      and other.pinned_page(page_count) is some(theirs)
       and mine < theirs + other.pages
       and theirs < mine + @pages {
-    other.is_pinned_to(max(mine, theirs))
+    other.is_pinned_to(max(mine, theirs), page_count)
   }
 
-  @pin is some(mine)
-    and other.pin is some(theirs)
+  @pinned_page(page_count) is some(mine)
+    and other.pinned_page(page_count) is some(theirs)
     and mine < theirs + other.pages
     and theirs < mine + @pages
 }

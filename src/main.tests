@@ -350,6 +350,125 @@ test "a pinned long feature keeps other pins out, and opens facing only from an 
   })
 }
 
+const pin_fields: [Str] = ["pin", "status", "page", "on_pages"]
+
+test "an item that's pinned to the back cover by name follows it" {
+  with_server(() => {
+    (ed, sal) = (hire("ed", "editorial"), hire("sal", "sales"))
+    _ = ed.patch("/booklet", `{"page_count":8}`)
+    _ = add(sal, `{"kind":"advertisement","title":"P","pin":"back_cover"}`)
+    _ = add(ed, `{"kind":"feature","title":"a"}`)
+    _ = add(ed, `{"kind":"feature","title":"b"}`)
+
+    first = ed.get("/booklet")
+    expect drawn(first) == "ab.....P"
+    expect fields(first, 0, pin_fields) == `"back_cover" "pinned" 8 [8]`
+
+    longer = ed.patch("/booklet", `{"page_count":12}`)
+    expect drawn(longer) == "ab.........P"
+    expect fields(longer, 0, pin_fields) == `"back_cover" "pinned" 12 [12]`
+
+    shorter = ed.patch("/booklet", `{"page_count":4}`)
+    expect drawn(shorter) == "ab.P"
+    expect fields(shorter, 0, pin_fields) == `"back_cover" "pinned" 4 [4]`
+  })
+}
+
+test "a long feature steps over the inside back cover, whose pin outlasts a restart" {
+  with_server(() => {
+    (ed, sal) = (hire("ed", "editorial"), hire("sal", "sales"))
+    _ = ed.patch("/booklet", `{"page_count":8}`)
+    _ = add(sal, `{"kind":"advertisement","title":"Q","pin":"inside_back_cover"}`)
+    _ = add(ed, `{"kind":"feature","title":"a"}`)
+    _ = add(ed, of_length("feature", 6))
+    expect drawn(ed.get("/booklet")) == "aLLLLLQL"
+
+    longer = ed.patch("/booklet", `{"page_count":12}`)
+    expect drawn(longer) == "aLLLLLL...Q."
+    power_loss()
+    start([])
+    expect ed.get("/booklet").body == longer.body
+    expect fields(ed.patch("/booklet", `{"page_count":512}`), 0, pin_fields)
+      == `"inside_back_cover" "pinned" 511 [511]`
+  })
+}
+
+test "a color item with a named pin waits until its cover is in color" {
+  with_server(() => {
+    (ed, sal) = (hire("ed", "editorial"), hire("sal", "sales"))
+    _ = ed.patch("/booklet", `{"page_count":8}`)
+    _ = add(sal, `{"kind":"advertisement","title":"P","color":true,"pin":"back_cover"}`)
+    _ = add(sal, `{"kind":"advertisement","title":"Q","color":true,"pin":"inside_back_cover"}`)
+    expect drawn(ed.get("/booklet")) == "........ P:pin_not_in_color Q:pin_not_in_color"
+    expect drawn(ed.put("/sheets/1/outside", `{"color":true}`)) == ".......P Q:pin_not_in_color"
+    _ = ed.patch("/booklet", `{"page_count":16}`)
+    expect drawn(ed.put("/sheets/1/inside", `{"color":true}`)) == "..............QP"
+  })
+}
+
+test "a numbered pin stays on its number, and can be changed to a name and back" {
+  with_server(() => {
+    (ed, sal) = (hire("ed", "editorial"), hire("sal", "sales"))
+    _ = ed.patch("/booklet", `{"page_count":8}`)
+    path = "/items/{add(sal, `{"kind":"advertisement","title":"P","pin":8}`)}"
+    expect fields(ed.patch("/booklet", `{"page_count":12}`), 0, pin_fields) == `8 "pinned" 8 [8]`
+    for (body, expected) in [
+      (`{"pin":"back_cover"}`, `"back_cover" "pinned" 12 [12]`),
+      (`{"title":"R"}`, `"back_cover" "pinned" 12 [12]`),
+      (`{"pin":"inside_back_cover"}`, `"inside_back_cover" "pinned" 11 [11]`),
+      (`{"pin":null}`, `null "in_order" 1 [1]`),
+      (`{"pin":"back_cover"}`, `"back_cover" "pinned" 12 [12]`),
+      (`{"pin":12}`, `12 "pinned" 12 [12]`),
+    ] {
+      expect fields(sal.patch(path, body), 0, pin_fields) == expected
+    }
+  })
+}
+
+test "only a one-page item may have a named pin, and there are just the two names" {
+  with_server(() => {
+    ed = hire("ed", "editorial")
+    _ = ed.patch("/booklet", `{"page_count":8}`)
+    path = "/items/{add(ed, `{"kind":"feature","title":"a","pin":"back_cover"}`)}"
+    before = ed.get("/booklet")
+    for body in [
+      `{"pages":2}`,
+      `{"pages":3}`,
+      `{"pin":"back"}`,
+      `{"pin":"front_cover"}`,
+      `{"pin":"8"}`,
+    ] {
+      expect ed.patch(path, body).status() == 400
+    }
+
+    spread = `{"kind":"feature","title":"S","pages":2,"pin":"inside_back_cover"}`
+    expect ed.post("/items", spread).status() == 400
+    expect ed.post("/items", `{"kind":"feature","title":"b","pin":"back"}`).status() == 400
+    expect ed.get("/booklet").body == before.body
+
+    expect drawn(ed.patch(path, `{"pages":2,"pin":4}`)) == "...aa..."
+    expect ed.patch(path, `{"pin":"back_cover"}`).status() == 400
+    expect drawn(ed.patch(path, `{"pages":1,"pin":"back_cover"}`)) == ".......a"
+  })
+}
+
+test "a resize that would promise a cover to two items is refused, until one pin is changed" {
+  with_server(() => {
+    (ed, sal) = (hire("ed", "editorial"), hire("sal", "sales"))
+    _ = ed.patch("/booklet", `{"page_count":12}`)
+    _ = add(sal, `{"kind":"advertisement","title":"P","pin":"back_cover"}`)
+    path = "/items/{add(sal, `{"kind":"advertisement","title":"Q","pin":8}`)}"
+    before = ed.get("/booklet")
+    for refusal in [ed.patch("/booklet", `{"page_count":8}`), sal.patch(path, `{"pin":12}`)] {
+      expect refusal.status() == 409 and refusal.text_at("error") == "page_pinned"
+    }
+
+    expect ed.get("/booklet").body == before.body
+    _ = sal.patch(path, `{"pin":"inside_back_cover"}`)
+    expect drawn(ed.patch("/booklet", `{"page_count":8}`)) == "......QP"
+  })
+}
+
 test "a PATCH changes the fields that it has, and no others" {
   with_server(() => {
     sal = hire("sal", "sales")

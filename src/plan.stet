@@ -2,7 +2,7 @@
 import json { Json }
 import ./booklet { Booklet }
 import ./flow { Layout, Reason, Spot }
-import ./item { Item, Kind, Length }
+import ./item { Item, Kind, Length, Pin }
 import ./paper { Page, PageCount, Paper, SheetSide }
 
 pub data Plan {
@@ -36,7 +36,7 @@ pub data PlannedItem {
   title: Text,
   pages: Length,
   color: Bool,
-  pin: Page?,
+  pin: Pin?,
   opens_facing: Bool,
   status: Status,
   page: Page?,
@@ -49,13 +49,21 @@ pub Plan is Json
 pub PlannedPage is Json { writes_null = true }
 pub PlannedItem is Json { writes_null = true }
 
+// The page that a pin stands for, in a booklet that ends with `last_page`.
+spec fn page_meant_by(pin: Pin, last_page: Int) -> Int {
+  match pin {
+    :page(number) => number
+    :cover(cover) => if cover is :back_cover { last_page } else { last_page - 1 }
+  }
+}
+
 spec fn is_well_placed(pages: [PlannedPage], at: Int, shown: Item) -> Bool {
   number = at + 1
   facing = if number % 2 == 0 { number + 1 } else { number - 1 }
   pages.get(at) is some(page)
     and page.part is some(part)
     and (page.color or not shown.details.color)
-    and (shown.details.pin is none or shown.details.pin == number - part + 1)
+    and (if shown.details.pin is some(pin) { page_meant_by(pin, pages.size) == number - part + 1 })
     and (not shown.details.needs_facing_pair()
       or part > 2
       or (pages.get(facing - 1) is some(other) and other.id == shown.id))
@@ -240,7 +248,9 @@ pub fn Plan.of(booklet: Booklet) -> Plan {
 
   claim every each in result.items {
     match each.status {
-      :pinned => each.pin is not none and each.page == each.pin
+      :pinned => each.pin is some(pin)
+        and each.page is some(page)
+        and page == page_meant_by(pin, result.page_count)
       :in_order => each.pin is none and each.page is not none
       :moved_for_color => each.pin is none and each.page is not none and each.color
       :moved_for_room =>
@@ -254,7 +264,7 @@ pub fn Plan.of(booklet: Booklet) -> Plan {
   claim every at, each in result.items {
     if each.page is none {
       match each.pin {
-        some(pin) => not each.suits(result.reading_order, pin)
+        some(pin) => not each.suits(result.reading_order, page_meant_by(pin, result.page_count))
         none => every start in 1..result.page_count + 1 {
           not (each.suits(result.reading_order, start)
             and every page in start..start + each.pages { result.is_left_after(at, page) })

@@ -118,7 +118,7 @@ fn booklet_of(sheet_count: Int, colors: [(Int, Side)], wishes: [Wish]) -> Bookle
   for at, wish in wishes {
     Wish { pages, color, opens_facing, .. } = wish
     is_left = starts_on_left(pages, opens_facing)
-    pin: Page? = wish.pin.map(page => if is_left { page.round_up(2) } else { page })
+    pin = wish.pin.map(page => Pin.page(if is_left { page.round_up(2) } else { page }))
     kind: Kind = if pages > 2 { :feature } else { wish.kind }
     details = Details { title: "Title {at}", pages, color, pin, opens_facing }
     booklet.add(Item { id: "{at}", kind, details }, none) catch :page_pinned {}
@@ -144,7 +144,7 @@ fn expect_plan_to_match_model(sheet_count: Int, inks: [Bool], wishes: [Wish]) {
 
   var outcomes = Map<Text, Text>()
   for each in booklet.items {
-    if each.details.pin is some(page) { outcomes[each.id] = model.pin(each, page) }
+    if each.details.pin is some(:page(page)) { outcomes[each.id] = model.pin(each, page) }
   }
 
   for each in booklet.items {
