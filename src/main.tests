@@ -592,6 +592,26 @@ test "when a feature grows onto a page just as it's pinned, only one of them get
   })
 }
 
+test "when a resize brings the back cover to a page just as it's pinned, only one gets it" {
+  with_server(() => {
+    (ed, sal) = (hire("ed", "editorial"), hire("sal", "sales"))
+    _ = add(sal, `{"kind":"advertisement","title":"P","pin":"back_cover"}`)
+    calls = [
+      (ed, "PATCH", "/booklet", `{"page_count":8}`),
+      (sal, "POST", "/items", `{"kind":"advertisement","title":"Q","pin":8}`),
+    ]
+
+    statuses = simulate(only: [], () => tasks.map_index(2, at => {
+      (client, method, path, body) = calls[at]
+      client.call(method, path, body).status()
+    }))
+
+    pages = drawn(ed.get("/booklet"))
+    expect (statuses[0], statuses[1], pages[..]) is (200, 409, ".......P")
+      | (409, 201, "...P Q:pin_past_end")
+  })
+}
+
 test "a change that races with its author's dismissal leaves them no plan to fetch again" {
   with_server(() => {
     (boss, eve) = (log_in("boss"), hire("eve", "editorial"))

@@ -1,15 +1,15 @@
 // Compares the plan that clients are sent with a plain model, which is written from README.md and
 // calls none of the code that it checks.
 import random
-import ./item { Details }
+import ./item { Cover, Details }
 import ./paper { Side }
 
 type SmallPage = Int where 1 <= it <= 18
 type FewPages = Int where 3 <= it <= 7
 type FewSheets = Int where 1 <= it <= 4
 
-data Wish { kind: Kind, pages: Length, color: Bool, pin: Page?, opens_facing: Bool = false }
-type SmallLength = single | spread | long(FewPages)
+data Wish { kind: Kind, pages: Length, color: Bool, pin: Pin?, opens_facing: Bool = false }
+type SmallLength = single | spread | long(FewPages) | single_on(Cover)
 data SmallWish { kind: Kind, length: SmallLength, color: Bool, pin: SmallPage?, opens_facing: Bool }
 
 // Stacks the sheets, folds them, and returns the side that each page is on, in reading order.
@@ -64,7 +64,13 @@ fn Model.put(edit self, placed: Item, pages: [Int]) {
 }
 
 // These two return what became of the item: its status, or the reason that it waits.
-fn Model.pin(edit self, pinned: Item, page: Int) -> Text {
+fn Model.pin(edit self, pinned: Item, pin: Pin) -> Text {
+  page: Int = match pin {
+    :page(number) => number
+    :cover(:back_cover) => @pages.size
+    :cover(:inside_back_cover) => @pages.size - 1
+  }
+
   row = List.filled_by(pinned.details.pages, at => page + at)
   if row.any(each => each > @pages.size) { return "pin_past_end" }
   if not @is_inked(pinned.details, row) { return "pin_not_in_color" }
@@ -118,7 +124,12 @@ fn booklet_of(sheet_count: Int, colors: [(Int, Side)], wishes: [Wish]) -> Bookle
   for at, wish in wishes {
     Wish { pages, color, opens_facing, .. } = wish
     is_left = starts_on_left(pages, opens_facing)
-    pin = wish.pin.map(page => Pin.page(if is_left { page.round_up(2) } else { page }))
+    pin: Pin? = if is_left and wish.pin is some(:page(page)) {
+      :page(page.round_up(2))
+    } else {
+      wish.pin
+    }
+
     kind: Kind = if pages > 2 { :feature } else { wish.kind }
     details = Details { title: "Title {at}", pages, color, pin, opens_facing }
     booklet.add(Item { id: "{at}", kind, details }, none) catch :page_pinned {}
@@ -144,7 +155,7 @@ fn expect_plan_to_match_model(sheet_count: Int, inks: [Bool], wishes: [Wish]) {
 
   var outcomes = Map<Text, Text>()
   for each in booklet.items {
-    if each.details.pin is some(:page(page)) { outcomes[each.id] = model.pin(each, page) }
+    if each.details.pin is some(pin) { outcomes[each.id] = model.pin(each, pin) }
   }
 
   for each in booklet.items {
@@ -205,12 +216,16 @@ test "the plan matches a plain model" (
   expect_plan_to_match_model(sheet_count, inks, wishes.map(wish => Wish {
     kind: wish.kind,
     pages: match wish.length {
-      :single => 1
+      :single | :single_on(_) => 1
       :spread => 2
       :long(pages) => pages
     },
     color: wish.color,
-    pin: wish.pin,
+    pin: if wish.length is :single_on(cover) {
+      :cover(cover)
+    } else {
+      wish.pin.map(page => Pin.page(page))
+    },
     opens_facing: wish.opens_facing,
   }))
 }
@@ -225,7 +240,7 @@ test "the plan matches the model at every page count" {
     kind: Kind.all[rng.below(2)],
     pages: if rng.below(3) == 0 { 2 } else { 1 },
     color: rng.below(4) == 0,
-    pin: if rng.below(5) == 0 { 1 + rng.below(min(page_count + 4, 512)) } else { none },
+    pin: if rng.below(5) == 0 { :page(1 + rng.below(min(page_count + 4, 512))) } else { none },
   })
 
   expect_plan_to_match_model(sheet_count, inks, wishes)
@@ -242,8 +257,31 @@ test "the plan matches the model with long features, at every page count" {
     pages: 1 + rng.below([1, 2, 6, 32][rng.below(4)]),
     color: rng.below(3) == 0,
     opens_facing: rng.below(2) == 0,
-    pin: if rng.below(5) == 0 { 1 + rng.below(min(page_count + 4, 512)) } else { none },
+    pin: if rng.below(5) == 0 { :page(1 + rng.below(min(page_count + 4, 512))) } else { none },
   })
 
   expect_plan_to_match_model(sheet_count, inks, wishes)
+}
+
+// The named pins come first, so that it's the numbered ones that are refused if they clash.
+test "the plan matches the model with both covers pinned by name, at every page count" {
+  sheet_count = each(1..=128)
+  page_count = 4 * sheet_count
+  var rng = random.new(sheet_count)
+  inks = List.filled_by(2 * sheet_count, _ => rng.below(2) == 0)
+  covers = Cover.all.map(cover => Wish {
+    kind: Kind.all[rng.below(2)],
+    pages: 1,
+    color: rng.below(2) == 0,
+    pin: :cover(cover),
+  })
+
+  rest = List.filled_by(page_count / 2, _ => Wish {
+    kind: :feature,
+    pages: 1 + rng.below([1, 2, 6][rng.below(3)]),
+    color: rng.below(4) == 0,
+    pin: if rng.below(8) == 0 { :page(page_count - rng.below(4)) } else { none },
+  })
+
+  expect_plan_to_match_model(sheet_count, inks, covers + rest)
 }
