@@ -102,6 +102,8 @@ Proved of the plan, for every booklet:
 - A spread's pages face each other, as do the first two of a long feature that opens facing. A color
   item is only on color sides, and a pinned item is only on the pages in a row from its pin. No page
   is held by two pins.
+- An item that's pinned to `back_cover` is printed only on the last page, and one that's pinned to
+  `inside_back_cover` only on the page before that, whatever the page count. Both are on sheet 1.
 - A pinned item waits only if its pin can't be printed. Any other waits only if it didn't fit in its
   turn, and couldn't go on a row of `empty` pages, even with those of the movable items behind it.
 - Each movable item takes the first pages that suit it when its turn comes, if there are any. None
@@ -117,7 +119,8 @@ Proved of the plan, for every booklet:
 Proved of each request to a booklet route, in src/actions.stet:
 - One whose fields are valid is accepted exactly when the member's desk may do it, the items or the
   sheet that it names exist, its pin is free, and it doesn't add a 1,001st item. A change that gives
-  an advertisement more than two pages is refused.
+  an advertisement more than two pages is refused. So is a resize after which two pins would hold
+  one page, which takes a named pin, and it leaves the paper as it was.
 - The plan that a member is shown is that of the booklet as it then is.
 - Adding, changing, moving or removing an item leaves the paper, the other items and their order as
   they were. An added or moved item is just in front of its `before`, and a changed one keeps its
@@ -139,6 +142,10 @@ Where the proofs stop:
 - That src/routes.stet hands the real caller and the request's own fields to src/actions.stet is only
   tested, except that a change can't break the rules on who may make it. So is that it answers each
   change with the plan, and that adding an advertisement of more than two pages gets 400.
+- A longer item can't have a named pin, which is checked whenever one is read. That it gets 400, as
+  other text in `pin` does, is only tested.
+- Upgrading an item that was saved before pins had names is proved to keep each of its details. That
+  an older release's data opens was tried by hand. That release can't open the data afterward.
 - The proof about those without a desk covers the seven routes listed in its type `Ask`, and not
   the time that a reply takes, which for a refused change grows a little with the number of items.
   The account and staff routes, and what a retry is told, are only tested.
@@ -153,4 +160,4 @@ Tested:
 - On two simulated servers whose booklets differ: that a stranger, a dismissed member, an admin
   without a desk and someone who isn't signed in get the same replies from both.
 - On the built server: the largest booklet, of 512 pages and 1,000 items, giving out the most filler
-  that it can have, and 1,000 color features of 32 pages.
+  that it can have, 1,000 color features of 32 pages, and named pins through every page count.

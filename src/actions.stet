@@ -30,10 +30,18 @@ pub fn resize(edit state: State, member_id: Str, page_count: PageCount) {
   claim succeeds
     == (works_at(old state, member_id, :editorial)
       and (old state).booklet.keeps_pins_apart(page_count))
+
+  // Only a named pin can hold up an editor.
+  claim if fails and works_at(old state, member_id, :editorial) {
+    any each in old state.booklet.items { each.details.pin is some(:cover(_)) }
+  }
+
   claim state.booklet.items == old state.booklet.items
   claim if succeeds {
     state.booklet.paper.page_count() == page_count
       and state.booklet.paper.keeps_colors_of(old state.booklet.paper)
+  } else {
+    state.booklet.paper == old state.booklet.paper
   }
 
   access.permit(state, member_id, :change_paper)

@@ -46,6 +46,13 @@ pub Details is store.Row {
   version = 2
 
   fn upgrade(take old: DetailsV1) -> Details {
+    claim result.title == old.title and result.pages == old.pages and result.color == old.color
+    claim result.opens_facing == old.opens_facing
+    claim match result.pin {
+      some(pin) => pin is :page(page) and old.pin == page
+      none => old.pin is none
+    }
+
     Details {
       title: old.title,
       pages: old.pages,

@@ -192,6 +192,17 @@ pub fn Plan.of(booklet: Booklet) -> Plan {
     }
   }
 
+  // What was sold for a cover is printed nowhere but on the back half of the outermost sheet.
+  claim every each in booklet.items {
+    every page in result.reading_order {
+      if page.id == each.id and each.details.pin is some(:cover(cover)) {
+        outermost = result.sheets[0]
+        page.page
+          == if cover is :back_cover { outermost.outside.left } else { outermost.inside.right }
+      }
+    }
+  }
+
   claim every at, page in result.reading_order {
     page.page == at + 1
       and page.color == booklet.paper.is_color_side(booklet.paper.side_with(at + 1))
