@@ -461,12 +461,14 @@ pub fn take_turns(booklet: Booklet) -> Layout {
 
     invariant only_fixed_items_are_behind_a_gap(booklet, spots, pages)
 
-    // So `find_spot`, which looks for empty pages, finds the first fit among the open ones.
     invariant lists_empty_pages(empty, pages)
+
+    // So `find_spot`, which looks for empty pages, finds the first fit among the open ones.
     invariant every index, content in pages {
       (content is :empty) == is_open(booklet, spots, index + 1)
     }
 
+    // What was open in an item's turn depends only on those ahead of it, so it stays the first fit.
     invariant every done in 0..at {
       details = booklet.items[done].details
       if details.pin is none {
@@ -474,6 +476,7 @@ pub fn take_turns(booklet: Booklet) -> Layout {
       }
     }
 
+    // Later items only take pages, so one that had nowhere to go still has nowhere.
     invariant every done in 0..at {
       details = booklet.items[done].details
       if details.pin is none and spots[done].outcome is :waiting(_) {

@@ -361,8 +361,7 @@ pub fn Plan.of(booklet: Booklet) -> Plan {
     if plan.items[at].page is some(start) { plan.reading_order[start - 1].id == each.id }
   }
 
-  // A page's `part` says where it is in its item's list, which has the pin and the facing pair
-  // first.
+  // A page's `part` says where it is in its item's list, which starts at the pin.
   prove every at, each in booklet.items {
     every index, page in plan.reading_order {
       if page.id == each.id {
@@ -373,6 +372,7 @@ pub fn Plan.of(booklet: Booklet) -> Plan {
     }
   }
 
+  // A facing pair is the first two pages in that list.
   prove every at, each in booklet.items {
     if each.details.needs_facing_pair() and plan.items[at].page is some(start) {
       start % 2 == 0
