@@ -93,64 +93,64 @@ item that doesn't fit waits. Either kind goes back by itself once there's room f
 
 Proved of the plan, for every booklet:
 - The page count is a multiple of four. `sheets` has each page exactly once, where folding puts it.
-  Each side has the color that was chosen for it, and that the reading order shows for its pages.
+  Each side has the color that was chosen for it, and the reading order agrees.
 - `items` has each item as it was asked for, in running order. The reading order shows it on just
   the pages in its `on_pages`, so no two items share a page. If it has none, it's in the waiting
   list, once.
 - An item is printed whole or not at all, and its parts come in reading order. Between its first page
   and its last there's no filler and no empty page, only items that are pinned or moved for color.
-- A spread's pages face each other, as do the first two of a long feature that opens facing. A color
-  item is only on color sides, and a pinned item is only on the pages in a row from its pin. No page
-  is held by two pins.
+- A spread's pages face each other, as do the first two of a long feature that opens facing.
+- A color item is only on color sides.
+- A pinned item is on the pages in a row from its pin, and waits only if they're past the end or lack
+  the color that it needs. No page is held by two pins.
 - An item that's pinned to `back_cover` is printed only on the last page, and one that's pinned to
-  `inside_back_cover` only on the page before that, whatever the page count. Both are on sheet 1.
-- A pinned item waits only if its pin can't be printed. Any other waits only if it didn't fit in its
-  turn, and couldn't go on a row of `empty` pages, even with those of the movable items behind it.
-- Each movable item takes the first pages that suit it when its turn comes, if there are any. None
-  gets ahead of any page of an earlier one that's `in_order`, except by being moved for room. Each
-  `status`, `reason` and `short_by` is the right one.
-- No one-page item without a pin waits while there's filler that suits it, other than page 1.
-- Only such an item is moved for room, and only if it got no page in its turn. It has the lowest
-  filler page that suits it, other than page 1 and those that went to items ahead of it.
-- Giving out filler changes nothing else: every other item keeps its pages, `status` and `reason`.
+  `inside_back_cover` only on the page before that, whatever the page count.
+- In its turn, an item without a pin takes the first pages left that suit it, and waits only if there
+  are none. Once an item is `in_order`, later ones go behind its last page, unless they're pinned or
+  moved for room.
 - A page is filler only if the next item in order has to open on a facing pair and couldn't use it,
   because it's the front cover or faces another item.
+- Filler goes only to one-page items without a pin that would otherwise wait. In running order, each
+  takes the lowest filler page left that suits it, other than page 1, and waits only if there's none.
+  Every other item keeps its pages, `status` and `reason`.
+- Each `status`, `reason` and `short_by` follows the rules above and in NOTES.md.
 
 Proved of each request to a booklet route, in src/actions.stet:
-- One whose fields are valid is accepted exactly when the member's desk may do it, the items or the
-  sheet that it names exist, its pin is free, and it doesn't add a 1,001st item. A change that gives
-  an advertisement more than two pages is refused. So is a resize after which two pins would hold
-  one page, which takes a named pin, and it leaves the paper as it was.
+- A valid request is accepted if the member's desk may make it and the items or sheet that it names
+  exist. It's refused otherwise, or if it would pin two items to one page (as a resize can, with a
+  named pin), add a 1,001st item, or lengthen an advertisement past two pages.
 - The plan that a member is shown is that of the booklet as it then is.
 - Adding, changing, moving or removing an item leaves the paper, the other items and their order as
   they were. An added or moved item is just in front of its `before`, and a changed one keeps its
   place in the running order.
 - Resizing and coloring leave the items as they were. Resizing keeps the color of the sheets that
-  stay, and coloring changes only the one side.
+  stay, and a refused resize changes nothing. Coloring changes only the one side.
 - Someone without a desk is refused, in the same way whatever is in the booklet (src/privacy.stet).
 
 Proved of every route, including any that's added later:
 - Only an admin changes desks. Only editors change the paper or a feature, or reorder the features.
   Only sales staff change an advertisement, and only those with a desk move one. These rules are
   also checked on every change as it's saved.
-- No plan is made in a request before a desk has been checked. None is made inside a change.
+- A plan is made only after some member's desk has been checked, and only while reading the data.
+
+Proved of saved data:
+- Upgrading an item that was saved before pins had names keeps each of its details.
 
 Where the proofs stop:
-- They take the server library's word for sign-in, the store, JSON and the merging of a PATCH's
-  fields. They're about calls that return, so they don't rule out a panic. That a new item's id is
-  unused is checked at run time.
-- That src/routes.stet hands the real caller and the request's own fields to src/actions.stet is only
-  tested, except that a change can't break the rules on who may make it. So is that it answers each
-  change with the plan, and that adding an advertisement of more than two pages gets 400.
-- A longer item can't have a named pin, which is checked whenever one is read. That it gets 400, as
-  other text in `pin` does, is only tested.
-- Upgrading an item that was saved before pins had names is proved to keep each of its details. That
-  an older release's data opens was tried by hand. That release can't open the data afterward.
-- The proof about those without a desk covers the seven routes listed in its type `Ask`, and not
-  the time that a reply takes, which for a refused change grows a little with the number of items.
-  The account and staff routes, and what a retry is told, are only tested.
-- That only a small receipt is stored for a retry is only tested, since a route could read a plan
-  first and return it from its change.
+- The plan follows the rules, but may not be the best one. An item can wait when another running
+  order would fit everything. A feature that's cut by its `short_by` may still wait, for color pages,
+  or for a facing pair if it's now a spread.
+- Who can see the booklet is proved only in part. That today's seven booklet routes check the
+  caller's own desk is only tested, and no proof stops a new route from showing the booklet to anyone.
+  The time that a refusal takes isn't covered, and grows a little with the number of items.
+- Who counts as an admin is only tested, as are the account and staff routes.
+- That each route passes on the request's own fields, and answers a change with the plan, is only
+  tested. So are the 400s, as for a bad `pin`, a named pin on a longer item, or adding an
+  advertisement of more than two pages.
+- Surviving a crash is only tested. So are retries, and that only a small receipt is stored for one.
+- That an older release's data opens was tried by hand. That release can't open the data afterward.
+- The proofs trust the server library for sign-in, the store, JSON and merging a PATCH's fields. They
+  don't rule out a panic. That a new item's id is unused is checked each time one is added.
 
 Tested:
 - Against a plain model: every field of the plan, at each page count up to 512.
