@@ -1,13 +1,5 @@
 # Notes
 
-## Open questions
-- What should a resize do if it would put a cover that's pinned by name on a page that a numbered pin
-  holds, as when one item has `"back_cover"`, another has 12, and the booklet goes to 12 pages? The
-  ticket doesn't say. Following the cover would promise that page twice, against rule 4, so the
-  resize is refused until one of the pins is changed. An editor may have to ask sales for that. The
-  other way is to resize and let one of the two wait, which needs a change to rule 4 and a choice of
-  which one.
-
 ## What must always hold
 1. The page count is a multiple of four, and every page is printed on exactly one side of one sheet.
 2. The two pages of a spread face each other, and so do the first two of a long feature that opens
