@@ -3,7 +3,7 @@ import json
 import tasks
 import server/access_test { Customer }
 import server/request_search
-import server/scenarios { Reply, TestClient, anonymous, as_user, power_loss, start }
+import server/scenarios { Reply, TestClient, anonymous, as_user, kill, power_loss, start }
 import server/two_worlds
 import ./plan { Plan }
 
@@ -36,6 +36,44 @@ test "only the admin gives out desks" {
     expect anonymous().put("/staff/ed", `{"desk":"sales"}`).status() == 401
     expect boss.put("/staff/nobody", `{"desk":"sales"}`).status() == 404
     expect boss.put("/staff/ed", `{"desk":"kitchen"}`).status() == 400
+  })
+}
+
+fn try_password(name: Str, password: Str) -> Reply {
+  anonymous().post("/login", json.object().put("name", name).put("password", password).finish())
+}
+
+// An empty setting counts as a missing one.
+fn restart_with(name: Str, password: Str) {
+  start(["ADMIN_NAME={name}", "ADMIN_PASSWORD={password}"])
+}
+
+const to_sales = `{"desk":"sales"}`
+
+test "a start with a new admin password replaces the old one, and ends its tokens" {
+  with_server(() => {
+    (boss, ed) = (log_in("boss"), hire("ed", "editorial"))
+    _ = add(ed, `{"kind":"feature","title":"a"}`)
+    before = ed.get("/booklet")
+
+    restart_with("boss", "a brand new password")
+    expect try_password("boss", "boss password").status() == 401
+    expect boss.put("/staff/boss", to_sales).status() == 401
+    renewed = as_user("boss").with_login(try_password("boss", "a brand new password"))
+    expect renewed.put("/staff/boss", to_sales).status() == 204
+    expect ed.get("/booklet").body == before.body
+
+    restart_with("", "")
+    expect try_password("boss", "a brand new password").status() == 200
+
+    kill()
+    expect scenarios.run_command("ADMIN_NAME=boss ADMIN_PASSWORD=short").exit_code == 2
+    restart_with("", "")
+    expect try_password("boss", "a brand new password").status() == 200
+
+    restart_with("ed", "another password")
+    expect try_password("ed", "another password").status() == 401
+    expect log_in("ed").put("/staff/ed", to_sales).status() == 403
   })
 }
 
