@@ -1,5 +1,6 @@
 // These tests run the real server on a simulated network, disk and clock.
 import json
+import shlex
 import tasks
 import server/access_test { Customer }
 import server/request_search
@@ -74,6 +75,50 @@ test "a start with a new admin password replaces the old one, and ends its token
     restart_with("ed", "another password")
     expect try_password("ed", "another password").status() == 401
     expect log_in("ed").put("/staff/ed", to_sales).status() == 403
+  })
+}
+
+// Joining is the judge of a password. NAME in one stands for the name of whoever it's for.
+test "a start changes only the named admin's password, and only to one that joining accepts" {
+  set_time_limit(120s)
+  named = each("boss", "BOSS", "deputy-ëditor", "staff-editor", "")
+  pattern = each("a new password", " a new one ", "short", "iloveyou", " NAME ", "")
+  password = pattern.replace("NAME", named.upper_ascii())
+  with_server(() => {
+    restart_with("deputy-ëditor", "the deputy's password")
+    _ = sign_up("staff-editor")
+    members = [
+      ("boss", "boss password", true),
+      ("deputy-ëditor", "the deputy's password", true),
+      ("staff-editor", "staff-editor password", false),
+    ]
+
+    tokens = members.map(((name, was, _)) => as_user(name).with_login(try_password(name, was)))
+    trial =
+      json.object().put("name", "newcomer").put("password", pattern.replace("NAME", "NEWCOMER"))
+    is_accepted = anonymous().post("/join", trial.finish()).status() == 200
+    is_asked = members.map(
+      ((name, _, is_admin)) => is_admin and named.equals_no_case_ascii(name) and password != ""
+    )
+
+    if is_asked.has(true) and not is_accepted {
+      kill()
+      refusal =
+        scenarios.run_command(shlex.join(["ADMIN_NAME={named}", "ADMIN_PASSWORD={password}"]))
+      expect refusal.exit_code == 2 and refusal.stderr.contains("ADMIN_PASSWORD: ")
+    } else {
+      restart_with(named, password)
+      power_loss()
+    }
+
+    restart_with("", "")
+    for at, (name, was, is_admin) in members {
+      is_changed = is_asked[at] and is_accepted
+      expect try_password(name, was).status() == if is_changed { 401 } else { 200 }
+      expect try_password(name, password).status() == if is_changed { 200 } else { 401 }
+      expect tokens[at].delete("/staff/boss").status()
+        == if is_changed { 401 } else if is_admin { 204 } else { 403 }
+    }
   })
 }
 
