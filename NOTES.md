@@ -20,6 +20,8 @@
     that are pinned or moved for color.
 12. An item that's pinned to a cover by name is never printed on any other page, whatever the page
     count.
+13. After a start with a new admin password, neither the old one nor any earlier token of that admin
+    works.
 
 ## Other rules
 - A server has one booklet. A new one is one black-and-white sheet with no items.
@@ -42,6 +44,9 @@
 - Anyone may join under any free name, but sees nothing until an admin gives them a desk. The admin
   checks whose name it is. A member has one desk, and an admin needs one too to see the booklet.
 - No route lists the staff, changes a password or removes an admin, and none is to be added.
+- An empty `ADMIN_NAME` or `ADMIN_PASSWORD` counts as missing, so no password changes.
+- If an admin's password can't be saved, as on a full disk, the server doesn't start. It still starts
+  without the two settings.
 - A name with an @ after its first character, such as an email address, can't join, and gets 400
   `bad_name`. A member who already has such a name can't be given a desk, and has to join again.
 - A title has 1 to 200 characters, and may be all spaces. An item's kind can't be changed.

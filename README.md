@@ -31,6 +31,17 @@ feature, which gets pages 4 to 7:
 
     call $ED POST /items '{"kind": "feature", "title": "Old mill", "pages": 4, "opens_facing": true}'
 
+### Changing an admin's password
+
+Stop the server, and start it with that admin's name and the new password:
+
+    ADMIN_NAME=boss ADMIN_PASSWORD='a brand new password' tmp/main
+
+The old password and all of that admin's earlier tokens stop working. If joining would refuse the new
+one, the server says why and doesn't start. Every start with both settings does this, even with the
+same password, so leave them out to keep the admin logged in. A member who isn't an admin is never
+changed this way.
+
 ## Routes
 
 | Route | Body | Who | What it does |
@@ -143,7 +154,8 @@ Where the proofs stop:
 - Who can see the booklet is proved only in part. That today's seven booklet routes check the
   caller's own desk is only tested, and no proof stops a new route from showing the booklet to anyone.
   The time that a refusal takes isn't covered, and grows a little with the number of items.
-- Who counts as an admin is only tested, as are the account and staff routes.
+- Who counts as an admin is only tested, as are the account and staff routes, and changing an
+  admin's password.
 - That each route passes on the request's own fields, and answers a change with the plan, is only
   tested. So are the 400s, as for a bad `pin`, a named pin on a longer item, or adding an
   advertisement of more than two pages.
@@ -155,7 +167,8 @@ Where the proofs stop:
 Tested:
 - Against a plain model: every field of the plan, at each page count up to 512.
 - On a simulated server: the routes and their JSON, changes made at the same time, and retries.
-  Each kind of change to the booklet, and a dismissal, is tried against crashes and disk faults.
+  Each kind of change to the booklet, a dismissal and a new admin password are tried against crashes
+  and disk faults.
   Names with each printable ASCII character are tried from joining to dismissal.
 - On two simulated servers whose booklets differ: that a stranger, a dismissed member, an admin
   without a desk and someone who isn't signed in get the same replies from both.

@@ -122,6 +122,18 @@ test "a start changes only the named admin's password, and only to one that join
   })
 }
 
+test "whatever fails, a server that starts with a new admin password has only that one" {
+  with_server(() => {
+    boss = log_in("boss")
+    simulate(() => restart_with("boss", "a brand new password"))
+    power_loss()
+    restart_with("", "")
+    expect boss.put("/staff/boss", to_sales).status() == 401
+    expect try_password("boss", "boss password").status() == 401
+    expect try_password("boss", "a brand new password").status() == 200
+  })
+}
+
 fn join_as(name: Str) -> Reply {
   anonymous().post("/join", json.object().put("name", name).put("password", "a long one").finish())
 }

@@ -79,6 +79,8 @@ fn main() {
 
   _ = exec.stop(server, :kill, 0s)
   server = start()
-  if api.get_json<Plan>("/booklet") != crowded { panic("the booklet is lost") }
+
+  // The start has ended the admin's earlier token.
+  if log_in_as_editor().get_json<Plan>("/booklet") != crowded { panic("the booklet is lost") }
   if exec.stop(server, :term, 10s) is not :exited(0) { panic("the server didn't stop cleanly") }
 }
