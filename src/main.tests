@@ -332,6 +332,45 @@ test "a request for color waits until an editor prints that side in color" {
   })
 }
 
+test "an advertisement has the front cover only if it's pinned there" {
+  with_server(() => {
+    (ed, sal) = (hire("ed", "editorial"), hire("sal", "sales"))
+    _ = ed.patch("/booklet", `{"page_count":8}`)
+    advertisement = add(sal, `{"kind":"advertisement","title":"P"}`)
+    feature = add(ed, `{"kind":"feature","title":"a"}`)
+    plan = ed.get("/booklet")
+    expect drawn(plan) == "+Pa....." and plan.text_at("items.0.status") == "in_order"
+    expect drawn(move(ed, feature, before: advertisement)) == "aP......"
+    expect drawn(sal.patch("/items/{advertisement}", `{"pin":1}`)) == "Pa......"
+  })
+}
+
+test "an advertisement that moves for color leaves the front cover to the items behind it" {
+  with_server(() => {
+    (ed, sal) = (hire("ed", "editorial"), hire("sal", "sales"))
+    _ = ed.patch("/booklet", `{"page_count":8}`)
+    _ = ed.put("/sheets/1/outside", `{"color":true}`)
+    _ = add(sal, `{"kind":"advertisement","title":"P","color":true}`)
+    _ = add(ed, `{"kind":"feature","title":"a"}`)
+    plan = ed.get("/booklet")
+    expect drawn(plan) == "a......P" and plan.text_at("items.0.status") == "moved_for_color"
+  })
+}
+
+test "an advertisement waits if only the front cover is empty, and leaves it to a feature" {
+  with_server(() => {
+    (ed, sal) = (hire("ed", "editorial"), hire("sal", "sales"))
+    for (title, pin) in [("a", 2), ("b", 3), ("c", 4)] {
+      _ = add(ed, json.object().put("kind", "feature").put("title", title).put("pin", pin).finish())
+    }
+
+    _ = add(sal, `{"kind":"advertisement","title":"P"}`)
+    expect drawn(ed.get("/booklet")) == ".abc P:no_room"
+    _ = add(ed, `{"kind":"feature","title":"d"}`)
+    expect drawn(ed.get("/booklet")) == "dabc P:no_room"
+  })
+}
+
 test "an item that would wait is shown on a filler page, until there's room in its turn" {
   with_server(() => {
     ed = hire("ed", "editorial")
