@@ -192,6 +192,13 @@ pub fn Plan.of(booklet: Booklet) -> Plan {
     }
   }
 
+  // No advertisement gets the front cover unless that was sold to it.
+  claim every each in booklet.items {
+    if each.kind is :advertisement and result.reading_order[0].id == each.id {
+      each.details.pin is some(:page(1))
+    }
+  }
+
   // What was sold for a cover is printed nowhere but on the back half of the outermost sheet.
   claim every each in booklet.items {
     every page in result.reading_order {
