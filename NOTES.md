@@ -22,6 +22,7 @@
     count.
 13. After a start with a new admin password, neither the old one nor any earlier token of that admin
     works.
+14. An advertisement is on page 1 only if it's pinned there.
 
 ## Other rules
 - A server has one booklet. A new one is one black-and-white sheet with no items.
@@ -30,6 +31,8 @@
 - `opens_facing` is kept on any item, but matters only while that's a long feature.
 - A long feature without a pin opens on the next empty page, or facing pair if it opens facing, and
   goes on over the next empty pages. It steps over other items' pages, but never over an empty one.
+- If only page 1 is empty, a one-page advertisement without a pin waits with `no_room`, and a spread
+  with `no_facing_pages`. An advertisement may flow onto any of the other covers.
 - A color item whose turn falls on black and white, even in part, moves on alone, and holds up nothing
   behind it.
 - A long feature that doesn't fit takes no page, makes no filler and holds up nothing. Its reason is

@@ -90,6 +90,10 @@ or the next empty facing pair if it's a spread. Pages that a spread passes over 
 color item whose turn falls on black and white moves on to the next empty color pages, and the rest
 flow around it.
 
+An advertisement gets the front cover only by a pin to 1. For a one-page advertisement without a pin,
+page 1 never counts as empty. If the advertisement is `in_order`, an empty page 1 becomes filler. If
+it moves for color or waits, page 1 is left for the items behind it.
+
 A long feature opens on the next empty page, and the rest of it takes the next empty ones, stepping
 over any that other items have. If it's in color and those aren't, it moves on to the first opening
 from which they all are. If too few are left, it waits whole, and holds up nothing behind it. If it
@@ -116,11 +120,13 @@ Proved of the plan, for every booklet:
   the color that it needs. No page is held by two pins.
 - An item that's pinned to `back_cover` is printed only on the last page, and one that's pinned to
   `inside_back_cover` only on the page before that, whatever the page count.
+- An advertisement is on page 1 only if it's pinned there.
 - In its turn, an item without a pin takes the first pages left that suit it, and waits only if there
-  are none. Once an item is `in_order`, later ones go behind its last page, unless they're pinned or
-  moved for room.
-- A page is filler only if the next item in order has to open on a facing pair and couldn't use it,
-  because it's the front cover or faces another item.
+  are none. Page 1 doesn't suit an advertisement. Once an item is `in_order`, later ones go behind its
+  last page, unless they're pinned or moved for room.
+- A page is filler only if the next item in order couldn't use it. Either that item has to open on a
+  facing pair, and the page is the front cover or faces another item, or it's an advertisement and
+  the page is the front cover.
 - Filler goes only to one-page items without a pin that would otherwise wait. In running order, each
   takes the lowest filler page left that suits it, other than page 1, and waits only if there's none.
   Every other item keeps its pages, `status` and `reason`.

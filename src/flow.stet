@@ -6,12 +6,14 @@
 // A color item whose turn falls on a black-and-white page is the exception. It moves on to the next
 // color pages and leaves no filler, so that the items behind it flow around it as they do a pin.
 //
+// The front cover has to be sold, so an advertisement gets page 1 only by a pin.
+//
 // Once every item has had its turn, the filler is given out to those that would wait.
 part proofs/flow
 
 import json { Json }
 import ./booklet { Booklet }
-import ./item { Details, Length }
+import ./item { Details, Item, Length }
 import ./paper { Page, Paper }
 
 // Why an item is in the waiting list.
@@ -129,6 +131,16 @@ spec fn open_pages(booklet: Booklet, spots: [Spot]) -> [Int] {
   range_list(1, booklet.paper.page_count() + 1).filter(page => is_open(booklet, spots, page))
 }
 
+// The lowest page that counts as empty for an item without a pin.
+pub spec fn lowest_page_for(movable: Item) -> Int {
+  if movable.kind is :advertisement and movable.details.pages == 1 { 2 } else { 1 }
+}
+
+// The open pages that count as empty for this item. Only the first can be too low.
+spec fn open_to(movable: Item, open: [Int]) -> [Int] {
+  if open.first() is some(page) and page < lowest_page_for(movable) { open[1..] } else { open }
+}
+
 // Whether the list has just the empty pages, in order.
 spec fn lists_empty_pages(empty: [Int], pages: [Content]) -> Bool {
   is_ascending(empty)
@@ -197,11 +209,11 @@ spec fn has_nowhere_to_go(
   booklet: Booklet,
   pages: [Content],
   position: Int,
-  details: Details,
+  movable: Item,
 ) -> Bool {
-  every start in 1..pages.size + 1 {
-    not (is_printable(booklet.paper, details, start)
-      and every page in start..start + details.pages {
+  every start in lowest_page_for(movable)..pages.size + 1 {
+    not (is_printable(booklet.paper, movable.details, start)
+      and every page in start..start + movable.details.pages {
         is_left_after(booklet, pages, position, page)
       })
   }
@@ -222,10 +234,11 @@ spec fn has_no_row_with_filler(
   }
 }
 
-// Whether this item opens on a facing pair, and is the first one that's in order after the page.
-pub spec fn is_next_pair(booklet: Booklet, spots: [Spot], at: Int, page: Int) -> Bool {
+// Whether this item is the first one that's in order after the page, and either opens on a facing
+// pair or may not have that page.
+pub spec fn passes_over(booklet: Booklet, spots: [Spot], at: Int, page: Int) -> Bool {
   booklet.items.get(at) is some(each)
-    and each.details.needs_facing_pair()
+    and (each.details.needs_facing_pair() or page < lowest_page_for(each))
     and spots.get(at) is some(spot)
     and spot.outcome is :in_order
     and spot.pages.first() is some(start)
@@ -237,10 +250,10 @@ pub spec fn is_next_pair(booklet: Booklet, spots: [Spot], at: Int, page: Int) ->
     }
 }
 
-// Whether a facing pair had to pass over this page, because it faces an item or is on the cover.
+// Whether an item had to pass over this page, because it faces an item or is on the cover.
 spec fn is_needed_as_filler(booklet: Booklet, spots: [Spot], pages: [Content], page: Int) -> Bool {
   pages.get(facing_page(page) - 1) is none | some(:item(_))
-    and any at in 0..spots.size { is_next_pair(booklet, spots, at, page) }
+    and any at in 0..spots.size { passes_over(booklet, spots, at, page) }
 }
 
 // Whether no movable item gets ahead of one that's in order, except by being moved for room.
@@ -252,6 +265,15 @@ spec fn keeps_running_order(spots: [Spot]) -> Bool {
           and spot.pages.first() is some(start) {
         every page in spots[earlier].pages { page < start }
       }
+    }
+  }
+}
+
+// Whether no advertisement without a pin is on page 1.
+spec fn keeps_advertisements_off_cover(booklet: Booklet, spots: [Spot]) -> Bool {
+  every at, spot in spots {
+    if booklet.items.get(at) is some(each) and each.kind is :advertisement {
+      each.details.pin is not none or not includes(spot.pages, 1)
     }
   }
 }
@@ -317,6 +339,7 @@ spec fn only_gives_out_filler(turns: Layout, finished: Layout) -> Bool {
 pub fn lay_out(booklet: Booklet) -> Layout {
   claim result.spots.size == booklet.items.size and result.pages.size == booklet.paper.page_count()
   claim every at, each in booklet.items { honors(booklet.paper, each.details, result.spots[at]) }
+  claim keeps_advertisements_off_cover(booklet, result.spots)
   claim every at, spot in result.spots {
     every index, content in result.pages {
       (content == :item(at)) == includes(spot.pages, index + 1)
@@ -340,7 +363,7 @@ pub fn lay_out(booklet: Booklet) -> Layout {
   // An item that still waits couldn't use the pages that were given to those behind it, either.
   claim every at, each in booklet.items {
     if each.details.pin is none and result.spots[at].outcome is :waiting(_) {
-      has_nowhere_to_go(booklet, result.pages, at, each.details)
+      has_nowhere_to_go(booklet, result.pages, at, each)
     }
   }
 
@@ -376,6 +399,7 @@ pub fn lay_out(booklet: Booklet) -> Layout {
 pub fn take_turns(booklet: Booklet) -> Layout {
   claim result.spots.size == booklet.items.size and result.pages.size == booklet.paper.page_count()
   claim every at, each in booklet.items { honors(booklet.paper, each.details, result.spots[at]) }
+  claim keeps_advertisements_off_cover(booklet, result.spots)
 
   // The reading order shows each item on its own pages and no others, so no two share a page.
   claim every at, spot in result.spots {
@@ -392,7 +416,7 @@ pub fn take_turns(booklet: Booklet) -> Layout {
   // items behind it.
   claim every at, each in booklet.items {
     if each.details.pin is none and result.spots[at].outcome is :waiting(_) {
-      has_nowhere_to_go(booklet, result.pages, at, each.details)
+      has_nowhere_to_go(booklet, result.pages, at, each)
     }
   }
 
@@ -410,7 +434,7 @@ pub fn take_turns(booklet: Booklet) -> Layout {
   // Each movable item takes the first pages that it can, and only those that are left are empty.
   claim every at, each in booklet.items {
     if each.details.pin is none {
-      open = open_pages(booklet, result.spots[..at])
+      open = open_to(each, open_pages(booklet, result.spots[..at]))
       is_first_fit(booklet.paper, open, each.details, result.spots[at])
     }
   }
@@ -439,6 +463,8 @@ pub fn take_turns(booklet: Booklet) -> Layout {
     invariant every done in 0..at {
       honors(booklet.paper, booklet.items[done].details, spots[done])
     }
+
+    invariant keeps_advertisements_off_cover(booklet, spots)
 
     invariant every done in 0..at { is_kept_together(booklet, spots, pages, done) }
 
@@ -472,7 +498,8 @@ pub fn take_turns(booklet: Booklet) -> Layout {
     invariant every done in 0..at {
       details = booklet.items[done].details
       if details.pin is none {
-        is_first_fit(booklet.paper, open_pages(booklet, spots[..done]), details, spots[done])
+        open = open_to(booklet.items[done], open_pages(booklet, spots[..done]))
+        is_first_fit(booklet.paper, open, details, spots[done])
       }
     }
 
@@ -480,7 +507,7 @@ pub fn take_turns(booklet: Booklet) -> Layout {
     invariant every done in 0..at {
       details = booklet.items[done].details
       if details.pin is none and spots[done].outcome is :waiting(_) {
-        has_nowhere_to_go(booklet, pages, done, details)
+        has_nowhere_to_go(booklet, pages, done, booklet.items[done])
           and (details.pages == 1 or has_no_row_with_filler(booklet, pages, done, details))
       }
     }
@@ -493,14 +520,14 @@ pub fn take_turns(booklet: Booklet) -> Layout {
     spec was = pages
     spot = match each.details.pinned_page(booklet.paper.page_count()) {
       some(pin) => pinned_spot(booklet.paper, each.details, pin)
-      none => find_spot(booklet.paper, empty, each.details)
+      none => find_spot(booklet.paper, offered_to(each, empty), each.details)
     }
 
     prove if each.details.pin is none and spot.outcome is :waiting(_) {
-      has_nowhere_to_go(booklet, pages, at, each.details)
+      has_nowhere_to_go(booklet, pages, at, each)
         and (each.details.pages == 1 or has_no_row_with_filler(booklet, pages, at, each.details))
     } by {
-      filler_would_not_help(booklet, spots, pages, empty, each.details)
+      filler_would_not_help(booklet, spots, pages, empty, each)
     }
 
     if each.details.pin is none { occupy(edit pages, spot.pages, at) }
@@ -510,14 +537,14 @@ pub fn take_turns(booklet: Booklet) -> Layout {
     prove is_kept_together(booklet, spots, pages, at)
     prove every done in 0..at {
       details = booklet.items[done].details
-      (if has_nowhere_to_go(booklet, was, done, details) {
-        has_nowhere_to_go(booklet, pages, done, details)
+      (if has_nowhere_to_go(booklet, was, done, booklet.items[done]) {
+        has_nowhere_to_go(booklet, pages, done, booklet.items[done])
       })
         and if has_no_row_with_filler(booklet, was, done, details) {
           has_no_row_with_filler(booklet, pages, done, details)
         }
     } by {
-      taking_pages_makes_no_room(booklet, was, pages, done, booklet.items[done].details)
+      taking_pages_makes_no_room(booklet, was, pages, done, booklet.items[done])
     }
   }
 
@@ -570,6 +597,17 @@ fn pinned_spot(sheets: Paper, details: Details, pin: Page) -> Spot {
 }
 
 fn waits(reason: Reason) -> Spot { Spot { outcome: :waiting(reason) } }
+
+// A spread can't open on the front cover anyway, and its reason for waiting still counts that page.
+fn offered_to(movable: Item, empty: [Page]) -> [Page] {
+  proved require is_ascending(empty)
+  claim result == open_to(movable, empty) and is_ascending(result)
+  claim every page in result { includes(empty, page) and page >= lowest_page_for(movable) }
+  claim every page in empty { page < lowest_page_for(movable) or includes(result, page) }
+
+  is_kept_off_cover = movable.kind is :advertisement and movable.details.pages == 1
+  if is_kept_off_cover and empty.first() == 1 { empty[1..] } else { empty }
+}
 
 // `empty` lists the empty pages in order, so the ones that an item takes are next to each other in
 // it.

@@ -268,7 +268,7 @@ test "each desk changes only its own items, but an editor may move an advertisem
     }
 
     expect move(sal, feature, before: advertisement).text_at("error") == "wrong_desk"
-    expect drawn(move(ed, advertisement, before: feature)) == "af.."
+    expect drawn(move(ed, advertisement, before: feature)) == "+af."
     expect drawn(sal.post("/items/{advertisement}/move", `{"before":null}`)) == "fa.."
   })
 }
@@ -550,7 +550,7 @@ test "a numbered pin stays on its number, and can be changed to a name and back"
       (`{"pin":"back_cover"}`, `"back_cover" "pinned" 12 [12]`),
       (`{"title":"R"}`, `"back_cover" "pinned" 12 [12]`),
       (`{"pin":"inside_back_cover"}`, `"inside_back_cover" "pinned" 11 [11]`),
-      (`{"pin":null}`, `null "in_order" 1 [1]`),
+      (`{"pin":null}`, `null "in_order" 2 [2]`),
       (`{"pin":"back_cover"}`, `"back_cover" "pinned" 12 [12]`),
       (`{"pin":12}`, `12 "pinned" 12 [12]`),
     ] {
@@ -844,7 +844,7 @@ test "whatever fails, colleagues' acknowledged changes to one item are both kept
     }))
 
     saved = drawn(ed.get("/booklet"))
-    expect saved is "af.." | "bf.." | "fa.." | "fb.."
+    expect saved is "+af." | "+bf." | "fa.." | "fb.."
     if replies[0].end is :status(200) { expect saved.starts_with("f") }
     if replies[1].end is :status(200) { expect saved.contains("b") }
   })

@@ -104,10 +104,11 @@ spec fn Plan.is_left_after(self, position: Int, page: Int) -> Bool {
     or any at, each in @items { at > position and each.pin is none and each.is_on(page) }
 }
 
-// Whether this item opens on a facing pair, and is the first one that's in order after the page.
-spec fn Plan.is_next_pair(self, at: Int, page: Int) -> Bool {
+// Whether this item is the first one that's in order after the page, and either opens on a facing
+// pair or is an advertisement that's kept off the front cover.
+spec fn Plan.passes_over(self, at: Int, page: Int) -> Bool {
   @items.get(at) is some(each)
-    and each.needs_facing_pair()
+    and (each.needs_facing_pair() or (each.kind is :advertisement and page == 1))
     and each.status is :in_order
     and each.page is some(start)
     and page < start
@@ -278,13 +279,14 @@ pub fn Plan.of(booklet: Booklet) -> Plan {
   }
 
   // A pinned item waits only if its pin can't be printed. Any other waits only if it couldn't go on
-  // empty pages, even with those of the movable items behind it.
+  // empty pages, even with those of the movable items behind it. Page 1 counts only for a feature.
   claim every at, each in result.items {
     if each.page is none {
       match each.pin {
         some(pin) => not each.suits(result.reading_order, page_meant_by(pin, result.page_count))
         none => every start in 1..result.page_count + 1 {
           not (each.suits(result.reading_order, start)
+            and (each.kind is :feature or start != 1)
             and every page in start..start + each.pages { result.is_left_after(at, page) })
         }
       }
@@ -304,13 +306,14 @@ pub fn Plan.of(booklet: Booklet) -> Plan {
     }
   }
 
-  // Filler is only where a facing pair needs it: the next item in order opens on one, and couldn't
-  // use this page, since it's the front cover or faces another item.
+  // Filler is only where the next item in order couldn't use the page. It's the front cover and
+  // that item is an advertisement, or the item opens on a facing pair and this page isn't half of
+  // one.
   claim every index, page in result.reading_order {
     if page.content is :filler {
       facing = if index % 2 == 1 { index + 1 } else { index - 1 }
       (index == 0 or (result.reading_order.get(facing) is some(other) and other.content is :item))
-        and any at in 0..result.items.size { result.is_next_pair(at, index + 1) }
+        and any at in 0..result.items.size { result.passes_over(at, index + 1) }
     }
   }
 
@@ -420,7 +423,7 @@ pub fn Plan.of(booklet: Booklet) -> Plan {
   // The item that needs a page of filler is the same one as in the layout.
   prove every page in 1..plan.page_count + 1 {
     every at in 0..plan.items.size {
-      if flow.is_next_pair(booklet, layout.spots, at, page) { plan.is_next_pair(at, page) }
+      if flow.passes_over(booklet, layout.spots, at, page) { plan.passes_over(at, page) }
     }
   }
 

@@ -79,13 +79,20 @@ fn Model.pin(edit self, pinned: Item, pin: Pin) -> Text {
 }
 
 fn Model.flow(edit self, movable: Item) -> Text {
+  // For a one-page advertisement, page 1 never counts as empty.
+  first = if movable.kind is :advertisement and movable.details.pages == 1 {
+    max(@next, 2)
+  } else {
+    @next
+  }
+
   var starts = List<Int>()
-  for page in @next..=@pages.size {
+  for page in first..=@pages.size {
     if @can_open(movable.details, page) { starts.push(page) }
   }
 
   if starts.is_empty() {
-    return if @pages[@next - 1..].has("empty") { "no_facing_pages" } else { "no_room" }
+    return if @pages[first - 1..].has("empty") { "no_facing_pages" } else { "no_room" }
   }
 
   length = movable.details.pages

@@ -76,10 +76,15 @@ proof fn filler_would_not_help(
   spots: [Spot],
   pages: [Content],
   empty: [Int],
-  details: Details,
+  movable: Item,
 ) {
+  spec details = movable.details
+
   require pages.size == booklet.paper.page_count() and lists_empty_pages(empty, pages)
-  require every start in 1..pages.size + 1 { not could_go_at(booklet.paper, empty, details, start) }
+  require every start in lowest_page_for(movable)..pages.size + 1 {
+    not could_go_at(booklet.paper, empty, details, start)
+  }
+
   require every content in pages {
     if content is :item(at) and at > spots.size and at < booklet.items.size {
       booklet.items[at].details.pin is not none
@@ -92,7 +97,7 @@ proof fn filler_would_not_help(
 
   require has_no_gap_in_order(spots, pages)
 
-  claim has_nowhere_to_go(booklet, pages, spots.size, details)
+  claim has_nowhere_to_go(booklet, pages, spots.size, movable)
   claim details.pages == 1 or has_no_row_with_filler(booklet, pages, spots.size, details)
 
   // Filler faces an item, and an item comes between it and the first empty page. So a row of
@@ -113,15 +118,15 @@ proof fn taking_pages_makes_no_room(
   was: [Content],
   now: [Content],
   position: Int,
-  details: Details,
+  movable: Item,
 ) {
   require now.size == was.size
   require every index, content in was { content is :empty or now[index] == content }
-  claim if has_nowhere_to_go(booklet, was, position, details) {
-    has_nowhere_to_go(booklet, now, position, details)
+  claim if has_nowhere_to_go(booklet, was, position, movable) {
+    has_nowhere_to_go(booklet, now, position, movable)
   }
 
-  claim if has_no_row_with_filler(booklet, was, position, details) {
-    has_no_row_with_filler(booklet, now, position, details)
+  claim if has_no_row_with_filler(booklet, was, position, movable.details) {
+    has_no_row_with_filler(booklet, now, position, movable.details)
   }
 }
