@@ -170,6 +170,24 @@ test "a long feature that doesn't fit waits whole, and holds up nothing" {
   expect drawn(4, [long("L", 32), long("M", 4), long("N", 3)]) == "MMMM L:too_long(28) N:no_room"
 }
 
+test "short_by is enough to get a color feature onto color pages" {
+  middle: [Page] = [3, 4]  // and so 5 and 6
+  expect drawn(8, [single("a"), long("L", 8).in_color()], middle) == "a....... L:too_long(4)"
+  expect drawn(8, [single("a"), long("L", 5).in_color()], middle) == "a....... L:no_color_pages"
+  expect drawn(8, [single("a"), long("L", 4).in_color()], middle) == "a.LLLL.."
+  expect drawn(8, [single("a"), long("L", 8)], middle) == "a....... L:too_long(1)"
+}
+
+test "short_by cuts a feature to one page if it couldn't be a spread" {
+  pins = [single("P").pinned_to(2), single("Q").pinned_to(4)]
+  expect drawn(4, pins[..] + [long("L", 3)]) == ".P.Q L:too_long(2)"
+  expect drawn(4, pins[..] + [long("L", 1)]) == "LP.Q"
+}
+
+test "a feature that no cut would help waits for color, and has no short_by" {
+  expect drawn(4, [long("L", 5).in_color()]) == ".... L:no_color_pages"
+}
+
 test "a long feature gets no filler, even if there's enough for all of it" {
   pins = [3, 5, 7, 9].map(page => single("{page}").pinned_to(page))
   expect drawn(12, pins + [spread("S"), long("L", 3)] + singles_of("abcd"))
