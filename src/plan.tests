@@ -292,3 +292,42 @@ test "the plan matches the model with both covers pinned by name, at every page 
 
   expect_plan_to_match_model(sheet_count, inks, covers + rest)
 }
+
+// Cuts the item by this many pages, as its editor would, and returns its status in the new plan.
+fn status_once_cut(take booklet: Booklet, id: Str, cut: Int) -> Status {
+  details = booklet.get(id).details
+  booklet.revise(id, Details { ..details, pages: details.pages - cut })
+  (Plan.of(booklet).items.first_where(each => each.id == id) else panic("it's gone")).status
+}
+
+// This needs no model, since it makes each cut and looks at the plan.
+test "short_by is the smallest cut that gets a feature pages in its turn" {
+  var rng = random.new(each(0..400))
+  sheet_count = 1 + rng.below(6)
+  colors = folded(sheet_count).filter(_ => rng.below(3) == 0)
+  wishes = List.filled_by(2 + rng.below(4 * sheet_count), _ => if rng.below(3) == 0 {
+    Wish {
+      kind: :advertisement,
+      pages: 1,
+      color: false,
+      pin: :page(1 + rng.below(4 * sheet_count)),
+    }
+  } else {
+    Wish {
+      kind: Kind.all[rng.below(2)],
+      pages: 1 + rng.below([2, 8, 32][rng.below(3)]),
+      color: rng.below(2) == 0,
+      pin: none,
+      opens_facing: rng.below(2) == 0,
+    }
+  })
+
+  booklet = booklet_of(sheet_count, colors, wishes)
+  for listed in Plan.of(booklet).waiting {
+    short_by = listed.short_by else continue
+    for cut in 1..=short_by {
+      has_turn = status_once_cut(booklet, listed.id, cut) is :in_order | :moved_for_color
+      expect has_turn == (cut == short_by)
+    }
+  }
+}
