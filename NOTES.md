@@ -23,6 +23,8 @@
 13. After a start with a new admin password, neither the old one nor any earlier token of that admin
     works.
 14. An advertisement is on page 1 only if it's pinned there.
+15. A feature that's cut by exactly its `short_by` is printed, and no smaller cut gets it pages in its
+    turn.
 
 ## Other rules
 - A server has one booklet. A new one is one black-and-white sheet with no items.
@@ -37,8 +39,8 @@
   behind it.
 - A long feature that doesn't fit takes no page, makes no filler and holds up nothing. Its reason is
   the first that's true of `no_room`, `no_facing_pages`, `too_long` and `no_color_pages`.
-- `short_by` counts the empty pages from the first possible opening on, whatever their color. So a
-  color feature that's cut by that much may still wait, with `no_color_pages`.
+- It's `too_long` if too few pages are empty from its first possible opening on, whatever their color,
+  and some cut would get it pages in its turn. Filler that it might be given doesn't count.
 - A long feature is never given filler, even if there's enough for all of it between the pins.
 - Once every item has had its turn, each waiting one that has one page and no pin, in running order,
   takes the lowest filler page that's left and suits it, as `moved_for_room`. Page 1 isn't given out.

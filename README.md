@@ -80,7 +80,8 @@ resize that would bring a named pin onto such a page. A `before` that has been r
 - `sheets` has the `left` and `right` page and the `color` of each sheet's `outside` and `inside`.
 - `waiting` has the items that don't fit, each with a `reason`: `no_room`, `no_facing_pages`,
   `too_long`, `no_color_pages`, `pin_past_end` or `pin_not_in_color`. One that's `too_long` also has
-  `short_by`, the number of pages to cut.
+  `short_by`, the fewest pages to cut so that it gets pages in its turn. If no cut would do, its reason
+  is `no_color_pages` instead.
 - `items` is the running order, with each item's fields and its `status`: `pinned`, `in_order`,
   `moved_for_color`, `moved_for_room` or `waiting`. `on_pages` lists its pages in order, and `page`
   is the first of them. If it waits, the list is empty and `page` is null.
@@ -130,6 +131,8 @@ Proved of the plan, for every booklet:
 - Filler goes only to one-page items without a pin that would otherwise wait. In running order, each
   takes the lowest filler page left that suits it, other than page 1, and waits only if there's none.
   Every other item keeps its pages, `status` and `reason`.
+- A feature that's `short_by` pages shorter fits on the pages that were left in its turn, and no
+  smaller cut does. Cut to two pages it counts as a spread, and it may be cut down to one.
 - Each `status`, `reason` and `short_by` follows the rules above and in NOTES.md.
 
 Proved of each request to a booklet route, in src/actions.stet:
@@ -155,8 +158,9 @@ Proved of saved data:
 
 Where the proofs stop:
 - The plan follows the rules, but may not be the best one. An item can wait when another running
-  order would fit everything. A feature that's cut by its `short_by` may still wait, for color pages,
-  or for a facing pair if it's now a spread.
+  order would fit everything.
+- That cutting a feature leaves the same pages for its turn is only tested, by making each cut up to
+  `short_by` and looking at the new plan.
 - Who can see the booklet is proved only in part. That today's seven booklet routes check the
   caller's own desk is only tested, and no proof stops a new route from showing the booklet to anyone.
   The time that a refusal takes isn't covered, and grows a little with the number of items.

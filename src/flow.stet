@@ -33,7 +33,7 @@ pub type Outcome = pinned | in_order | moved_for_color | moved_for_room | waitin
 pub data Spot {
   outcome: Outcome,
   pages: List<Page> = [],
-  short_by: Length? = none,  // how many pages it lacks, if it's too long
+  short_by: Length? = none,  // the fewest pages to cut, if it's too long
 }
 
 // An item is given by its position in the running order.
@@ -166,6 +166,20 @@ spec fn is_first_opening(open: [Int], details: Details, at: Int) -> Bool {
     and every earlier in 0..at { not is_opening(open, details, earlier) }
 }
 
+// Whether too few open pages are left from the item's first opening on, whatever their color.
+spec fn runs_out(open: [Int], details: Details) -> Bool {
+  any at in 0..open.size {
+    is_first_opening(open, details, at) and open.size - at < details.pages
+  }
+}
+
+// Whether a movable item would get open pages if it were this many pages shorter.
+spec fn fits_if_cut(sheets: Paper, open: [Int], details: Details, cut: Int) -> Bool {
+  details.pin is none and 1 <= cut < details.pages and any at in 0..open.size {
+    fits_from(sheets, open, Details { ..details, pages: details.pages - cut }, at)
+  }
+}
+
 // Whether a movable item got the first open pages that suit it, or there are none and it waits for
 // the right reason.
 spec fn is_first_fit(sheets: Paper, open: [Int], details: Details, spot: Spot) -> Bool {
@@ -175,12 +189,18 @@ spec fn is_first_fit(sheets: Paper, open: [Int], details: Details, spot: Spot) -
       :no_room => open.is_empty()
       :no_facing_pages => not open.is_empty()
         and every at in 0..open.size { not is_opening(open, details, at) }
-      :too_long => any at in 0..open.size {
-        is_first_opening(open, details, at) and spot.short_by == details.pages - (open.size - at)
-      }
-      :no_color_pages => any at in 0..open.size {
-        is_opening(open, details, at) and open.size - at >= details.pages
-      }
+      :too_long => runs_out(open, details)
+        and spot.short_by is some(short_by)
+        and fits_if_cut(sheets, open, details, short_by)
+        and every cut in 1..short_by { not fits_if_cut(sheets, open, details, cut) }
+      :no_color_pages => details.color
+        and if runs_out(open, details) {
+          every cut in 1..details.pages { not fits_if_cut(sheets, open, details, cut) }
+        } else {
+          any at in 0..open.size {
+            is_opening(open, details, at) and open.size - at >= details.pages
+          }
+        }
       :pin_past_end | :pin_not_in_color => false
     }
   } else {
@@ -642,32 +662,52 @@ fn find_spot(sheets: Paper, empty: [Page], details: Details) -> Spot {
   turn =
     first_in(0, empty.size, at => can_open(empty, details, at)) else return waits(:no_facing_pages)
 
-  short_by = turn + details.pages - empty.size
-  if short_by > 0 { return Spot { outcome: :waiting(:too_long), short_by } }
-
-  opening = if details.color {
-    find_color_opening(sheets, empty, details) else return waits(:no_color_pages)
-  } else {
-    turn
+  if turn + details.pages > empty.size {
+    short_by = fewest_to_cut(sheets, empty, details, turn) else return waits(:no_color_pages)
+    return Spot { outcome: :waiting(:too_long), short_by }
   }
 
+  opening = find_opening(sheets, empty, details, turn) else return waits(:no_color_pages)
   Spot {
     outcome: if opening == turn { :in_order } else { :moved_for_color },
     pages: copy empty[opening..opening + details.pages],
   }
 }
 
-// No opening in front of a black-and-white page can get past it, so the search goes on from the
-// last such page that the item would have had.
-fn find_color_opening(sheets: Paper, empty: [Page], details: Details) -> Size? {
-  require details.color
+// Each length is tried, since a shorter one may not fit where a longer one does: a spread needs a
+// facing pair.
+fn fewest_to_cut(sheets: Paper, empty: [Page], details: Details, turn: Size) -> Length? {
+  require details.pin is none
+  proved require is_first_opening(empty, details, turn)
+  proved require every page in empty { page <= sheets.page_count() }
+  claim if result is some(cut) { fits_if_cut(sheets, empty, details, cut) }
+  claim every cut in 1..(result else details.pages) { not fits_if_cut(sheets, empty, details, cut) }
+  claim result is not none or details.color or details.pages == 1
+
+  var shorter = copy details
+  for cut in 1..details.pages {
+    shorter.pages = details.pages - cut
+
+    // A single page needs no facing pair, so it may go in front of the first one.
+    first = if shorter.pages == 1 { 0 } else { turn }
+    if find_opening(sheets, empty, shorter, first) is not none { return cut }
+  }
+
+  none
+}
+
+// A color item can't get past a black-and-white page from any opening in front of it, so the search
+// goes on from the last such page that the item would have had.
+fn find_opening(sheets: Paper, empty: [Page], details: Details, first: Size) -> Size? {
+  proved require every at in 0..first { not is_opening(empty, details, at) }
   proved require every page in empty { page <= sheets.page_count() }
   claim if result is some(at) { fits_from(sheets, empty, details, at) }
   claim every at in 0..(result else empty.size) { not fits_from(sheets, empty, details, at) }
 
-  var at = 0
+  var at: Int = first
   while at + details.pages <= empty.size {
     if can_open(empty, details, at) {
+      if not details.color { return at }
       run = empty[at..at + details.pages]
       at += run.find_last_where(page => not sheets.is_color_page(page)) else return at
     }

@@ -166,7 +166,9 @@ test "a long feature in color steps over black and white only if another item ha
 test "a long feature that doesn't fit waits whole, and holds up nothing" {
   front = singles_of("ab") + [spread("S")] + singles_of("cd")
   expect drawn(8, front + [long("L", 3)]) == "ab+SScd. L:too_long(2)"
-  expect drawn(8, front + [long("L", 3).in_color(), single("e")]) == "ab+SScde L:too_long(2)"
+  expect drawn(8, front + [long("L", 3).in_color(), single("e")]) == "ab+SScde L:no_color_pages"
+  expect drawn(8, front + [long("L", 3).in_color(), single("e")], color_sides_with: [8])
+    == "ab+SScde L:too_long(2)"
   expect drawn(4, [long("L", 32), long("M", 4), long("N", 3)]) == "MMMM L:too_long(28) N:no_room"
 }
 
@@ -182,6 +184,12 @@ test "short_by cuts a feature to one page if it couldn't be a spread" {
   pins = [single("P").pinned_to(2), single("Q").pinned_to(4)]
   expect drawn(4, pins[..] + [long("L", 3)]) == ".P.Q L:too_long(2)"
   expect drawn(4, pins[..] + [long("L", 1)]) == "LP.Q"
+}
+
+test "a feature that opens facing may be cut to one color page in front of the first pair" {
+  feature = long("L", 5).in_color().facing()
+  expect drawn(4, [feature, single("P").pinned_to(4)], color_sides_with: [1])
+    == "...P L:too_long(4)"
 }
 
 test "a feature that no cut would help waits for color, and has no short_by" {

@@ -78,37 +78,44 @@ fn Model.pin(edit self, pinned: Item, pin: Pin) -> Text {
   "pinned"
 }
 
-fn Model.flow(edit self, movable: Item) -> Text {
-  // For a one-page advertisement, page 1 never counts as empty.
-  first = if movable.kind is :advertisement and movable.details.pages == 1 {
-    max(@next, 2)
-  } else {
-    @next
-  }
-
+// The pages from `first` on where the item could open.
+fn Model.starts(self, details: Details, first: Int) -> List<Int> {
   var starts = List<Int>()
   for page in first..=@pages.size {
-    if @can_open(movable.details, page) { starts.push(page) }
+    if @can_open(details, page) { starts.push(page) }
   }
 
+  starts
+}
+
+fn Model.fits(self, details: Details, start: Int) -> Bool {
+  pages = @pages_from(start, details.pages)
+  pages.size == details.pages and @is_inked(details, pages)
+}
+
+fn Model.flow(edit self, movable: Item) -> Text {
+  Item { kind, details, .. } = movable
+
+  // For a one-page advertisement, page 1 never counts as empty.
+  first = if kind is :advertisement and details.pages == 1 { max(@next, 2) } else { @next }
+  starts = @starts(details, first)
   if starts.is_empty() {
     return if @pages[first - 1..].has("empty") { "no_facing_pages" } else { "no_room" }
   }
 
-  length = movable.details.pages
-  left = @pages[starts[0] - 1..].count(page => page == "empty")
-  if left < length { return "too_long {length - left}" }
-
-  for start in starts {
-    pages = @pages_from(start, length)
-    if pages.size < length or not @is_inked(movable.details, pages) { continue }
-    @put(movable, pages)
-    if start != starts[0] { return "moved_for_color" }
-    @next = pages[length - 1] + 1
-    return "in_order"
+  if @pages[starts[0] - 1..].count(page => page == "empty") < details.pages {
+    for cut in 1..details.pages {
+      shorter = Details { ..details, pages: details.pages - cut }
+      if @starts(shorter, first).any(start => @fits(shorter, start)) { return "too_long {cut}" }
+    }
   }
 
-  "no_color_pages"
+  start = starts.first_where(start => @fits(details, start)) else return "no_color_pages"
+  pages = @pages_from(start, details.pages)
+  @put(movable, pages)
+  if start != starts[0] { return "moved_for_color" }
+  @next = pages[details.pages - 1] + 1
+  "in_order"
 }
 
 // Gives a waiting item a page of filler, and returns whether there was one for it.
