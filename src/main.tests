@@ -603,6 +603,30 @@ test "a resize that would promise a cover to two items is refused, until one pin
   })
 }
 
+fn held_by(refusal: Reply) -> List<Text> {
+  expect refusal.status() == 409 and refusal.text_at("error") == "page_pinned"
+  json.decode<List<Text>>(refusal.json_at("held_by"))
+}
+
+test "page_pinned says which items hold the pages" {
+  with_server(() => {
+    (ed, sal) = (hire("ed", "editorial"), hire("sal", "sales"))
+    _ = ed.patch("/booklet", `{"page_count":8}`)
+    back = add(sal, `{"kind":"advertisement","title":"P","pin":"back_cover"}`)
+    twelve = add(sal, `{"kind":"advertisement","title":"Q","pin":12}`)
+    six = add(sal, `{"kind":"advertisement","title":"R","pin":6}`)
+    feature = add(ed, `{"kind":"feature","title":"L","pages":3,"pin":2}`)
+    before = ed.get("/booklet")
+
+    expect held_by(ed.patch("/booklet", `{"page_count":12}`)) == [back, twelve]
+    expect held_by(ed.patch("/items/{feature}", `{"pages":7}`)) == [back, six]
+    late = sal.post("/items", `{"kind":"advertisement","title":"S","pin":3}`)
+    expect held_by(late) == [feature]
+    expect late.text_at("message") == "Another item is pinned to that page."
+    expect ed.get("/booklet").body == before.body
+  })
+}
+
 test "a PATCH changes the fields that it has, and no others" {
   with_server(() => {
     sal = hire("sal", "sales")
