@@ -1,5 +1,6 @@
 // These tests run the real server on a simulated network, disk and clock.
 import json
+import random
 import shlex
 import tasks
 import server/access_test { Customer }
@@ -624,6 +625,67 @@ test "page_pinned says which items hold the pages" {
     expect held_by(late) == [feature]
     expect late.text_at("message") == "Another item is pinned to that page."
     expect ed.get("/booklet").body == before.body
+  })
+}
+
+// The pages that a pin holds, given its JSON, whether or not they're in the booklet.
+fn pages_held(pin: Str, length: Int, page_count: Int) -> List<Int> {
+  first = match pin {
+    `"back_cover"` => page_count
+    `"inside_back_cover"` => page_count - 1
+    else => pin.to_int() else return []
+  }
+
+  List.filled_by(length, at => first + at)
+}
+
+// Returns the items other than `id` that would hold any of these pages, in running order.
+fn holders(plan: Plan, id: Str, pages: [Int], page_count: Int) -> List<Text> {
+  plan.items
+    .filter(
+      each => each.id != id
+        and pages_held(json.encode(each.pin), each.pages, page_count).any(page => pages.has(page))
+    )
+    .map(each => copy each.id)
+}
+
+test "every page_pinned lists just the items in the way, and no other reply has held_by" {
+  var rng = random.new(each(0..20))
+  with_server(() => {
+    ed = hire("ed", "editorial")
+    for _ in 0..40 {
+      plan = json.decode<Plan>(ed.get("/booklet").body)
+      pin = [`"back_cover"`, `"inside_back_cover"`, "null", "{1 + rng.below(16)}"][min(
+        rng.below(8),
+        3,
+      )]
+      length = if pin.contains("cover") { 1 } else { [1, 1, 3, 6][rng.below(4)] }
+      wish = "\"pin\":{pin},\"pages\":{length}"
+      wanted = pages_held(pin, length, plan.page_count)
+      id = rng.choice(plan.items).map(each => copy each.id) else "missing"
+      (reply, expected) = match rng.below(3) {
+        0 => {
+          body = "\{\"kind\":\"feature\",\"title\":\"f\",\"before\":{["null", json.quote(id)][rng.below(2)]},{wish}}"
+          (ed.post("/items", body), holders(plan, "", wanted, plan.page_count))
+        }
+        1 => (ed.patch("/items/{id}", "\{{wish}}"), holders(plan, id, wanted, plan.page_count))
+        else => {
+          count = 4 + 4 * rng.below(4)
+          meeting = plan.items.filter(each => {
+            own = pages_held(json.encode(each.pin), each.pages, count)
+            not holders(plan, each.id, own, count).is_empty()
+          })
+
+          (ed.patch("/booklet", "\{\"page_count\":{count}}"), meeting.map(each => copy each.id))
+        }
+      }
+
+      if expected.is_empty() {
+        expect not reply.contains("held_by") and not reply.contains("page_pinned")
+      } else {
+        expect held_by(reply) == expected
+      }
+    }
   })
 }
 
