@@ -72,6 +72,10 @@ the new plan. A pin on a page that another item is pinned to gets 409 `page_pinn
 resize that would bring a named pin onto such a page. A `before` that has been removed gets 409
 `no_such_anchor`. Send an `idempotency-key` header to make a retry safe.
 
+`page_pinned` also has `held_by`, a list of ids in running order. For an added or changed item, those
+are the other items whose pins hold a page that it asks for. For a resize, they're all the items whose
+pins would meet another's.
+
 ## The plan
 
 - `reading_order` has each `page`, whether it's in `color`, and its `content`: an `item` with its
@@ -169,6 +173,7 @@ Where the proofs stop:
 - That each route passes on the request's own fields, and answers a change with the plan, is only
   tested. So are the 400s, as for a bad `pin`, a named pin on a longer item, or adding an
   advertisement of more than two pages.
+- Which items `held_by` lists is only tested.
 - Surviving a crash is only tested. So are retries, and that only a small receipt is stored for one.
 - That an older release's data opens was tried by hand. That release can't open the data afterward.
 - The proofs trust the server library for sign-in, the store, JSON and merging a PATCH's fields. They

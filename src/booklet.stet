@@ -23,8 +23,8 @@ pub type Booklet {
 
 pub Booklet is store.Row
 
-// An anchor is the item that another is to go in front of.
-pub type Refusal = no_such_item | no_such_anchor | too_many_items | page_pinned
+// An anchor is the item that another is to go in front of. `held_by` has ids, in running order.
+pub type Refusal = no_such_item | no_such_anchor | too_many_items | page_pinned(held_by: List<Text>)
 
 pub fn Booklet.new() -> Booklet { Booklet {} }
 
@@ -44,10 +44,16 @@ fn Booklet.position_before(self, anchor: Str?) -> Size {
 }
 
 // A pin holds its page even while its item waits, so that the page isn't promised twice.
-fn Booklet.check_pin(self, id: Str, details: Details, page_count: PageCount) {
-  if @items.any(each => each.id != id and each.details.clashes_with(details, page_count)) {
-    fail Refusal.page_pinned
-  }
+fn Booklet.check_pin(self, id: Str, details: Details) {
+  page_count = @paper.page_count()
+  holders = @items.filter(each => each.id != id and each.details.clashes_with(details, page_count))
+  if not holders.is_empty() { fail page_pinned_by(holders) }
+}
+
+fn page_pinned_by(holders: [Item]) -> Refusal { :page_pinned(holders.map(each => copy each.id)) }
+
+fn Booklet.meets_another_pin(self, one: Item, page_count: PageCount) -> Bool {
+  @items.any(other => other.id != one.id and other.details.clashes_with(one.details, page_count))
 }
 
 pub spec fn Booklet.has(self, id: Str) -> Bool { @items.any(each => each.id == id) }
@@ -104,7 +110,9 @@ pub fn Booklet.resize(edit self, page_count: PageCount) {
   }
 
   for each in @items {
-    if each.details.pin is some(:cover(_)) { @check_pin(each.id, each.details, page_count) }
+    if each.details.pin is some(:cover(_)) and @meets_another_pin(each, page_count) {
+      fail page_pinned_by(@items.filter(one => @meets_another_pin(one, page_count)))
+    }
   }
 
   @paper.resize(page_count)
@@ -126,7 +134,7 @@ pub fn Booklet.add(edit self, take new: Item, anchor: Str?) {
   }
 
   if @items.size >= max_items { fail Refusal.too_many_items }
-  @check_pin(new.id, new.details, @paper.page_count())
+  @check_pin(new.id, new.details)
   @items.insert(@position_before(anchor), new)
 }
 
@@ -179,6 +187,6 @@ pub fn Booklet.revise(edit self, id: Str, take details: Details) {
   }
 
   at = @position(id) else fail Refusal.no_such_item
-  @check_pin(id, details, @paper.page_count())
+  @check_pin(id, details)
   @items[at].details = details
 }

@@ -53,8 +53,8 @@ test "a page is promised to only one item" {
   var booklet = booklet_of(["a", "b"])
   booklet.revise("a", Details { title: "Spread", pages: 2, pin: :page(2) })
   clashing = Details { title: "Late", pin: :page(each(2, 3)) }
-  expect booklet.revise("b", clashing) fails :page_pinned
-  expect booklet.add(Item { ..feature("c"), details: clashing }, none) fails :page_pinned
+  expect booklet.revise("b", clashing) fails :page_pinned(["a"])
+  expect booklet.add(Item { ..feature("c"), details: clashing }, none) fails :page_pinned(["a"])
 
   // An item isn't in its own way, and its neighbors' pages are free.
   booklet.revise("b", Details { title: "Neighbor", pin: :page(each(1, 4)) })
@@ -67,11 +67,11 @@ fn pinned(pin: Pin, pages: Length = 1) -> Details { Details { title: "Pinned", p
 test "a long feature holds every one of its pages against other pins" {
   var booklet = booklet_of(["a", "b"])
   booklet.revise("a", pinned(:page(5), pages: 4))
-  expect booklet.revise("b", pinned(:page(each(5..=8)))) fails :page_pinned
-  expect booklet.revise("b", pinned(:page(2), pages: 9)) fails :page_pinned
+  expect booklet.revise("b", pinned(:page(each(5..=8)))) fails :page_pinned(["a"])
+  expect booklet.revise("b", pinned(:page(2), pages: 9)) fails :page_pinned(["a"])
 
   booklet.revise("b", pinned(:page(9)))
-  expect booklet.revise("a", pinned(:page(5), pages: 5)) fails :page_pinned
+  expect booklet.revise("a", pinned(:page(5), pages: 5)) fails :page_pinned(["b"])
 }
 
 // The booklet has four pages.
@@ -89,8 +89,8 @@ test "a named pin holds the page that its cover is on, whichever pin came first"
   (first, second) = each((one, other), (other, one))
   var booklet = booklet_of(["a", "b"])
   booklet.revise("a", first)
-  expect booklet.revise("b", second) fails :page_pinned
-  expect booklet.add(Item { ..feature("c"), details: second }, none) fails :page_pinned
+  expect booklet.revise("b", second) fails :page_pinned(["a"])
+  expect booklet.add(Item { ..feature("c"), details: second }, none) fails :page_pinned(["a"])
 }
 
 test "a resize is refused only if it would bring a named pin onto another pin's page" {
@@ -112,10 +112,20 @@ test "a resize is refused only if it would bring a named pin onto another pin's 
   for page_count in 4..=512 by 4 {
     if refused_count == page_count {
       was = booklet.paper
-      expect booklet.resize(page_count) fails :page_pinned
+      both = booklet.items.map(each => copy each.id)
+      expect booklet.resize(page_count) fails :page_pinned(both)
       expect booklet.paper == was
     } else {
       booklet.resize(page_count)
     }
   }
+}
+
+test "a refused resize lists each item once, even one that both covers would meet" {
+  var booklet = booklet_of(["a", "b", "c", "d"])
+  booklet.revise("a", pinned(:cover(:back_cover)))
+  booklet.revise("b", pinned(:page(6), pages: 3))
+  booklet.revise("c", pinned(:page(5)))
+  booklet.revise("d", pinned(:cover(:inside_back_cover)))
+  expect booklet.resize(8) fails :page_pinned(["a", "b", "d"])
 }

@@ -11,6 +11,7 @@ import server/members
 import server/saved_state
 import ./access
 import ./accounts
+import ./errors
 import ./plan { Plan }
 import ./privacy
 import ./routes
@@ -51,7 +52,7 @@ fn main() {
         port,
         http_config,
         sign_in,
-        http.coded_errors,
+        errors.respond,
         add_routes,
         store: database.upkeep(),
       )

@@ -146,7 +146,7 @@ fn booklet_of(sheet_count: Int, colors: [(Int, Side)], wishes: [Wish]) -> Bookle
 
     kind: Kind = if pages > 2 { :feature } else { wish.kind }
     details = Details { title: "Title {at}", pages, color, pin, opens_facing }
-    booklet.add(Item { id: "{at}", kind, details }, none) catch :page_pinned {}
+    booklet.add(Item { id: "{at}", kind, details }, none) catch :page_pinned(_) {}
   }
 
   booklet
