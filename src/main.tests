@@ -420,6 +420,28 @@ test "a feature has up to 32 pages, and an advertisement up to 2" {
   })
 }
 
+test "an advertisement is told its own limit on pages, and a feature its own" {
+  with_server(() => {
+    (ed, sal) = (hire("ed", "editorial"), hire("sal", "sales"))
+    cases: List<(TestClient, Str, List<Int>, Str)> = [
+      (sal, "advertisement", [-1, 0, 3, 33], "pages: must be 1 to 2"),
+      (ed, "feature", [0, 33], "pages: must be 1 to 32"),
+    ]
+
+    for (client, kind, lengths, message) in cases {
+      path = "/items/{add(client, of_length(kind, 1))}"
+      for pages in lengths {
+        for refusal in [
+          client.post("/items", of_length(kind, pages)),
+          client.patch(path, json.object().put("pages", pages).finish()),
+        ] {
+          expect refusal.status() == 400 and refusal.text_at("message") == message
+        }
+      }
+    }
+  })
+}
+
 // Returns these fields of an item in the plan, as JSON with spaces between them.
 fn fields(plan: Reply, at: Int, names: [Str]) -> Text {
   names.map(name => plan.json_at("items.{at}.{name}")).join(" ")
