@@ -442,6 +442,28 @@ test "an advertisement is told its own limit on pages, and a feature its own" {
   })
 }
 
+// The other fields are ones that a longer feature could be refused for.
+test "every whole number but 1 or 2 gets an advertisement's limit, whatever is sent with it" {
+  others = each("", `,"pin":"back_cover"`, `,"pin":3,"opens_facing":true`, `,"pin":3,"title":""`)
+  with_server(() => {
+    sal = hire("sal", "sales")
+    path = "/items/{add(sal, `{"kind":"advertisement","title":"P","pin":"inside_back_cover"}`)}"
+    before = sal.get("/booklet")
+    small = List.filled_by(40, at => "{at - 4}").filter(pages => pages != "1" and pages != "2")
+    large = [18, 19, 400].map(digits => "9".repeat(digits))
+    for pages in small + large + large.map(number => "-{number}") + ["3.0", "33.0", "1e2"] {
+      fields = "\"pages\":{pages}{others}"
+      title = if others.contains("title") { "" } else { `,"title":"Q"` }
+      added = sal.post("/items", "\{{fields}{title},\"kind\":\"advertisement\"}")
+      for refusal in [added, sal.patch(path, "\{{fields}}")] {
+        expect refusal.status() == 400 and refusal.text_at("message") == "pages: must be 1 to 2"
+      }
+    }
+
+    expect sal.get("/booklet").body == before.body
+  })
+}
+
 // Returns these fields of an item in the plan, as JSON with spaces between them.
 fn fields(plan: Reply, at: Int, names: [Str]) -> Text {
   names.map(name => plan.json_at("items.{at}.{name}")).join(" ")
