@@ -30,6 +30,8 @@
 - A server has one booklet. A new one is one black-and-white sheet with no items.
 - The sheets are nested and folded once. Page 1 is on the right, so a spread starts on an even page.
 - A feature has 1 to 32 pages, and from 3 on it's a long feature. An advertisement has 1 or 2.
+- An advertisement that's sent any other whole number of pages gets 400 with "pages: must be 1 to 2",
+  even if another of its fields is wrong too.
 - `opens_facing` is kept on any item, but matters only while that's a long feature.
 - A long feature without a pin opens on the next empty page, or facing pair if it opens facing, and
   goes on over the next empty pages. It steps over other items' pages, but never over an empty one.

@@ -80,7 +80,15 @@ pub fn add_item(edit state: State, member_id: Str, take new: Item, anchor: Str?)
   state.booklet.add(new, anchor) catch refusal { fail error_for(refusal) }
 }
 
-pub fn revise_item(edit state: State, member_id: Str, id: Str, patch: Patch<Details>) {
+// `sent_pages` is the patch's `pages`, if that's a whole number. It only chooses the words of
+// a 400.
+pub fn revise_item(
+  edit state: State,
+  member_id: Str,
+  id: Str,
+  patch: Patch<Details>,
+  sent_pages: Int?,
+) {
   claim if (old state).booklet.get(id) returns was
       and patch.applied_to(was.details) returns details {
     succeeds
@@ -99,8 +107,12 @@ pub fn revise_item(edit state: State, member_id: Str, id: Str, patch: Patch<Deta
 
   current = visible_item(state, member_id, id)
   access.permit(state, member_id, :change(current.kind))
-  details = patch.applied_to(current.details)
-  check_length(current.kind, details)
+  details = patch.applied_to(current.details) catch unfit {
+    if sent_pages is some(pages) { check_length(current.kind, pages) }
+    fail unfit
+  }
+
+  check_length(current.kind, details.pages)
   state.booklet.revise(id, details) catch refusal { fail error_for(refusal) }
 }
 
@@ -136,10 +148,11 @@ pub fn remove_item(edit state: State, member_id: Str, id: Str) {
   state.booklet.remove(id) catch refusal { fail error_for(refusal) }
 }
 
-// Fails with 400 if an item of this kind can't have so many pages.
-pub fn check_length(kind: Kind, details: Details) {
+// Fails with 400 if an advertisement can't have so many pages. Reading Details tests a feature's
+// limits, so call this when that fails too, or an advertisement would be told those.
+pub fn check_length(kind: Kind, pages: Int) {
   if kind is :advertisement {
-    _ = error.check_field("pages", AdvertisementLength.of(details.pages), "must be 1 to 2")
+    _ = error.check_field("pages", AdvertisementLength.of(pages), "must be 1 to 2")
   }
 }
 

@@ -442,9 +442,15 @@ test "an advertisement is told its own limit on pages, and a feature its own" {
   })
 }
 
-// The other fields are ones that a longer feature could be refused for.
+// The other fields are ones that could be refused first.
 test "every whole number but 1 or 2 gets an advertisement's limit, whatever is sent with it" {
-  others = each("", `,"pin":"back_cover"`, `,"pin":3,"opens_facing":true`, `,"pin":3,"title":""`)
+  others = each(
+    "",
+    `,"pin":"back_cover"`,
+    `,"pin":3,"opens_facing":true`,
+    `,"pin":3,"title":""`,
+    `,"color":true,"color":true`,
+  )
   with_server(() => {
     sal = hire("sal", "sales")
     path = "/items/{add(sal, `{"kind":"advertisement","title":"P","pin":"inside_back_cover"}`)}"
