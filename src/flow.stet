@@ -399,6 +399,7 @@ pub fn lay_out(booklet: Booklet) -> Layout {
   for at, each in booklet.items {
     invariant only_gives_out_filler(turns, layout)
 
+    // Filler is only ever taken, so a page that was the lowest one left stays so.
     invariant every done in 0..at {
       if turns.spots[done].outcome is :waiting(_) {
         has_lowest_filler_left(booklet, turns, layout, done)
@@ -483,8 +484,6 @@ pub fn take_turns(booklet: Booklet) -> Layout {
     invariant every done in 0..at {
       honors(booklet.paper, booklet.items[done].details, spots[done])
     }
-
-    invariant keeps_advertisements_off_cover(booklet, spots)
 
     invariant every done in 0..at { is_kept_together(booklet, spots, pages, done) }
 

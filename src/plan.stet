@@ -361,6 +361,7 @@ pub fn Plan.of(booklet: Booklet) -> Plan {
     plan.waiting.any(listed => listed.id == each.id) == (plan.items[at].page is none)
   }
 
+  // No two items have the same id, so a page's id says whose page it is.
   prove every at, each in booklet.items {
     every index, page in plan.reading_order {
       (page.id == each.id) == plan.items[at].is_on(index + 1)
