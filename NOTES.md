@@ -7,7 +7,8 @@
 3. A color item is only on sheet sides that are printed in color.
 4. A pinned item is on its page or it waits, and no page is given or promised to two items.
 5. Nothing disappears: an item is on its pages or in the waiting list, and it waits only if it
-   doesn't fit on the pages that are left when its turn comes.
+   doesn't fit on the pages that are left when its turn comes. Page 1 is never left for an
+   advertisement without a pin.
 6. My change doesn't undo a colleague's, and a change that was acknowledged survives a crash.
 7. Only sales staff change an advertisement, only editors change a feature or the paper, and nobody
    else sees the booklet.

@@ -171,8 +171,8 @@ Where the proofs stop:
 - Who counts as an admin is only tested, as are the account and staff routes, and changing an
   admin's password.
 - That each route passes on the request's own fields, and answers a change with the plan, is only
-  tested. So are the 400s, as for a bad `pin`, a named pin on a longer item, or adding an
-  advertisement of more than two pages.
+  tested. So are the 400s and their messages, as for a bad `pin`, a named pin on a longer item, or
+  adding an advertisement of more than two pages.
 - Which items `held_by` lists is only tested.
 - Surviving a crash is only tested. So are retries, and that only a small receipt is stored for one.
 - That an older release's data opens was tried by hand. That release can't open the data afterward.
