@@ -4,6 +4,10 @@ An HTTP service where editors and sales staff plan one folded booklet together. 
 pin features and advertisements. The service flows them onto pages, and returns the reading order,
 the pages on each sheet, and a waiting list of what doesn't fit.
 
+A server has one booklet, which starts as one black-and-white sheet with no items. Its sheets are
+nested and folded once. Page 1 is on the right, so a spread starts on an even page. A member has one
+desk, and sees nothing until an admin gives them one. An admin needs one too to see the booklet.
+
 ## Running it
 
     stet build
