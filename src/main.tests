@@ -8,41 +8,32 @@ import server/request_search
 import server/scenarios { Reply, TestClient, anonymous, as_user, kill, power_loss, start }
 import server/two_worlds
 import ./plan { Plan }
+import ./scenes/helpers { admin, hire, join, log_in }
 
 with scenarios
 
-fn with_server(scenario: fn()) {
+pub fn with_server(scenario: fn()) {
   scenarios.run(main, settings: ["ADMIN_NAME=boss", "ADMIN_PASSWORD=boss password"], scenario)
 }
 
-fn sign_up(name: Str) -> TestClient {
-  as_user(name).with_login(anonymous().post("/join", "name={name}&password={name}+password", :form))
-}
-
-fn log_in(name: Str) -> TestClient {
-  as_user(name)
-    .with_login(anonymous().post("/login", "name={name}&password={name}+password", :form))
-}
-
-fn hire(name: Str, desk: Str) -> TestClient {
-  client = sign_up(name)
-  expect log_in("boss").put("/staff/{name}", json.object().put("desk", desk).finish()).status()
-    == 204
-  client
+test "a member can join and log in with a form, as well as with JSON" {
+  with_server(() => {
+    form = "name=ed&password=ed+password"
+    for path in ["/join", "/login"] {
+      ed = as_user("ed").with_login(anonymous().post(path, form, :form))
+      expect ed.get("/booklet").text_at("error") == "no_desk"
+    }
+  })
 }
 
 test "only the admin gives out desks" {
   with_server(() => {
-    (boss, ed) = (log_in("boss"), hire("ed", "editorial"))
+    (boss, ed) = (admin(), hire("ed", "editorial"))
     expect ed.put("/staff/ed", `{"desk":"sales"}`).status() == 403
     expect anonymous().put("/staff/ed", `{"desk":"sales"}`).status() == 401
     expect boss.put("/staff/nobody", `{"desk":"sales"}`).status() == 404
     expect boss.put("/staff/ed", `{"desk":"kitchen"}`).status() == 400
   })
-}
-
-fn try_password(name: Str, password: Str) -> Reply {
-  anonymous().post("/login", json.object().put("name", name).put("password", password).finish())
 }
 
 // An empty setting counts as a missing one.
@@ -54,28 +45,28 @@ const to_sales = `{"desk":"sales"}`
 
 test "a start with a new admin password replaces the old one, and ends its tokens" {
   with_server(() => {
-    (boss, ed) = (log_in("boss"), hire("ed", "editorial"))
+    (boss, ed) = (admin(), hire("ed", "editorial"))
     _ = add(ed, `{"kind":"feature","title":"a"}`)
     before = ed.get("/booklet")
 
     restart_with("boss", "a brand new password")
-    expect try_password("boss", "boss password").status() == 401
+    expect log_in("boss", "boss password").status() == 401
     expect boss.put("/staff/boss", to_sales).status() == 401
-    renewed = as_user("boss").with_login(try_password("boss", "a brand new password"))
+    renewed = as_user("boss").with_login(log_in("boss", "a brand new password"))
     expect renewed.put("/staff/boss", to_sales).status() == 204
     expect ed.get("/booklet").body == before.body
 
     restart_with("", "")
-    expect try_password("boss", "a brand new password").status() == 200
+    expect log_in("boss", "a brand new password").status() == 200
 
     kill()
     expect scenarios.run_command("ADMIN_NAME=boss ADMIN_PASSWORD=short").exit_code == 2
     restart_with("", "")
-    expect try_password("boss", "a brand new password").status() == 200
+    expect log_in("boss", "a brand new password").status() == 200
 
     restart_with("ed", "another password")
-    expect try_password("ed", "another password").status() == 401
-    expect log_in("ed").put("/staff/ed", to_sales).status() == 403
+    expect log_in("ed", "another password").status() == 401
+    expect as_user("ed").with_login(log_in("ed")).put("/staff/ed", to_sales).status() == 403
   })
 }
 
@@ -87,17 +78,15 @@ test "a start changes only the named admin's password, and only to one that join
   password = pattern.replace("NAME", named.upper_ascii())
   with_server(() => {
     restart_with("deputy-ëditor", "the deputy's password")
-    _ = sign_up("staff-editor")
+    _ = join("staff-editor")
     members = [
       ("boss", "boss password", true),
       ("deputy-ëditor", "the deputy's password", true),
       ("staff-editor", "staff-editor password", false),
     ]
 
-    tokens = members.map(((name, was, _)) => as_user(name).with_login(try_password(name, was)))
-    trial =
-      json.object().put("name", "newcomer").put("password", pattern.replace("NAME", "NEWCOMER"))
-    is_accepted = anonymous().post("/join", trial.finish()).status() == 200
+    tokens = members.map(((name, was, _)) => as_user(name).with_login(log_in(name, was)))
+    is_accepted = join("newcomer", pattern.replace("NAME", "NEWCOMER")).status() == 200
     is_asked = members.map(
       ((name, _, is_admin)) => is_admin and named.equals_no_case_ascii(name) and password != ""
     )
@@ -115,8 +104,8 @@ test "a start changes only the named admin's password, and only to one that join
     restart_with("", "")
     for at, (name, was, is_admin) in members {
       is_changed = is_asked[at] and is_accepted
-      expect try_password(name, was).status() == if is_changed { 401 } else { 200 }
-      expect try_password(name, password).status() == if is_changed { 200 } else { 401 }
+      expect log_in(name, was).status() == if is_changed { 401 } else { 200 }
+      expect log_in(name, password).status() == if is_changed { 200 } else { 401 }
       expect tokens[at].delete("/staff/boss").status()
         == if is_changed { 401 } else if is_admin { 204 } else { 403 }
     }
@@ -125,23 +114,19 @@ test "a start changes only the named admin's password, and only to one that join
 
 test "whatever fails, a server that starts with a new admin password has only that one" {
   with_server(() => {
-    boss = log_in("boss")
+    boss = admin()
     simulate(() => restart_with("boss", "a brand new password"))
     power_loss()
     restart_with("", "")
     expect boss.put("/staff/boss", to_sales).status() == 401
-    expect try_password("boss", "boss password").status() == 401
-    expect try_password("boss", "a brand new password").status() == 200
+    expect log_in("boss", "boss password").status() == 401
+    expect log_in("boss", "a brand new password").status() == 200
   })
-}
-
-fn join_as(name: Str) -> Reply {
-  anonymous().post("/join", json.object().put("name", name).put("password", "a long one").finish())
 }
 
 test "an email address is refused as a name, since an admin couldn't give it a desk" {
   with_server(() => {
-    refusal = join_as("ed@example.com")
+    refusal = join("ed@example.com")
     expect refusal.status() == 400 and refusal.text_at("error") == "bad_name"
   })
 }
@@ -149,11 +134,11 @@ test "an email address is refused as a name, since an admin couldn't give it a d
 test "whoever can join can be given a desk, and dismissed, by the name that they chose" {
   set_time_limit(120s)
   with_server(() => {
-    boss = log_in("boss")
+    boss = admin()
     letters = (List.filled_by(95, at => Char(u8(32 + at))) + "éßİ田＠\u{ff0f}📰".char_list())
     for at, letter in letters {
       for name in ["{letter}{at}a", "b{at}{letter}", "c{at}{letter}example.com"] {
-        joined = join_as(name)
+        joined = join(name, "a long one")
         if joined.status() != 200 {
           expect joined.text_at("error") == "bad_name" and letter is '@' | '/' | ' '
           continue
@@ -171,9 +156,10 @@ test "whoever can join can be given a desk, and dismissed, by the name that they
 
 test "only those with a desk see the booklet" {
   with_server(() => {
-    (boss, ed) = (log_in("boss"), hire("ed", "editorial").with_header("idempotency-key", "k"))
+    (boss, ed) = (admin(), hire("ed", "editorial").with_header("idempotency-key", "k"))
     expect anonymous().get("/booklet").status() == 401
-    expect sign_up("stranger").get("/booklet").text_at("error") == "no_desk"
+    expect as_user("stranger").with_login(join("stranger")).get("/booklet").text_at("error")
+      == "no_desk"
     expect ed.patch("/booklet", `{"page_count":8}`).status() == 200
 
     expect boss.delete("/staff/ed").status() == 204
@@ -278,7 +264,7 @@ test "someone who is moved to the other desk has only that desk's rights" {
   with_server(() => {
     ed = hire("ed", "editorial")
     id = add(ed, `{"kind":"feature","title":"f"}`)
-    expect log_in("boss").put("/staff/ed", `{"desk":"sales"}`).status() == 204
+    expect admin().put("/staff/ed", `{"desk":"sales"}`).status() == 204
     expect ed.delete("/items/{id}").text_at("error") == "wrong_desk"
     _ = add(ed, `{"kind":"advertisement","title":"a"}`)
   })
@@ -884,7 +870,7 @@ test "when a resize brings the back cover to a page just as it's pinned, only on
 
 test "a change that races with its author's dismissal leaves them no plan to fetch again" {
   with_server(() => {
-    (boss, eve) = (log_in("boss"), hire("eve", "editorial"))
+    (boss, eve) = (admin(), hire("eve", "editorial"))
     ed = hire("ed", "editorial").with_header("idempotency-key", "k")
     calls = [(ed, "PATCH", "/booklet", `{"page_count":8}`), (boss, "DELETE", "/staff/ed", "")]
     replies = simulate(only: [], () => tasks.map_index(2, at => {
@@ -988,7 +974,7 @@ test "whatever fails, colleagues' acknowledged changes to one item are both kept
 
 test "whatever fails, an acknowledged dismissal is kept" {
   with_server(() => {
-    (boss, ed) = (log_in("boss"), hire("ed", "editorial"))
+    (boss, ed) = (admin(), hire("ed", "editorial"))
     reply = simulate(() => boss.delete("/staff/ed"))
     if reply.end is :status(204) { expect ed.get("/booklet").status() == 403 }
   })
@@ -1069,13 +1055,13 @@ test "the whole plan outlasts a power loss" {
 test "someone without a desk can't tell what's in the booklet, or that it has changed" {
   set_time_limit(120s)
   two_worlds.run(with_server, worlds => {
-    (ed, sal, boss) = (hire("ed", "editorial"), hire("sal", "sales"), log_in("boss"))
+    (ed, sal, boss) = (hire("ed", "editorial"), hire("sal", "sales"), admin())
     dismissed = hire("leaver", "sales").with_header("idempotency-key", "k")
     leaflet = `{"kind":"advertisement","title":"leaflet"}`
     _ = add(dismissed, leaflet)
     expect boss.delete("/staff/leaver").status() == 204
 
-    outsiders = [sign_up("stranger"), dismissed, boss, anonymous()]
+    outsiders = [as_user("stranger").with_login(join("stranger")), dismissed, boss, anonymous()]
     _ = worlds.secretly(ed, outsiders, () => ed.patch("/booklet", `{"page_count":8}`))
     _ = worlds.secretly(ed, outsiders, () => ed.put("/sheets/2/inside", `{"color":true}`))
     scoop = `{"kind":"feature","title":"scoop","pages":2,"pin":4}`
@@ -1093,7 +1079,7 @@ test "someone without a desk can't tell what's in the booklet, or that it has ch
     }
 
     _ = dismissed.post("/items", leaflet)
-    _ = anonymous().post("/join", "name=late&password=late+password", :form)
+    _ = join("late")
   })
 }
 
@@ -1101,7 +1087,7 @@ test "someone without a desk can't tell what's in the booklet, or that it has ch
 // are no customers to keep apart, only roles.
 fn set_up_staff(name: Str) -> Customer {
   (editor, seller) = (hire("{name}-ed", "editorial"), hire("{name}-sal", "sales"))
-  (boss, stranger) = (log_in("boss"), hire("{name}-temp", "sales"))
+  (boss, stranger) = (admin(), hire("{name}-temp", "sales"))
   _ = boss.delete("/staff/{name}-temp")
   _ = editor.patch("/booklet", `{"page_count":8}`)
   _ = editor.put("/sheets/1/inside", `{"color":true}`)
