@@ -8,7 +8,7 @@ import server/request_search
 import server/scenarios { Reply, TestClient, anonymous, as_user, kill, power_loss, start }
 import server/two_worlds
 import ./plan { Plan }
-import ./scenes/helpers { admin, hire, join, log_in }
+import ./scenes/helpers { admin, hire, join, log_in, race, send_at_once, with_staff }
 
 with scenarios
 
@@ -169,8 +169,7 @@ test "only those with a desk see the booklet" {
 }
 
 test "an editor chooses the page count and the color sides" {
-  with_server(() => {
-    (ed, sal) = (hire("ed", "editorial"), hire("sal", "sales"))
+  with_staff((ed, sal) => {
     expect sal.get("/booklet").int_at("page_count") == 4
     for count in [-4, 0, 6, 516] {
       expect ed.patch("/booklet", json.object().put("page_count", count).finish()).status() == 400
@@ -244,8 +243,7 @@ test "an editor inserts, moves, lengthens and removes features" {
 }
 
 test "each desk changes only its own items, but an editor may move an advertisement" {
-  with_server(() => {
-    (ed, sal) = (hire("ed", "editorial"), hire("sal", "sales"))
+  with_staff((ed, sal) => {
     (story, soap) = (`{"kind":"feature","title":"f"}`, `{"kind":"advertisement","title":"a"}`)
     (feature, advertisement) = (add(ed, story), add(sal, soap))
     for (client, body, id) in [(sal, story, feature), (ed, soap, advertisement)] {
@@ -271,8 +269,7 @@ test "someone who is moved to the other desk has only that desk's rights" {
 }
 
 test "a pinned advertisement keeps its page, or waits for it" {
-  with_server(() => {
-    (ed, sal) = (hire("ed", "editorial"), hire("sal", "sales"))
+  with_staff((ed, sal) => {
     _ = add(ed, `{"kind":"feature","title":"f"}`)
     pinned = add(sal, `{"kind":"advertisement","title":"a","pin":1}`)
     expect drawn(ed.post("/items/{pinned}/move", `{"before":null}`)) == "af.."
@@ -294,8 +291,7 @@ test "a pinned advertisement keeps its page, or waits for it" {
 }
 
 test "a request for color waits until an editor prints that side in color" {
-  with_server(() => {
-    (ed, sal) = (hire("ed", "editorial"), hire("sal", "sales"))
+  with_staff((ed, sal) => {
     id = add(sal, `{"kind":"advertisement","title":"a","pin":4}`)
     expect drawn(sal.patch("/items/{id}", `{"color":true}`)) == ".... a:pin_not_in_color"
     expect drawn(ed.put("/sheets/1/outside", `{"color":true}`)) == "...a"
@@ -320,8 +316,7 @@ test "a request for color waits until an editor prints that side in color" {
 }
 
 test "an advertisement has the front cover only if it's pinned there" {
-  with_server(() => {
-    (ed, sal) = (hire("ed", "editorial"), hire("sal", "sales"))
+  with_staff((ed, sal) => {
     _ = ed.patch("/booklet", `{"page_count":8}`)
     advertisement = add(sal, `{"kind":"advertisement","title":"P"}`)
     feature = add(ed, `{"kind":"feature","title":"a"}`)
@@ -333,8 +328,7 @@ test "an advertisement has the front cover only if it's pinned there" {
 }
 
 test "an advertisement that moves for color leaves the front cover to the items behind it" {
-  with_server(() => {
-    (ed, sal) = (hire("ed", "editorial"), hire("sal", "sales"))
+  with_staff((ed, sal) => {
     _ = ed.patch("/booklet", `{"page_count":8}`)
     _ = ed.put("/sheets/1/outside", `{"color":true}`)
     _ = add(sal, `{"kind":"advertisement","title":"P","color":true}`)
@@ -345,8 +339,7 @@ test "an advertisement that moves for color leaves the front cover to the items 
 }
 
 test "an advertisement waits if only the front cover is empty, and leaves it to a feature" {
-  with_server(() => {
-    (ed, sal) = (hire("ed", "editorial"), hire("sal", "sales"))
+  with_staff((ed, sal) => {
     for (title, pin) in [("a", 2), ("b", 3), ("c", 4)] {
       _ = add(ed, json.object().put("kind", "feature").put("title", title).put("pin", pin).finish())
     }
@@ -381,8 +374,7 @@ fn of_length(kind: Str, pages: Int) -> Text {
 }
 
 test "a feature has up to 32 pages, and an advertisement up to 2" {
-  with_server(() => {
-    (ed, sal) = (hire("ed", "editorial"), hire("sal", "sales"))
+  with_staff((ed, sal) => {
     feature = add(ed, of_length("feature", 32))
     expect ed.post("/items", of_length("feature", 33)).status() == 400
 
@@ -407,8 +399,7 @@ test "a feature has up to 32 pages, and an advertisement up to 2" {
 }
 
 test "an advertisement is told its own limit on pages, and a feature its own" {
-  with_server(() => {
-    (ed, sal) = (hire("ed", "editorial"), hire("sal", "sales"))
+  with_staff((ed, sal) => {
     cases: List<(TestClient, Str, List<Int>, Str)> = [
       (sal, "advertisement", [-1, 0, 3, 33], "pages: must be 1 to 2"),
       (ed, "feature", [0, 33], "pages: must be 1 to 32"),
@@ -462,8 +453,7 @@ fn fields(plan: Reply, at: Int, names: [Str]) -> Text {
 }
 
 test "a long feature stays together as it grows, and after a restart" {
-  with_server(() => {
-    (ed, sal) = (hire("ed", "editorial"), hire("sal", "sales"))
+  with_staff((ed, sal) => {
     _ = ed.patch("/booklet", `{"page_count":12}`)
     _ = add(sal, `{"kind":"advertisement","title":"P","pin":7}`)
     _ = add(ed, `{"kind":"feature","title":"a"}`)
@@ -495,8 +485,7 @@ test "a long feature stays together as it grows, and after a restart" {
 }
 
 test "a pinned long feature keeps other pins out, and opens facing only from an even page" {
-  with_server(() => {
-    (ed, sal) = (hire("ed", "editorial"), hire("sal", "sales"))
+  with_staff((ed, sal) => {
     _ = ed.patch("/booklet", `{"page_count":12}`)
     path = "/items/{add(ed, `{"kind":"feature","title":"L","pages":4,"pin":5}`)}"
     expect fields(ed.get("/booklet"), 0, ["status", "on_pages"]) == `"pinned" [5,6,7,8]`
@@ -524,8 +513,7 @@ test "a pinned long feature keeps other pins out, and opens facing only from an 
 const pin_fields: [Str] = ["pin", "status", "page", "on_pages"]
 
 test "an item that's pinned to the back cover by name follows it" {
-  with_server(() => {
-    (ed, sal) = (hire("ed", "editorial"), hire("sal", "sales"))
+  with_staff((ed, sal) => {
     _ = ed.patch("/booklet", `{"page_count":8}`)
     _ = add(sal, `{"kind":"advertisement","title":"P","pin":"back_cover"}`)
     _ = add(ed, `{"kind":"feature","title":"a"}`)
@@ -546,8 +534,7 @@ test "an item that's pinned to the back cover by name follows it" {
 }
 
 test "a long feature steps over the inside back cover, whose pin outlasts a restart" {
-  with_server(() => {
-    (ed, sal) = (hire("ed", "editorial"), hire("sal", "sales"))
+  with_staff((ed, sal) => {
     _ = ed.patch("/booklet", `{"page_count":8}`)
     _ = add(sal, `{"kind":"advertisement","title":"Q","pin":"inside_back_cover"}`)
     _ = add(ed, `{"kind":"feature","title":"a"}`)
@@ -565,8 +552,7 @@ test "a long feature steps over the inside back cover, whose pin outlasts a rest
 }
 
 test "a color item with a named pin waits until its cover is in color" {
-  with_server(() => {
-    (ed, sal) = (hire("ed", "editorial"), hire("sal", "sales"))
+  with_staff((ed, sal) => {
     _ = ed.patch("/booklet", `{"page_count":8}`)
     _ = add(sal, `{"kind":"advertisement","title":"P","color":true,"pin":"back_cover"}`)
     _ = add(sal, `{"kind":"advertisement","title":"Q","color":true,"pin":"inside_back_cover"}`)
@@ -578,8 +564,7 @@ test "a color item with a named pin waits until its cover is in color" {
 }
 
 test "a numbered pin stays on its number, and can be changed to a name and back" {
-  with_server(() => {
-    (ed, sal) = (hire("ed", "editorial"), hire("sal", "sales"))
+  with_staff((ed, sal) => {
     _ = ed.patch("/booklet", `{"page_count":8}`)
     path = "/items/{add(sal, `{"kind":"advertisement","title":"P","pin":8}`)}"
     expect fields(ed.patch("/booklet", `{"page_count":12}`), 0, pin_fields) == `8 "pinned" 8 [8]`
@@ -624,8 +609,7 @@ test "only a one-page item may have a named pin, and there are just the two name
 }
 
 test "a resize that would promise a cover to two items is refused, until one pin is changed" {
-  with_server(() => {
-    (ed, sal) = (hire("ed", "editorial"), hire("sal", "sales"))
+  with_staff((ed, sal) => {
     _ = ed.patch("/booklet", `{"page_count":12}`)
     _ = add(sal, `{"kind":"advertisement","title":"P","pin":"back_cover"}`)
     path = "/items/{add(sal, `{"kind":"advertisement","title":"Q","pin":8}`)}"
@@ -646,8 +630,7 @@ fn held_by(refusal: Reply) -> List<Text> {
 }
 
 test "page_pinned says which items hold the pages" {
-  with_server(() => {
-    (ed, sal) = (hire("ed", "editorial"), hire("sal", "sales"))
+  with_staff((ed, sal) => {
     _ = ed.patch("/booklet", `{"page_count":8}`)
     back = add(sal, `{"kind":"advertisement","title":"P","pin":"back_cover"}`)
     twelve = add(sal, `{"kind":"advertisement","title":"Q","pin":12}`)
@@ -753,8 +736,7 @@ test "a PATCH changes the fields that it has, and no others" {
 
 // The other tests read the plan with the server's own types, so they'd miss a renamed field.
 test "the plan's JSON is as README.md describes it" {
-  with_server(() => {
-    (ed, sal) = (hire("ed", "editorial"), hire("sal", "sales"))
+  with_staff((ed, sal) => {
     _ = ed.put("/sheets/1/inside", `{"color":true}`)
     feature = add(ed, `{"kind":"feature","title":"F","pages":2,"color":true}`)
     advertisement = add(sal, `{"kind":"advertisement","title":"a","pin":5}`)
@@ -778,30 +760,24 @@ test "the plan's JSON is as README.md describes it" {
   })
 }
 
-// With `only: []` there are no faults, and just the order of the server's tasks changes.
 test "changes that colleagues make at the same time are all kept" {
-  with_server(() => {
-    (ed, eve, sal) = (hire("ed", "editorial"), hire("eve", "editorial"), hire("sal", "sales"))
+  with_staff((ed, sal) => {
+    eve = hire("eve", "editorial")
     first = add(ed, `{"kind":"feature","title":"f"}`)
     second = add(ed, `{"kind":"feature","title":"g"}`)
     sold = add(sal, `{"kind":"advertisement","title":"a"}`)
     calls = [
-      (ed, "PATCH", "/booklet", `{"page_count":8}`),
-      (ed, "PATCH", "/items/{first}", `{"pages":2}`),
-      (eve, "PATCH", "/items/{first}", `{"title":"F"}`),
-      (eve, "POST", "/items/{second}/move", json.object().put("before", first).finish()),
-      (eve, "POST", "/items", `{"kind":"feature","title":"h"}`),
-      (ed, "PUT", "/sheets/1/inside", `{"color":true}`),
-      (sal, "PATCH", "/items/{sold}", `{"pin":2}`),
-      (sal, "PATCH", "/items/{sold}", `{"color":true}`),
+      ed.new_request("PATCH", "/booklet", `{"page_count":8}`),
+      ed.new_request("PATCH", "/items/{first}", `{"pages":2}`),
+      eve.new_request("PATCH", "/items/{first}", `{"title":"F"}`),
+      eve.new_request("POST", "/items/{second}/move", json.object().put("before", first).finish()),
+      eve.new_request("POST", "/items", `{"kind":"feature","title":"h"}`),
+      ed.new_request("PUT", "/sheets/1/inside", `{"color":true}`),
+      sal.new_request("PATCH", "/items/{sold}", `{"pin":2}`),
+      sal.new_request("PATCH", "/items/{sold}", `{"color":true}`),
     ]
 
-    replies = simulate(only: [], () => tasks.map_index(calls.size, at => {
-      (client, method, path, body) = calls[at]
-      client.call(method, path, body)
-    }))
-
-    expect replies.all(reply => reply.status() is 200 | 201)
+    expect race(calls).all(reply => reply.status() is 200 | 201)
     expect drawn(ed.get("/booklet")) == "ga+FFh.."
     expect ed.get("/booklet").json_at("items.2.color") == "true"
   })
@@ -813,7 +789,7 @@ test "a pin and a request for color that arrive together are both kept" {
     sal = hire("sal", "sales")
     id = add(sal, `{"kind":"advertisement","title":"a"}`)
     bodies = [`{"pin":2}`, `{"color":true}`]
-    _ = simulate(only: [], () => tasks.map_index(2, at => sal.patch("/items/{id}", bodies[at])))
+    _ = race(bodies.map(body => sal.new_request("PATCH", "/items/{id}", body)))
     expect drawn(sal.get("/booklet")) == ".... a:pin_not_in_color"
   })
 }
@@ -822,46 +798,36 @@ test "when two people pin the same page at the same time, only one gets it" {
   with_server(() => {
     sellers = [hire("sal", "sales"), hire("sam", "sales")]
     body = `{"kind":"advertisement","title":"a","pin":4}`
-    statuses =
-      simulate(only: [], () => tasks.map_index(2, at => sellers[at].post("/items", body).status()))
+    calls = sellers.map(seller => seller.new_request("POST", "/items", body))
+    statuses = race(calls).map(reply => reply.status())
     expect statuses.has(201) and statuses.has(409)
     expect drawn(sellers[0].get("/booklet")) == "...a"
   })
 }
 
 test "when a feature grows onto a page just as it's pinned, only one of them gets it" {
-  with_server(() => {
-    (ed, sal) = (hire("ed", "editorial"), hire("sal", "sales"))
+  with_staff((ed, sal) => {
     id = add(ed, `{"kind":"feature","title":"L","pages":3,"pin":1}`)
     calls = [
-      (ed, "PATCH", "/items/{id}", `{"pages":4}`),
-      (sal, "POST", "/items", `{"kind":"advertisement","title":"P","pin":4}`),
+      ed.new_request("PATCH", "/items/{id}", `{"pages":4}`),
+      sal.new_request("POST", "/items", `{"kind":"advertisement","title":"P","pin":4}`),
     ]
 
-    statuses = simulate(only: [], () => tasks.map_index(2, at => {
-      (client, method, path, body) = calls[at]
-      client.call(method, path, body).status()
-    }))
-
+    statuses = race(calls).map(reply => reply.status())
     pages = drawn(ed.get("/booklet"))
     expect (statuses[0], statuses[1], pages[..]) is (200, 409, "LLLL") | (409, 201, "LLLP")
   })
 }
 
 test "when a resize brings the back cover to a page just as it's pinned, only one gets it" {
-  with_server(() => {
-    (ed, sal) = (hire("ed", "editorial"), hire("sal", "sales"))
+  with_staff((ed, sal) => {
     _ = add(sal, `{"kind":"advertisement","title":"P","pin":"back_cover"}`)
     calls = [
-      (ed, "PATCH", "/booklet", `{"page_count":8}`),
-      (sal, "POST", "/items", `{"kind":"advertisement","title":"Q","pin":8}`),
+      ed.new_request("PATCH", "/booklet", `{"page_count":8}`),
+      sal.new_request("POST", "/items", `{"kind":"advertisement","title":"Q","pin":8}`),
     ]
 
-    statuses = simulate(only: [], () => tasks.map_index(2, at => {
-      (client, method, path, body) = calls[at]
-      client.call(method, path, body).status()
-    }))
-
+    statuses = race(calls).map(reply => reply.status())
     pages = drawn(ed.get("/booklet"))
     expect (statuses[0], statuses[1], pages[..]) is (200, 409, ".......P")
       | (409, 201, "...P Q:pin_past_end")
@@ -872,11 +838,11 @@ test "a change that races with its author's dismissal leaves them no plan to fet
   with_server(() => {
     (boss, eve) = (admin(), hire("eve", "editorial"))
     ed = hire("ed", "editorial").with_header("idempotency-key", "k")
-    calls = [(ed, "PATCH", "/booklet", `{"page_count":8}`), (boss, "DELETE", "/staff/ed", "")]
-    replies = simulate(only: [], () => tasks.map_index(2, at => {
-      (client, method, path, body) = calls[at]
-      client.call(method, path, body)
-    }))
+    calls = [
+      ed.new_request("PATCH", "/booklet", `{"page_count":8}`),
+      boss.new_request("DELETE", "/staff/ed", ""),
+    ]
+    replies = race(calls)
 
     // The dismissal may come before the change, between it and its reply, or after both.
     expect replies[1].status() == 204
@@ -925,8 +891,7 @@ test "whatever fails, a change is made whole or not at all, and an acknowledged 
     ("DELETE", "/items/:id", "", "g....... a:no_color_pages"),
   )
 
-  with_server(() => {
-    (ed, sal) = (hire("ed", "editorial"), hire("sal", "sales"))
+  with_staff((ed, sal) => {
     _ = ed.patch("/booklet", `{"page_count":8}`)
     path = route.replace(":id", add(ed, `{"kind":"feature","title":"F","pages":2}`))
     _ = add(ed, `{"kind":"feature","title":"g"}`)
@@ -951,20 +916,15 @@ test "whatever fails, a change is made whole or not at all, and an acknowledged 
 }
 
 test "whatever fails, colleagues' acknowledged changes to one item are both kept" {
-  with_server(() => {
-    (ed, sal) = (hire("ed", "editorial"), hire("sal", "sales"))
+  with_staff((ed, sal) => {
     id = add(sal, `{"kind":"advertisement","title":"a"}`)
     _ = add(ed, `{"kind":"feature","title":"f"}`)
     calls = [
-      (ed, "POST", "/items/{id}/move", `{"before":null}`),
-      (sal, "PATCH", "/items/{id}", `{"title":"b"}`),
+      ed.new_request("POST", "/items/{id}/move", `{"before":null}`),
+      sal.new_request("PATCH", "/items/{id}", `{"title":"b"}`),
     ]
 
-    replies = simulate(() => tasks.map_index(2, at => {
-      (client, method, path, body) = calls[at]
-      client.call(method, path, body)
-    }))
-
+    replies = simulate(() => send_at_once(calls))
     saved = drawn(ed.get("/booklet"))
     expect saved is "+af." | "+bf." | "fa.." | "fb.."
     if replies[0].end is :status(200) { expect saved.starts_with("f") }

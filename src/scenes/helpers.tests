@@ -1,6 +1,8 @@
 // What the scenes share: how to get a server and its staff, and how to call it.
 import json
-import server/scenarios { Reply, TestClient, anonymous, as_user }
+import tasks
+import server/scenarios { Call, Reply, TestClient, anonymous, as_user }
+import ../main { with_server }
 
 // Unless a test chooses a member's password, it's their name and then " password".
 fn credentials(name: Str, password: Str?) -> Text {
@@ -22,3 +24,15 @@ pub fn hire(name: Str, desk: Str) -> TestClient {
   expect admin().put("/staff/{name}", json.object().put("desk", desk).finish()).status() == 204
   member
 }
+
+// Runs a scene with an editor, Ed, and Sal, who's in sales.
+pub fn with_staff(scene: fn(TestClient, TestClient)) {
+  with_server(() => scene(hire("ed", "editorial"), hire("sal", "sales")))
+}
+
+pub fn send_at_once(calls: [Call]) -> List<Reply> {
+  tasks.map_index(calls.size, at => calls[at].send())
+}
+
+// The test is run many times, with the server's tasks in different orders, but with no faults.
+pub fn race(calls: [Call]) -> List<Reply> { simulate(only: [], () => send_at_once(calls)) }
