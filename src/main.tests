@@ -8,7 +8,10 @@ import server/request_search
 import server/scenarios { Reply, TestClient, anonymous, as_user, kill, power_loss, start }
 import server/two_worlds
 import ./plan { Plan }
-import ./scenes/helpers { admin, hire, join, log_in, race, send_at_once, with_staff }
+import ./scenes/helpers {
+  add, admin, advertisement, feature, hire, join, log_in, new_item, post_item, race, send_at_once,
+  with_staff,
+}
 
 with scenarios
 
@@ -46,7 +49,7 @@ const to_sales = `{"desk":"sales"}`
 test "a start with a new admin password replaces the old one, and ends its tokens" {
   with_server(() => {
     (boss, ed) = (admin(), hire("ed", "editorial"))
-    _ = add(ed, `{"kind":"feature","title":"a"}`)
+    _ = add(ed, feature("a"))
     before = ed.get("/booklet")
 
     restart_with("boss", "a brand new password")
@@ -198,13 +201,6 @@ test "coloring a side or resizing keeps the other sides' color" {
   })
 }
 
-// Adds an item with these fields, and returns its id.
-fn add(client: TestClient, body: Str) -> Text {
-  reply = client.post("/items", body)
-  expect reply.status() == 201
-  reply.text_at("id")
-}
-
 fn move(client: TestClient, id: Str, before: Str) -> Reply {
   client.post("/items/{id}/move", json.object().put("before", before).finish())
 }
@@ -221,11 +217,10 @@ fn drawn(reply: Reply) -> Text {
 test "an editor inserts, moves, lengthens and removes features" {
   with_server(() => {
     ed = hire("ed", "editorial")
-    spread = add(ed, `{"kind":"feature","title":"S","pages":2}`)
+    spread = add(ed, feature("S").put("pages", 2))
     expect drawn(ed.get("/booklet")) == "+SS."
 
-    single =
-      add(ed, json.object().put("kind", "feature").put("title", "a").put("before", spread).finish())
+    single = add(ed, feature("a").put("before", spread))
     expect drawn(ed.get("/booklet")) == "aSS."
     expect drawn(ed.post("/items/{single}/move", `{"before":null}`)) == "+SSa"
     expect drawn(ed.patch("/items/{single}", `{"pages":2}`)) == "+SS. a:no_facing_pages"
@@ -244,42 +239,40 @@ test "an editor inserts, moves, lengthens and removes features" {
 
 test "each desk changes only its own items, but an editor may move an advertisement" {
   with_staff((ed, sal) => {
-    (story, soap) = (`{"kind":"feature","title":"f"}`, `{"kind":"advertisement","title":"a"}`)
-    (feature, advertisement) = (add(ed, story), add(sal, soap))
-    for (client, body, id) in [(sal, story, feature), (ed, soap, advertisement)] {
-      expect client.post("/items", body).text_at("error") == "wrong_desk"
+    (story, soap) = (feature("f"), advertisement("a"))
+    (feature_id, advertisement_id) = (add(ed, story), add(sal, soap))
+    for (client, body, id) in [(sal, story, feature_id), (ed, soap, advertisement_id)] {
+      expect post_item(client, body).text_at("error") == "wrong_desk"
       expect client.patch("/items/{id}", `{"title":"x"}`).text_at("error") == "wrong_desk"
       expect client.delete("/items/{id}").text_at("error") == "wrong_desk"
     }
 
-    expect move(sal, feature, before: advertisement).text_at("error") == "wrong_desk"
-    expect drawn(move(ed, advertisement, before: feature)) == "+af."
-    expect drawn(sal.post("/items/{advertisement}/move", `{"before":null}`)) == "fa.."
+    expect move(sal, feature_id, before: advertisement_id).text_at("error") == "wrong_desk"
+    expect drawn(move(ed, advertisement_id, before: feature_id)) == "+af."
+    expect drawn(sal.post("/items/{advertisement_id}/move", `{"before":null}`)) == "fa.."
   })
 }
 
 test "someone who is moved to the other desk has only that desk's rights" {
   with_server(() => {
     ed = hire("ed", "editorial")
-    id = add(ed, `{"kind":"feature","title":"f"}`)
+    id = add(ed, feature("f"))
     expect admin().put("/staff/ed", `{"desk":"sales"}`).status() == 204
     expect ed.delete("/items/{id}").text_at("error") == "wrong_desk"
-    _ = add(ed, `{"kind":"advertisement","title":"a"}`)
+    _ = add(ed, advertisement("a"))
   })
 }
 
 test "a pinned advertisement keeps its page, or waits for it" {
   with_staff((ed, sal) => {
-    _ = add(ed, `{"kind":"feature","title":"f"}`)
-    pinned = add(sal, `{"kind":"advertisement","title":"a","pin":1}`)
+    _ = add(ed, feature("f"))
+    pinned = add(sal, advertisement("a").put("pin", 1))
     expect drawn(ed.post("/items/{pinned}/move", `{"before":null}`)) == "af.."
-    expect ed.post("/items", `{"kind":"feature","title":"g","pin":1}`).text_at("error")
-      == "page_pinned"
+    expect post_item(ed, feature("g").put("pin", 1)).text_at("error") == "page_pinned"
 
     // A spread can't start on the right, whichever field would put it there.
     expect sal.patch("/items/{pinned}", `{"pages":2}`).status() == 400
-    expect sal.post("/items", `{"kind":"advertisement","title":"b","pages":2,"pin":3}`).status()
-      == 400
+    expect post_item(sal, advertisement("b").put("pages", 2).put("pin", 3)).status() == 400
     for body in [`{"pin":0}`, `{"pin":513}`] {
       expect sal.patch("/items/{pinned}", body).status() == 400
     }
@@ -292,13 +285,13 @@ test "a pinned advertisement keeps its page, or waits for it" {
 
 test "a request for color waits until an editor prints that side in color" {
   with_staff((ed, sal) => {
-    id = add(sal, `{"kind":"advertisement","title":"a","pin":4}`)
+    id = add(sal, advertisement("a").put("pin", 4))
     expect drawn(sal.patch("/items/{id}", `{"color":true}`)) == ".... a:pin_not_in_color"
     expect drawn(ed.put("/sheets/1/outside", `{"color":true}`)) == "...a"
 
     // Page 4 is now on the second sheet.
     expect drawn(ed.patch("/booklet", `{"page_count":8}`)) == "........ a:pin_not_in_color"
-    _ = add(ed, json.object().put("kind", "feature").put("title", "f").put("before", id).finish())
+    _ = add(ed, feature("f").put("before", id))
     plan = sal.patch("/items/{id}", `{"pin":null}`)
     expect drawn(plan) == "f......a"
     expect plan.json_at("reading_order.7")
@@ -318,12 +311,12 @@ test "a request for color waits until an editor prints that side in color" {
 test "an advertisement has the front cover only if it's pinned there" {
   with_staff((ed, sal) => {
     _ = ed.patch("/booklet", `{"page_count":8}`)
-    advertisement = add(sal, `{"kind":"advertisement","title":"P"}`)
-    feature = add(ed, `{"kind":"feature","title":"a"}`)
+    advertisement_id = add(sal, advertisement("P"))
+    feature_id = add(ed, feature("a"))
     plan = ed.get("/booklet")
     expect drawn(plan) == "+Pa....." and plan.text_at("items.0.status") == "in_order"
-    expect drawn(move(ed, feature, before: advertisement)) == "aP......"
-    expect drawn(sal.patch("/items/{advertisement}", `{"pin":1}`)) == "Pa......"
+    expect drawn(move(ed, feature_id, before: advertisement_id)) == "aP......"
+    expect drawn(sal.patch("/items/{advertisement_id}", `{"pin":1}`)) == "Pa......"
   })
 }
 
@@ -331,8 +324,8 @@ test "an advertisement that moves for color leaves the front cover to the items 
   with_staff((ed, sal) => {
     _ = ed.patch("/booklet", `{"page_count":8}`)
     _ = ed.put("/sheets/1/outside", `{"color":true}`)
-    _ = add(sal, `{"kind":"advertisement","title":"P","color":true}`)
-    _ = add(ed, `{"kind":"feature","title":"a"}`)
+    _ = add(sal, advertisement("P").put("color", true))
+    _ = add(ed, feature("a"))
     plan = ed.get("/booklet")
     expect drawn(plan) == "a......P" and plan.text_at("items.0.status") == "moved_for_color"
   })
@@ -341,12 +334,12 @@ test "an advertisement that moves for color leaves the front cover to the items 
 test "an advertisement waits if only the front cover is empty, and leaves it to a feature" {
   with_staff((ed, sal) => {
     for (title, pin) in [("a", 2), ("b", 3), ("c", 4)] {
-      _ = add(ed, json.object().put("kind", "feature").put("title", title).put("pin", pin).finish())
+      _ = add(ed, feature(title).put("pin", pin))
     }
 
-    _ = add(sal, `{"kind":"advertisement","title":"P"}`)
+    _ = add(sal, advertisement("P"))
     expect drawn(ed.get("/booklet")) == ".abc P:no_room"
-    _ = add(ed, `{"kind":"feature","title":"d"}`)
+    _ = add(ed, feature("d"))
     expect drawn(ed.get("/booklet")) == "dabc P:no_room"
   })
 }
@@ -357,7 +350,7 @@ test "an item that would wait is shown on a filler page, until there's room in i
     _ = ed.patch("/booklet", `{"page_count":8}`)
     ids = ["a", "b", "S", "c", "d", "e", "f"].map(title => {
       pages = if title == "S" { 2 } else { 1 }
-      add(ed, json.object().put("kind", "feature").put("title", title).put("pages", pages).finish())
+      add(ed, feature(title).put("pages", pages))
     })
 
     full = ed.get("/booklet")
@@ -369,20 +362,16 @@ test "an item that would wait is shown on a filler page, until there's room in i
   })
 }
 
-fn of_length(kind: Str, pages: Int) -> Text {
-  json.object().put("kind", kind).put("title", "L").put("pages", pages).finish()
-}
-
 test "a feature has up to 32 pages, and an advertisement up to 2" {
   with_staff((ed, sal) => {
-    feature = add(ed, of_length("feature", 32))
-    expect ed.post("/items", of_length("feature", 33)).status() == 400
+    feature_id = add(ed, feature("L").put("pages", 32))
+    expect post_item(ed, feature("L").put("pages", 33)).status() == 400
 
-    advertisement = add(sal, of_length("advertisement", 2))
+    advertisement_id = add(sal, advertisement("L").put("pages", 2))
     before = ed.get("/booklet")
     for refusal in [
-      sal.post("/items", of_length("advertisement", 3)),
-      sal.patch("/items/{advertisement}", `{"pages":3}`),
+      post_item(sal, advertisement("L").put("pages", 3)),
+      sal.patch("/items/{advertisement_id}", `{"pages":3}`),
     ] {
       expect refusal.status() == 400 and refusal.text_at("message") == "pages: must be 1 to 2"
     }
@@ -390,7 +379,7 @@ test "a feature has up to 32 pages, and an advertisement up to 2" {
     expect ed.get("/booklet").body == before.body
     expect before.json_at("waiting.0")
       == json.object()
-        .put("id", feature)
+        .put("id", feature_id)
         .put("title", "L")
         .put("reason", "too_long")
         .put("short_by", 28)
@@ -406,10 +395,10 @@ test "an advertisement is told its own limit on pages, and a feature its own" {
     ]
 
     for (client, kind, lengths, message) in cases {
-      path = "/items/{add(client, of_length(kind, 1))}"
+      path = "/items/{add(client, new_item(kind, "L").put("pages", 1))}"
       for pages in lengths {
         for refusal in [
-          client.post("/items", of_length(kind, pages)),
+          post_item(client, new_item(kind, "L").put("pages", pages)),
           client.patch(path, json.object().put("pages", pages).finish()),
         ] {
           expect refusal.status() == 400 and refusal.text_at("message") == message
@@ -430,7 +419,7 @@ test "every whole number but 1 or 2 gets an advertisement's limit, whatever is s
   )
   with_server(() => {
     sal = hire("sal", "sales")
-    path = "/items/{add(sal, `{"kind":"advertisement","title":"P","pin":"inside_back_cover"}`)}"
+    path = "/items/{add(sal, advertisement("P").put("pin", "inside_back_cover"))}"
     before = sal.get("/booklet")
     small = List.filled_by(40, at => "{at - 4}").filter(pages => pages != "1" and pages != "2")
     large = [18, 19, 400].map(digits => "9".repeat(digits))
@@ -455,11 +444,11 @@ fn fields(plan: Reply, at: Int, names: [Str]) -> Text {
 test "a long feature stays together as it grows, and after a restart" {
   with_staff((ed, sal) => {
     _ = ed.patch("/booklet", `{"page_count":12}`)
-    _ = add(sal, `{"kind":"advertisement","title":"P","pin":7}`)
-    _ = add(ed, `{"kind":"feature","title":"a"}`)
-    _ = add(ed, `{"kind":"feature","title":"b"}`)
-    path = "/items/{add(ed, of_length("feature", 5))}"
-    _ = add(ed, `{"kind":"feature","title":"c"}`)
+    _ = add(sal, advertisement("P").put("pin", 7))
+    _ = add(ed, feature("a"))
+    _ = add(ed, feature("b"))
+    path = "/items/{add(ed, feature("L").put("pages", 5))}"
+    _ = add(ed, feature("c"))
 
     first = ed.get("/booklet")
     expect drawn(first) == "abLLLLPLc..."
@@ -487,12 +476,12 @@ test "a long feature stays together as it grows, and after a restart" {
 test "a pinned long feature keeps other pins out, and opens facing only from an even page" {
   with_staff((ed, sal) => {
     _ = ed.patch("/booklet", `{"page_count":12}`)
-    path = "/items/{add(ed, `{"kind":"feature","title":"L","pages":4,"pin":5}`)}"
+    path = "/items/{add(ed, feature("L").put("pages", 4).put("pin", 5))}"
     expect fields(ed.get("/booklet"), 0, ["status", "on_pages"]) == `"pinned" [5,6,7,8]`
 
-    overlap = sal.post("/items", `{"kind":"advertisement","title":"P","pin":8}`)
+    overlap = post_item(sal, advertisement("P").put("pin", 8))
     expect overlap.status() == 409 and overlap.text_at("error") == "page_pinned"
-    _ = add(sal, `{"kind":"advertisement","title":"P","pin":9,"opens_facing":true}`)
+    _ = add(sal, advertisement("P").put("pin", 9).put("opens_facing", true))
 
     before = ed.get("/booklet")
     grown = ed.patch(path, `{"pages":5}`)
@@ -501,8 +490,8 @@ test "a pinned long feature keeps other pins out, and opens facing only from an 
       expect ed.patch(path, body).status() == 400
     }
 
-    odd = `{"kind":"feature","title":"M","pages":3,"pin":1,"opens_facing":true}`
-    expect ed.post("/items", odd).status() == 400
+    odd = feature("M").put("pages", 3).put("pin", 1).put("opens_facing", true)
+    expect post_item(ed, odd).status() == 400
     expect ed.get("/booklet").body == before.body
 
     expect drawn(ed.patch(path, `{"color":true}`)) == "........P... L:pin_not_in_color"
@@ -515,9 +504,9 @@ const pin_fields: [Str] = ["pin", "status", "page", "on_pages"]
 test "an item that's pinned to the back cover by name follows it" {
   with_staff((ed, sal) => {
     _ = ed.patch("/booklet", `{"page_count":8}`)
-    _ = add(sal, `{"kind":"advertisement","title":"P","pin":"back_cover"}`)
-    _ = add(ed, `{"kind":"feature","title":"a"}`)
-    _ = add(ed, `{"kind":"feature","title":"b"}`)
+    _ = add(sal, advertisement("P").put("pin", "back_cover"))
+    _ = add(ed, feature("a"))
+    _ = add(ed, feature("b"))
 
     first = ed.get("/booklet")
     expect drawn(first) == "ab.....P"
@@ -536,9 +525,9 @@ test "an item that's pinned to the back cover by name follows it" {
 test "a long feature steps over the inside back cover, whose pin outlasts a restart" {
   with_staff((ed, sal) => {
     _ = ed.patch("/booklet", `{"page_count":8}`)
-    _ = add(sal, `{"kind":"advertisement","title":"Q","pin":"inside_back_cover"}`)
-    _ = add(ed, `{"kind":"feature","title":"a"}`)
-    _ = add(ed, of_length("feature", 6))
+    _ = add(sal, advertisement("Q").put("pin", "inside_back_cover"))
+    _ = add(ed, feature("a"))
+    _ = add(ed, feature("L").put("pages", 6))
     expect drawn(ed.get("/booklet")) == "aLLLLLQL"
 
     longer = ed.patch("/booklet", `{"page_count":12}`)
@@ -554,8 +543,8 @@ test "a long feature steps over the inside back cover, whose pin outlasts a rest
 test "a color item with a named pin waits until its cover is in color" {
   with_staff((ed, sal) => {
     _ = ed.patch("/booklet", `{"page_count":8}`)
-    _ = add(sal, `{"kind":"advertisement","title":"P","color":true,"pin":"back_cover"}`)
-    _ = add(sal, `{"kind":"advertisement","title":"Q","color":true,"pin":"inside_back_cover"}`)
+    _ = add(sal, advertisement("P").put("color", true).put("pin", "back_cover"))
+    _ = add(sal, advertisement("Q").put("color", true).put("pin", "inside_back_cover"))
     expect drawn(ed.get("/booklet")) == "........ P:pin_not_in_color Q:pin_not_in_color"
     expect drawn(ed.put("/sheets/1/outside", `{"color":true}`)) == ".......P Q:pin_not_in_color"
     _ = ed.patch("/booklet", `{"page_count":16}`)
@@ -566,7 +555,7 @@ test "a color item with a named pin waits until its cover is in color" {
 test "a numbered pin stays on its number, and can be changed to a name and back" {
   with_staff((ed, sal) => {
     _ = ed.patch("/booklet", `{"page_count":8}`)
-    path = "/items/{add(sal, `{"kind":"advertisement","title":"P","pin":8}`)}"
+    path = "/items/{add(sal, advertisement("P").put("pin", 8))}"
     expect fields(ed.patch("/booklet", `{"page_count":12}`), 0, pin_fields) == `8 "pinned" 8 [8]`
     for (body, expected) in [
       (`{"pin":"back_cover"}`, `"back_cover" "pinned" 12 [12]`),
@@ -585,7 +574,7 @@ test "only a one-page item may have a named pin, and there are just the two name
   with_server(() => {
     ed = hire("ed", "editorial")
     _ = ed.patch("/booklet", `{"page_count":8}`)
-    path = "/items/{add(ed, `{"kind":"feature","title":"a","pin":"back_cover"}`)}"
+    path = "/items/{add(ed, feature("a").put("pin", "back_cover"))}"
     before = ed.get("/booklet")
     for body in [
       `{"pages":2}`,
@@ -597,9 +586,9 @@ test "only a one-page item may have a named pin, and there are just the two name
       expect ed.patch(path, body).status() == 400
     }
 
-    spread = `{"kind":"feature","title":"S","pages":2,"pin":"inside_back_cover"}`
-    expect ed.post("/items", spread).status() == 400
-    expect ed.post("/items", `{"kind":"feature","title":"b","pin":"back"}`).status() == 400
+    spread = feature("S").put("pages", 2).put("pin", "inside_back_cover")
+    expect post_item(ed, spread).status() == 400
+    expect post_item(ed, feature("b").put("pin", "back")).status() == 400
     expect ed.get("/booklet").body == before.body
 
     expect drawn(ed.patch(path, `{"pages":2,"pin":4}`)) == "...aa..."
@@ -611,8 +600,8 @@ test "only a one-page item may have a named pin, and there are just the two name
 test "a resize that would promise a cover to two items is refused, until one pin is changed" {
   with_staff((ed, sal) => {
     _ = ed.patch("/booklet", `{"page_count":12}`)
-    _ = add(sal, `{"kind":"advertisement","title":"P","pin":"back_cover"}`)
-    path = "/items/{add(sal, `{"kind":"advertisement","title":"Q","pin":8}`)}"
+    _ = add(sal, advertisement("P").put("pin", "back_cover"))
+    path = "/items/{add(sal, advertisement("Q").put("pin", 8))}"
     before = ed.get("/booklet")
     for refusal in [ed.patch("/booklet", `{"page_count":8}`), sal.patch(path, `{"pin":12}`)] {
       expect refusal.status() == 409 and refusal.text_at("error") == "page_pinned"
@@ -632,16 +621,16 @@ fn held_by(refusal: Reply) -> List<Text> {
 test "page_pinned says which items hold the pages" {
   with_staff((ed, sal) => {
     _ = ed.patch("/booklet", `{"page_count":8}`)
-    back = add(sal, `{"kind":"advertisement","title":"P","pin":"back_cover"}`)
-    twelve = add(sal, `{"kind":"advertisement","title":"Q","pin":12}`)
-    six = add(sal, `{"kind":"advertisement","title":"R","pin":6}`)
-    feature = add(ed, `{"kind":"feature","title":"L","pages":3,"pin":2}`)
+    back = add(sal, advertisement("P").put("pin", "back_cover"))
+    twelve = add(sal, advertisement("Q").put("pin", 12))
+    six = add(sal, advertisement("R").put("pin", 6))
+    feature_id = add(ed, feature("L").put("pages", 3).put("pin", 2))
     before = ed.get("/booklet")
 
     expect held_by(ed.patch("/booklet", `{"page_count":12}`)) == [back, twelve]
-    expect held_by(ed.patch("/items/{feature}", `{"pages":7}`)) == [back, six]
-    late = sal.post("/items", `{"kind":"advertisement","title":"S","pin":3}`)
-    expect held_by(late) == [feature]
+    expect held_by(ed.patch("/items/{feature_id}", `{"pages":7}`)) == [back, six]
+    late = post_item(sal, advertisement("S").put("pin", 3))
+    expect held_by(late) == [feature_id]
     expect late.text_at("message") == "Another item is pinned to that page."
     expect ed.get("/booklet").body == before.body
   })
@@ -679,15 +668,18 @@ test "every page_pinned lists just the items in the way, and no other reply has 
         3,
       )]
       length = if pin.contains("cover") { 1 } else { [1, 1, 3, 6][rng.below(4)] }
-      wish = "\"pin\":{pin},\"pages\":{length}"
       wanted = pages_held(pin, length, plan.page_count)
       id = rng.choice(plan.items).map(each => copy each.id) else "missing"
       (reply, expected) = match rng.below(3) {
         0 => {
-          body = "\{\"kind\":\"feature\",\"title\":\"f\",\"before\":{["null", json.quote(id)][rng.below(2)]},{wish}}"
-          (ed.post("/items", body), holders(plan, "", wanted, plan.page_count))
+          before = ["null", json.quote(id)][rng.below(2)]
+          new = feature("f").raw("before", before).raw("pin", pin).put("pages", length)
+          (post_item(ed, new), holders(plan, "", wanted, plan.page_count))
         }
-        1 => (ed.patch("/items/{id}", "\{{wish}}"), holders(plan, id, wanted, plan.page_count))
+        1 => {
+          change = json.object().raw("pin", pin).put("pages", length).finish()
+          (ed.patch("/items/{id}", change), holders(plan, id, wanted, plan.page_count))
+        }
         else => {
           count = 4 + 4 * rng.below(4)
           meeting = plan.items.filter(each => {
@@ -719,7 +711,11 @@ test "a PATCH changes the fields that it has, and no others" {
     for bits in 0..32 {
       id = add(
         sal,
-        `{"kind":"advertisement","title":"a","pages":2,"color":true,"pin":2,"opens_facing":true}`,
+        advertisement("a")
+          .put("pages", 2)
+          .put("color", true)
+          .put("pin", 2)
+          .put("opens_facing", true),
       )
       sent = [0, 1, 2, 3, 4].filter(at => ((bits >> at) & 1) == 1)
       fields = sent.map(at => "\"{names[at]}\":{new_values[at]}").join(",")
@@ -738,21 +734,21 @@ test "a PATCH changes the fields that it has, and no others" {
 test "the plan's JSON is as README.md describes it" {
   with_staff((ed, sal) => {
     _ = ed.put("/sheets/1/inside", `{"color":true}`)
-    feature = add(ed, `{"kind":"feature","title":"F","pages":2,"color":true}`)
-    advertisement = add(sal, `{"kind":"advertisement","title":"a","pin":5}`)
+    feature_id = add(ed, feature("F").put("pages", 2).put("color", true))
+    advertisement_id = add(sal, advertisement("a").put("pin", 5))
     expected = """
       \{"page_count":4,"reading_order":[
       \{"page":1,"color":false,"content":"filler","id":null,"title":null,"part":null},
-      \{"page":2,"color":true,"content":"item","id":"{feature}","title":"F","part":1},
-      \{"page":3,"color":true,"content":"item","id":"{feature}","title":"F","part":2},
+      \{"page":2,"color":true,"content":"item","id":"{feature_id}","title":"F","part":1},
+      \{"page":3,"color":true,"content":"item","id":"{feature_id}","title":"F","part":2},
       \{"page":4,"color":false,"content":"empty","id":null,"title":null,"part":null}],
       "sheets":[\{"sheet":1,
       "outside":\{"left":4,"right":1,"color":false},"inside":\{"left":2,"right":3,"color":true}}],
-      "waiting":[\{"id":"{advertisement}","title":"a","reason":"pin_past_end"}],
-      "items":[\{"id":"{feature}","kind":"feature","title":"F",
+      "waiting":[\{"id":"{advertisement_id}","title":"a","reason":"pin_past_end"}],
+      "items":[\{"id":"{feature_id}","kind":"feature","title":"F",
       "pages":2,"color":true,"pin":null,"opens_facing":false,
       "status":"in_order","page":2,"on_pages":[2,3]},
-      \{"id":"{advertisement}","kind":"advertisement","title":"a",
+      \{"id":"{advertisement_id}","kind":"advertisement","title":"a",
       "pages":1,"color":false,"pin":5,"opens_facing":false,
       "status":"waiting","page":null,"on_pages":[]}]}
       """
@@ -763,15 +759,15 @@ test "the plan's JSON is as README.md describes it" {
 test "changes that colleagues make at the same time are all kept" {
   with_staff((ed, sal) => {
     eve = hire("eve", "editorial")
-    first = add(ed, `{"kind":"feature","title":"f"}`)
-    second = add(ed, `{"kind":"feature","title":"g"}`)
-    sold = add(sal, `{"kind":"advertisement","title":"a"}`)
+    first = add(ed, feature("f"))
+    second = add(ed, feature("g"))
+    sold = add(sal, advertisement("a"))
     calls = [
       ed.new_request("PATCH", "/booklet", `{"page_count":8}`),
       ed.new_request("PATCH", "/items/{first}", `{"pages":2}`),
       eve.new_request("PATCH", "/items/{first}", `{"title":"F"}`),
       eve.new_request("POST", "/items/{second}/move", json.object().put("before", first).finish()),
-      eve.new_request("POST", "/items", `{"kind":"feature","title":"h"}`),
+      eve.new_request("POST", "/items", feature("h").finish()),
       ed.new_request("PUT", "/sheets/1/inside", `{"color":true}`),
       sal.new_request("PATCH", "/items/{sold}", `{"pin":2}`),
       sal.new_request("PATCH", "/items/{sold}", `{"color":true}`),
@@ -787,7 +783,7 @@ test "changes that colleagues make at the same time are all kept" {
 test "a pin and a request for color that arrive together are both kept" {
   with_server(() => {
     sal = hire("sal", "sales")
-    id = add(sal, `{"kind":"advertisement","title":"a"}`)
+    id = add(sal, advertisement("a"))
     bodies = [`{"pin":2}`, `{"color":true}`]
     _ = race(bodies.map(body => sal.new_request("PATCH", "/items/{id}", body)))
     expect drawn(sal.get("/booklet")) == ".... a:pin_not_in_color"
@@ -797,8 +793,8 @@ test "a pin and a request for color that arrive together are both kept" {
 test "when two people pin the same page at the same time, only one gets it" {
   with_server(() => {
     sellers = [hire("sal", "sales"), hire("sam", "sales")]
-    body = `{"kind":"advertisement","title":"a","pin":4}`
-    calls = sellers.map(seller => seller.new_request("POST", "/items", body))
+    body = advertisement("a").put("pin", 4)
+    calls = sellers.map(seller => seller.new_request("POST", "/items", body.finish()))
     statuses = race(calls).map(reply => reply.status())
     expect statuses.has(201) and statuses.has(409)
     expect drawn(sellers[0].get("/booklet")) == "...a"
@@ -807,10 +803,10 @@ test "when two people pin the same page at the same time, only one gets it" {
 
 test "when a feature grows onto a page just as it's pinned, only one of them gets it" {
   with_staff((ed, sal) => {
-    id = add(ed, `{"kind":"feature","title":"L","pages":3,"pin":1}`)
+    id = add(ed, feature("L").put("pages", 3).put("pin", 1))
     calls = [
       ed.new_request("PATCH", "/items/{id}", `{"pages":4}`),
-      sal.new_request("POST", "/items", `{"kind":"advertisement","title":"P","pin":4}`),
+      sal.new_request("POST", "/items", advertisement("P").put("pin", 4).finish()),
     ]
 
     statuses = race(calls).map(reply => reply.status())
@@ -821,10 +817,10 @@ test "when a feature grows onto a page just as it's pinned, only one of them get
 
 test "when a resize brings the back cover to a page just as it's pinned, only one gets it" {
   with_staff((ed, sal) => {
-    _ = add(sal, `{"kind":"advertisement","title":"P","pin":"back_cover"}`)
+    _ = add(sal, advertisement("P").put("pin", "back_cover"))
     calls = [
       ed.new_request("PATCH", "/booklet", `{"page_count":8}`),
-      sal.new_request("POST", "/items", `{"kind":"advertisement","title":"Q","pin":8}`),
+      sal.new_request("POST", "/items", advertisement("Q").put("pin", 8).finish()),
     ]
 
     statuses = race(calls).map(reply => reply.status())
@@ -857,8 +853,7 @@ test "a change that races with its author's dismissal leaves them no plan to fet
 }
 
 fn add_once(client: TestClient, number: Int) -> Reply {
-  client.with_header("idempotency-key", "key-{number}")
-    .post("/items", `{"kind":"feature","title":"f"}`)
+  post_item(client.with_header("idempotency-key", "key-{number}"), feature("f"))
 }
 
 // This runs many times, each with a different fault: a crash, a power loss, a full disk or a failed
@@ -893,9 +888,9 @@ test "whatever fails, a change is made whole or not at all, and an acknowledged 
 
   with_staff((ed, sal) => {
     _ = ed.patch("/booklet", `{"page_count":8}`)
-    path = route.replace(":id", add(ed, `{"kind":"feature","title":"F","pages":2}`))
-    _ = add(ed, `{"kind":"feature","title":"g"}`)
-    _ = add(sal, `{"kind":"advertisement","title":"a","color":true}`)
+    path = route.replace(":id", add(ed, feature("F").put("pages", 2)))
+    _ = add(ed, feature("g"))
+    _ = add(sal, advertisement("a").put("color", true))
     before = sal.get("/booklet")
     expect drawn(before) == "+FFg.... a:no_color_pages"
 
@@ -917,8 +912,8 @@ test "whatever fails, a change is made whole or not at all, and an acknowledged 
 
 test "whatever fails, colleagues' acknowledged changes to one item are both kept" {
   with_staff((ed, sal) => {
-    id = add(sal, `{"kind":"advertisement","title":"a"}`)
-    _ = add(ed, `{"kind":"feature","title":"f"}`)
+    id = add(sal, advertisement("a"))
+    _ = add(ed, feature("f"))
     calls = [
       ed.new_request("POST", "/items/{id}/move", `{"before":null}`),
       sal.new_request("PATCH", "/items/{id}", `{"title":"b"}`),
@@ -959,15 +954,15 @@ test "a retry says that it's one, and a key can't be used for another request" {
     ed = hire("ed", "editorial")
     (adder, resizer) =
       (ed.with_header("idempotency-key", "a"), ed.with_header("idempotency-key", "r"))
-    story = `{"kind":"feature","title":"f"}`
+    story = feature("f")
     id = add(adder, story)
     expect not resizer.patch("/booklet", `{"page_count":8}`).contains("x-already-done")
 
-    retry = adder.post("/items", story)
+    retry = post_item(adder, story)
     expect retry.status() == 201 and retry.text_at("id") == id and retry.contains("x-already-done")
     expect resizer.patch("/booklet", `{"page_count":8}`).contains("x-already-done")
 
-    expect resizer.post("/items", story).text_at("error") == "key_reused"
+    expect post_item(resizer, story).text_at("error") == "key_reused"
     expect adder.delete("/items/{id}").text_at("error") == "key_reused"
     expect drawn(ed.get("/booklet")) == "f......."
   })
@@ -981,7 +976,7 @@ test "what's kept for a retry is small, however large the booklet is" {
   (method, route, body) = each(
     ("PATCH", "/booklet", `{"page_count":512}`),
     ("PUT", "/sheets/1/outside", `{"color":true}`),
-    ("POST", "/items", `{"kind":"feature","title":"g"}`),
+    ("POST", "/items", feature("g").finish()),
     ("PATCH", "/items/:id", `{"title":"F"}`),
     ("POST", "/items/:id/move", `{"before":null}`),
     ("DELETE", "/items/:id", ""),
@@ -990,7 +985,7 @@ test "what's kept for a retry is small, however large the booklet is" {
   with_server(() => {
     ed = hire("ed", "editorial")
     _ = ed.patch("/booklet", `{"page_count":512}`)
-    path = route.replace(":id", add(ed, `{"kind":"feature","title":"f"}`))
+    path = route.replace(":id", add(ed, feature("f")))
     before = stored_size()
     expect ed.with_header("idempotency-key", "k").call(method, path, body).status() is 200 | 201
     expect stored_size() - before < 2_000
@@ -1001,8 +996,8 @@ test "the whole plan outlasts a power loss" {
   with_server(() => {
     ed = hire("ed", "editorial")
     _ = ed.patch("/booklet", `{"page_count":8}`)
-    _ = add(ed, `{"kind":"feature","title":"F","pages":2,"color":true,"pin":4}`)
-    _ = add(ed, `{"kind":"feature","title":"g","color":true,"pin":1}`)
+    _ = add(ed, feature("F").put("pages", 2).put("color", true).put("pin", 4))
+    _ = add(ed, feature("g").put("color", true).put("pin", 1))
     acknowledged = ed.put("/sheets/2/inside", `{"color":true}`)
     expect drawn(acknowledged) == "...FF... g:pin_not_in_color"
 
@@ -1017,28 +1012,28 @@ test "someone without a desk can't tell what's in the booklet, or that it has ch
   two_worlds.run(with_server, worlds => {
     (ed, sal, boss) = (hire("ed", "editorial"), hire("sal", "sales"), admin())
     dismissed = hire("leaver", "sales").with_header("idempotency-key", "k")
-    leaflet = `{"kind":"advertisement","title":"leaflet"}`
+    leaflet = advertisement("leaflet")
     _ = add(dismissed, leaflet)
     expect boss.delete("/staff/leaver").status() == 204
 
     outsiders = [as_user("stranger").with_login(join("stranger")), dismissed, boss, anonymous()]
     _ = worlds.secretly(ed, outsiders, () => ed.patch("/booklet", `{"page_count":8}`))
     _ = worlds.secretly(ed, outsiders, () => ed.put("/sheets/2/inside", `{"color":true}`))
-    scoop = `{"kind":"feature","title":"scoop","pages":2,"pin":4}`
-    feature = worlds.secretly(ed, outsiders, () => ed.post("/items", scoop)).text_at("id")
-    launch = `{"kind":"advertisement","title":"launch","pin":1}`
-    _ = worlds.secretly(sal, outsiders, () => sal.post("/items", launch))
+    scoop = feature("scoop").put("pages", 2).put("pin", 4)
+    feature_id = worlds.secretly(ed, outsiders, () => post_item(ed, scoop)).text_at("id")
+    launch = advertisement("launch").put("pin", 1)
+    _ = worlds.secretly(sal, outsiders, () => post_item(sal, launch))
 
     // For someone with a desk, the secrets would change the answer to each of these.
     for outsider in outsiders {
       _ = outsider.put("/sheets/2/inside", `{"color":false}`)
-      _ = outsider.post("/items", launch)
-      _ = outsider.patch("/items/{feature}", `{"pin":3}`)
-      _ = move(outsider, feature, before: feature)
-      _ = outsider.delete("/items/{feature}")
+      _ = post_item(outsider, launch)
+      _ = outsider.patch("/items/{feature_id}", `{"pin":3}`)
+      _ = move(outsider, feature_id, before: feature_id)
+      _ = outsider.delete("/items/{feature_id}")
     }
 
-    _ = dismissed.post("/items", leaflet)
+    _ = post_item(dismissed, leaflet)
     _ = join("late")
   })
 }
@@ -1051,14 +1046,13 @@ fn set_up_staff(name: Str) -> Customer {
   _ = boss.delete("/staff/{name}-temp")
   _ = editor.patch("/booklet", `{"page_count":8}`)
   _ = editor.put("/sheets/1/inside", `{"color":true}`)
-  feature = add(editor, json.object().put("kind", "feature").put("title", name).finish())
-  advertisement =
-    add(seller, json.object().put("kind", "advertisement").put("title", name).finish())
-  _ = editor.patch("/items/{feature}", `{"pages":2}`)
-  _ = seller.patch("/items/{advertisement}", `{"pin":3}`)
-  _ = seller.patch("/items/{advertisement}", `{"pin":null}`)
-  _ = seller.delete("/items/{add(seller, `{"kind":"advertisement","title":"a","pin":5}`)}")
-  _ = move(editor, advertisement, before: feature)
+  feature_id = add(editor, feature(name))
+  advertisement_id = add(seller, advertisement(name))
+  _ = editor.patch("/items/{feature_id}", `{"pages":2}`)
+  _ = seller.patch("/items/{advertisement_id}", `{"pin":3}`)
+  _ = seller.patch("/items/{advertisement_id}", `{"pin":null}`)
+  _ = seller.delete("/items/{add(seller, advertisement("a").put("pin", 5))}")
+  _ = move(editor, advertisement_id, before: feature_id)
   Customer {
     people: [boss, editor, seller, stranger],
     refused: [

@@ -30,6 +30,26 @@ pub fn with_staff(scene: fn(TestClient, TestClient)) {
   with_server(() => scene(hire("ed", "editorial"), hire("sal", "sales")))
 }
 
+// These begin an item's JSON. Give it its other fields with `put`.
+pub fn new_item(kind: Str, title: Str) -> json.Writer {
+  json.object().put("kind", kind).put("title", title)
+}
+
+pub fn feature(title: Str) -> json.Writer { new_item("feature", title) }
+
+pub fn advertisement(title: Str) -> json.Writer { new_item("advertisement", title) }
+
+pub fn post_item(client: TestClient, take item: json.Writer) -> Reply {
+  client.post("/items", item.finish())
+}
+
+// Adds an item that has to be accepted, and returns its id.
+pub fn add(client: TestClient, take item: json.Writer) -> Text {
+  reply = post_item(client, item)
+  expect reply.status() == 201
+  reply.text_at("id")
+}
+
 pub fn send_at_once(calls: [Call]) -> List<Reply> {
   tasks.map_index(calls.size, at => calls[at].send())
 }
