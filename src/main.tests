@@ -1,15 +1,11 @@
 // These tests run the real server on a simulated network, disk and clock.
 import json
 import random
-import shlex
 import tasks
-import server/access_test { Customer }
-import server/request_search
-import server/scenarios { Reply, TestClient, anonymous, as_user, kill, power_loss, start }
-import server/two_worlds
+import server/scenarios { Reply, TestClient, power_loss, start }
 import ./plan { Plan }
 import ./scenes/helpers {
-  add, admin, advertisement, feature, hire, join, log_in, new_item, post_item, race, send_at_once,
+  add, admin, advertisement, drawn, feature, hire, move, new_item, post_item, race, send_at_once,
   with_staff,
 }
 
@@ -17,158 +13,6 @@ with scenarios
 
 pub fn with_server(scenario: fn()) {
   scenarios.run(main, settings: ["ADMIN_NAME=boss", "ADMIN_PASSWORD=boss password"], scenario)
-}
-
-test "a member can join and log in with a form, as well as with JSON" {
-  with_server(() => {
-    form = "name=ed&password=ed+password"
-    for path in ["/join", "/login"] {
-      ed = as_user("ed").with_login(anonymous().post(path, form, :form))
-      expect ed.get("/booklet").text_at("error") == "no_desk"
-    }
-  })
-}
-
-test "only the admin gives out desks" {
-  with_server(() => {
-    (boss, ed) = (admin(), hire("ed", "editorial"))
-    expect ed.put("/staff/ed", `{"desk":"sales"}`).status() == 403
-    expect anonymous().put("/staff/ed", `{"desk":"sales"}`).status() == 401
-    expect boss.put("/staff/nobody", `{"desk":"sales"}`).status() == 404
-    expect boss.put("/staff/ed", `{"desk":"kitchen"}`).status() == 400
-  })
-}
-
-// An empty setting counts as a missing one.
-fn restart_with(name: Str, password: Str) {
-  start(["ADMIN_NAME={name}", "ADMIN_PASSWORD={password}"])
-}
-
-const to_sales = `{"desk":"sales"}`
-
-test "a start with a new admin password replaces the old one, and ends its tokens" {
-  with_server(() => {
-    (boss, ed) = (admin(), hire("ed", "editorial"))
-    _ = add(ed, feature("a"))
-    before = ed.get("/booklet")
-
-    restart_with("boss", "a brand new password")
-    expect log_in("boss", "boss password").status() == 401
-    expect boss.put("/staff/boss", to_sales).status() == 401
-    renewed = as_user("boss").with_login(log_in("boss", "a brand new password"))
-    expect renewed.put("/staff/boss", to_sales).status() == 204
-    expect ed.get("/booklet").body == before.body
-
-    restart_with("", "")
-    expect log_in("boss", "a brand new password").status() == 200
-
-    kill()
-    expect scenarios.run_command("ADMIN_NAME=boss ADMIN_PASSWORD=short").exit_code == 2
-    restart_with("", "")
-    expect log_in("boss", "a brand new password").status() == 200
-
-    restart_with("ed", "another password")
-    expect log_in("ed", "another password").status() == 401
-    expect as_user("ed").with_login(log_in("ed")).put("/staff/ed", to_sales).status() == 403
-  })
-}
-
-// Joining is the judge of a password. NAME in one stands for the name of whoever it's for.
-test "a start changes only the named admin's password, and only to one that joining accepts" {
-  set_time_limit(120s)
-  named = each("boss", "BOSS", "deputy-ëditor", "staff-editor", "")
-  pattern = each("a new password", " a new one ", "short", "iloveyou", " NAME ", "")
-  password = pattern.replace("NAME", named.upper_ascii())
-  with_server(() => {
-    restart_with("deputy-ëditor", "the deputy's password")
-    _ = join("staff-editor")
-    members = [
-      ("boss", "boss password", true),
-      ("deputy-ëditor", "the deputy's password", true),
-      ("staff-editor", "staff-editor password", false),
-    ]
-
-    tokens = members.map(((name, was, _)) => as_user(name).with_login(log_in(name, was)))
-    is_accepted = join("newcomer", pattern.replace("NAME", "NEWCOMER")).status() == 200
-    is_asked = members.map(
-      ((name, _, is_admin)) => is_admin and named.equals_no_case_ascii(name) and password != ""
-    )
-
-    if is_asked.has(true) and not is_accepted {
-      kill()
-      refusal =
-        scenarios.run_command(shlex.join(["ADMIN_NAME={named}", "ADMIN_PASSWORD={password}"]))
-      expect refusal.exit_code == 2 and refusal.stderr.contains("ADMIN_PASSWORD: ")
-    } else {
-      restart_with(named, password)
-      power_loss()
-    }
-
-    restart_with("", "")
-    for at, (name, was, is_admin) in members {
-      is_changed = is_asked[at] and is_accepted
-      expect log_in(name, was).status() == if is_changed { 401 } else { 200 }
-      expect log_in(name, password).status() == if is_changed { 200 } else { 401 }
-      expect tokens[at].delete("/staff/boss").status()
-        == if is_changed { 401 } else if is_admin { 204 } else { 403 }
-    }
-  })
-}
-
-test "whatever fails, a server that starts with a new admin password has only that one" {
-  with_server(() => {
-    boss = admin()
-    simulate(() => restart_with("boss", "a brand new password"))
-    power_loss()
-    restart_with("", "")
-    expect boss.put("/staff/boss", to_sales).status() == 401
-    expect log_in("boss", "boss password").status() == 401
-    expect log_in("boss", "a brand new password").status() == 200
-  })
-}
-
-test "an email address is refused as a name, since an admin couldn't give it a desk" {
-  with_server(() => {
-    refusal = join("ed@example.com")
-    expect refusal.status() == 400 and refusal.text_at("error") == "bad_name"
-  })
-}
-
-test "whoever can join can be given a desk, and dismissed, by the name that they chose" {
-  set_time_limit(120s)
-  with_server(() => {
-    boss = admin()
-    letters = (List.filled_by(95, at => Char(u8(32 + at))) + "éßİ田＠\u{ff0f}📰".char_list())
-    for at, letter in letters {
-      for name in ["{letter}{at}a", "b{at}{letter}", "c{at}{letter}example.com"] {
-        joined = join(name, "a long one")
-        if joined.status() != 200 {
-          expect joined.text_at("error") == "bad_name" and letter is '@' | '/' | ' '
-          continue
-        }
-
-        (member, path) = (as_user(name).with_login(joined), "/staff/{name.percent_encode()}")
-        expect boss.put(path, `{"desk":"sales"}`).status() == 204
-        expect member.get("/booklet").status() == 200
-        expect boss.delete(path).status() == 204
-        expect member.get("/booklet").status() == 403
-      }
-    }
-  })
-}
-
-test "only those with a desk see the booklet" {
-  with_server(() => {
-    (boss, ed) = (admin(), hire("ed", "editorial").with_header("idempotency-key", "k"))
-    expect anonymous().get("/booklet").status() == 401
-    expect as_user("stranger").with_login(join("stranger")).get("/booklet").text_at("error")
-      == "no_desk"
-    expect ed.patch("/booklet", `{"page_count":8}`).status() == 200
-
-    expect boss.delete("/staff/ed").status() == 204
-    expect ed.get("/booklet").status() == 403
-    expect ed.patch("/booklet", `{"page_count":8}`).text_at("error") == "already_done"
-  })
 }
 
 test "an editor chooses the page count and the color sides" {
@@ -201,19 +45,6 @@ test "coloring a side or resizing keeps the other sides' color" {
   })
 }
 
-fn move(client: TestClient, id: Str, before: Str) -> Reply {
-  client.post("/items/{id}/move", json.object().put("before", before).finish())
-}
-
-// Draws each page's title, + for filler and . for an empty page, and then lists those that wait.
-fn drawn(reply: Reply) -> Text {
-  expect reply.status() == 200
-  plan = json.decode<Plan>(reply.body)
-  pages =
-    plan.reading_order.map(page => page.title else if page.content is :filler { "+" } else { "." })
-  pages.join("") + plan.waiting.map(each => " {each.title}:{each.reason.name}").join("")
-}
-
 test "an editor inserts, moves, lengthens and removes features" {
   with_server(() => {
     ed = hire("ed", "editorial")
@@ -234,32 +65,6 @@ test "an editor inserts, moves, lengthens and removes features" {
     for body in [`{"pages":33}`, `{"pages":0}`, `{"title":""}`, `{"kind":"advertisement"}`] {
       expect ed.patch("/items/{spread}", body).status() == 400
     }
-  })
-}
-
-test "each desk changes only its own items, but an editor may move an advertisement" {
-  with_staff((ed, sal) => {
-    (story, soap) = (feature("f"), advertisement("a"))
-    (feature_id, advertisement_id) = (add(ed, story), add(sal, soap))
-    for (client, body, id) in [(sal, story, feature_id), (ed, soap, advertisement_id)] {
-      expect post_item(client, body).text_at("error") == "wrong_desk"
-      expect client.patch("/items/{id}", `{"title":"x"}`).text_at("error") == "wrong_desk"
-      expect client.delete("/items/{id}").text_at("error") == "wrong_desk"
-    }
-
-    expect move(sal, feature_id, before: advertisement_id).text_at("error") == "wrong_desk"
-    expect drawn(move(ed, advertisement_id, before: feature_id)) == "+af."
-    expect drawn(sal.post("/items/{advertisement_id}/move", `{"before":null}`)) == "fa.."
-  })
-}
-
-test "someone who is moved to the other desk has only that desk's rights" {
-  with_server(() => {
-    ed = hire("ed", "editorial")
-    id = add(ed, feature("f"))
-    expect admin().put("/staff/ed", `{"desk":"sales"}`).status() == 204
-    expect ed.delete("/items/{id}").text_at("error") == "wrong_desk"
-    _ = add(ed, advertisement("a"))
   })
 }
 
@@ -1005,71 +810,4 @@ test "the whole plan outlasts a power loss" {
     start([])
     expect ed.get("/booklet").body == acknowledged.body
   })
-}
-
-test "someone without a desk can't tell what's in the booklet, or that it has changed" {
-  set_time_limit(120s)
-  two_worlds.run(with_server, worlds => {
-    (ed, sal, boss) = (hire("ed", "editorial"), hire("sal", "sales"), admin())
-    dismissed = hire("leaver", "sales").with_header("idempotency-key", "k")
-    leaflet = advertisement("leaflet")
-    _ = add(dismissed, leaflet)
-    expect boss.delete("/staff/leaver").status() == 204
-
-    outsiders = [as_user("stranger").with_login(join("stranger")), dismissed, boss, anonymous()]
-    _ = worlds.secretly(ed, outsiders, () => ed.patch("/booklet", `{"page_count":8}`))
-    _ = worlds.secretly(ed, outsiders, () => ed.put("/sheets/2/inside", `{"color":true}`))
-    scoop = feature("scoop").put("pages", 2).put("pin", 4)
-    feature_id = worlds.secretly(ed, outsiders, () => post_item(ed, scoop)).text_at("id")
-    launch = advertisement("launch").put("pin", 1)
-    _ = worlds.secretly(sal, outsiders, () => post_item(sal, launch))
-
-    // For someone with a desk, the secrets would change the answer to each of these.
-    for outsider in outsiders {
-      _ = outsider.put("/sheets/2/inside", `{"color":false}`)
-      _ = post_item(outsider, launch)
-      _ = outsider.patch("/items/{feature_id}", `{"pin":3}`)
-      _ = move(outsider, feature_id, before: feature_id)
-      _ = outsider.delete("/items/{feature_id}")
-    }
-
-    _ = post_item(dismissed, leaflet)
-    _ = join("late")
-  })
-}
-
-// The next two tests find each route by themselves. Everyone works on the same booklet, so there
-// are no customers to keep apart, only roles.
-fn set_up_staff(name: Str) -> Customer {
-  (editor, seller) = (hire("{name}-ed", "editorial"), hire("{name}-sal", "sales"))
-  (boss, stranger) = (admin(), hire("{name}-temp", "sales"))
-  _ = boss.delete("/staff/{name}-temp")
-  _ = editor.patch("/booklet", `{"page_count":8}`)
-  _ = editor.put("/sheets/1/inside", `{"color":true}`)
-  feature_id = add(editor, feature(name))
-  advertisement_id = add(seller, advertisement(name))
-  _ = editor.patch("/items/{feature_id}", `{"pages":2}`)
-  _ = seller.patch("/items/{advertisement_id}", `{"pin":3}`)
-  _ = seller.patch("/items/{advertisement_id}", `{"pin":null}`)
-  _ = seller.delete("/items/{add(seller, advertisement("a").put("pin", 5))}")
-  _ = move(editor, advertisement_id, before: feature_id)
-  Customer {
-    people: [boss, editor, seller, stranger],
-    refused: [
-      (editor, "/staff/*"),
-      (seller, "/staff/*"),
-      (seller, "PATCH /booklet"),
-      (seller, "/sheets/*"),
-      (stranger, "/* except /join /login /logout /healthz"),
-    ],
-  }
-}
-
-test "each route refuses those who may not use it" {
-  set_time_limit(5m)
-  access_test.run(with_server, set_up_staff, [:shared("/*")])
-}
-
-test "no sequence of requests breaks a rule" (seed: request_search.Seed) {
-  request_search.run(with_server, seed, set_up_staff)
 }

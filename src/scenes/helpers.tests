@@ -3,6 +3,7 @@ import json
 import tasks
 import server/scenarios { Call, Reply, TestClient, anonymous, as_user }
 import ../main { with_server }
+import ../plan { Plan }
 
 // Unless a test chooses a member's password, it's their name and then " password".
 fn credentials(name: Str, password: Str?) -> Text {
@@ -48,6 +49,19 @@ pub fn add(client: TestClient, take item: json.Writer) -> Text {
   reply = post_item(client, item)
   expect reply.status() == 201
   reply.text_at("id")
+}
+
+pub fn move(client: TestClient, id: Str, before: Str) -> Reply {
+  client.post("/items/{id}/move", json.object().put("before", before).finish())
+}
+
+// Draws each page's title, + for filler and . for an empty page, and then lists those that wait.
+pub fn drawn(reply: Reply) -> Text {
+  expect reply.status() == 200
+  plan = json.decode<Plan>(reply.body)
+  pages =
+    plan.reading_order.map(page => page.title else if page.content is :filler { "+" } else { "." })
+  pages.join("") + plan.waiting.map(each => " {each.title}:{each.reason.name}").join("")
 }
 
 pub fn send_at_once(calls: [Call]) -> List<Reply> {
