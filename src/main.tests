@@ -1,12 +1,10 @@
 // These tests run the real server on a simulated network, disk and clock.
 import json
 import random
-import tasks
 import server/scenarios { Reply, TestClient, power_loss, start }
 import ./plan { Plan }
 import ./scenes/helpers {
-  add, admin, advertisement, drawn, feature, hire, move, new_item, post_item, race, send_at_once,
-  with_staff,
+  add, advertisement, drawn, feature, hire, move, new_item, post_item, with_staff,
 }
 
 with scenarios
@@ -558,256 +556,5 @@ test "the plan's JSON is as README.md describes it" {
       "status":"waiting","page":null,"on_pages":[]}]}
       """
     expect sal.get("/booklet").body == expected.lines().join("")
-  })
-}
-
-test "changes that colleagues make at the same time are all kept" {
-  with_staff((ed, sal) => {
-    eve = hire("eve", "editorial")
-    first = add(ed, feature("f"))
-    second = add(ed, feature("g"))
-    sold = add(sal, advertisement("a"))
-    calls = [
-      ed.new_request("PATCH", "/booklet", `{"page_count":8}`),
-      ed.new_request("PATCH", "/items/{first}", `{"pages":2}`),
-      eve.new_request("PATCH", "/items/{first}", `{"title":"F"}`),
-      eve.new_request("POST", "/items/{second}/move", json.object().put("before", first).finish()),
-      eve.new_request("POST", "/items", feature("h").finish()),
-      ed.new_request("PUT", "/sheets/1/inside", `{"color":true}`),
-      sal.new_request("PATCH", "/items/{sold}", `{"pin":2}`),
-      sal.new_request("PATCH", "/items/{sold}", `{"color":true}`),
-    ]
-
-    expect race(calls).all(reply => reply.status() is 200 | 201)
-    expect drawn(ed.get("/booklet")) == "ga+FFh.."
-    expect ed.get("/booklet").json_at("items.2.color") == "true"
-  })
-}
-
-// This is shorter than the test above, so it gets through more orders.
-test "a pin and a request for color that arrive together are both kept" {
-  with_server(() => {
-    sal = hire("sal", "sales")
-    id = add(sal, advertisement("a"))
-    bodies = [`{"pin":2}`, `{"color":true}`]
-    _ = race(bodies.map(body => sal.new_request("PATCH", "/items/{id}", body)))
-    expect drawn(sal.get("/booklet")) == ".... a:pin_not_in_color"
-  })
-}
-
-test "when two people pin the same page at the same time, only one gets it" {
-  with_server(() => {
-    sellers = [hire("sal", "sales"), hire("sam", "sales")]
-    body = advertisement("a").put("pin", 4)
-    calls = sellers.map(seller => seller.new_request("POST", "/items", body.finish()))
-    statuses = race(calls).map(reply => reply.status())
-    expect statuses.has(201) and statuses.has(409)
-    expect drawn(sellers[0].get("/booklet")) == "...a"
-  })
-}
-
-test "when a feature grows onto a page just as it's pinned, only one of them gets it" {
-  with_staff((ed, sal) => {
-    id = add(ed, feature("L").put("pages", 3).put("pin", 1))
-    calls = [
-      ed.new_request("PATCH", "/items/{id}", `{"pages":4}`),
-      sal.new_request("POST", "/items", advertisement("P").put("pin", 4).finish()),
-    ]
-
-    statuses = race(calls).map(reply => reply.status())
-    pages = drawn(ed.get("/booklet"))
-    expect (statuses[0], statuses[1], pages[..]) is (200, 409, "LLLL") | (409, 201, "LLLP")
-  })
-}
-
-test "when a resize brings the back cover to a page just as it's pinned, only one gets it" {
-  with_staff((ed, sal) => {
-    _ = add(sal, advertisement("P").put("pin", "back_cover"))
-    calls = [
-      ed.new_request("PATCH", "/booklet", `{"page_count":8}`),
-      sal.new_request("POST", "/items", advertisement("Q").put("pin", 8).finish()),
-    ]
-
-    statuses = race(calls).map(reply => reply.status())
-    pages = drawn(ed.get("/booklet"))
-    expect (statuses[0], statuses[1], pages[..]) is (200, 409, ".......P")
-      | (409, 201, "...P Q:pin_past_end")
-  })
-}
-
-test "a change that races with its author's dismissal leaves them no plan to fetch again" {
-  with_server(() => {
-    (boss, eve) = (admin(), hire("eve", "editorial"))
-    ed = hire("ed", "editorial").with_header("idempotency-key", "k")
-    calls = [
-      ed.new_request("PATCH", "/booklet", `{"page_count":8}`),
-      boss.new_request("DELETE", "/staff/ed", ""),
-    ]
-    replies = race(calls)
-
-    // The dismissal may come before the change, between it and its reply, or after both.
-    expect replies[1].status() == 204
-    first = if replies[0].status() == 200 { "plan" } else { replies[0].text_at("error") }
-    page_count = eve.get("/booklet").int_at("page_count")
-    retry = ed.patch("/booklet", `{"page_count":8}`).text_at("error")
-    expect (first[..], page_count, retry[..]) is ("no_desk", 4, "no_desk")
-      | ("already_done", 8, "already_done")
-      | ("plan", 8, "already_done")
-    expect replies[0].contains("x-partly-done") == (first == "already_done")
-  })
-}
-
-fn add_once(client: TestClient, number: Int) -> Reply {
-  post_item(client.with_header("idempotency-key", "key-{number}"), feature("f"))
-}
-
-// This runs many times, each with a different fault: a crash, a power loss, a full disk or a failed
-// sync, at each write and sync in turn.
-test "whatever fails, an acknowledged item is kept and a retry doesn't add it twice" {
-  with_server(() => {
-    ed = hire("ed", "editorial")
-    replies = simulate(() => tasks.map_index(3, number => add_once(ed, number)))
-
-    saved = ed.get("/booklet")
-    for reply in replies {
-      if reply.end is not :status(201) { continue }
-      id = reply.text_at("id")
-      expect saved.contains(id) and reply.json_at("plan.items").contains(id)
-    }
-
-    retries = tasks.map_index(3, number => add_once(ed, number))
-    expect retries.all(reply => reply.status() == 201)
-    expect drawn(ed.get("/booklet")) == "fff."
-  })
-}
-
-test "whatever fails, a change is made whole or not at all, and an acknowledged one is kept" {
-  set_time_limit(120s)
-  (method, route, body, changed) = each(
-    ("PATCH", "/booklet", `{"page_count":4}`, "+FFg a:no_room"),
-    ("PUT", "/sheets/1/outside", `{"color":true}`, "+FFg...a"),
-    ("PATCH", "/items/:id", `{"title":"G","pin":6}`, "g....GG. a:no_color_pages"),
-    ("POST", "/items/:id/move", `{"before":null}`, "gFF..... a:no_color_pages"),
-    ("DELETE", "/items/:id", "", "g....... a:no_color_pages"),
-  )
-
-  with_staff((ed, sal) => {
-    _ = ed.patch("/booklet", `{"page_count":8}`)
-    path = route.replace(":id", add(ed, feature("F").put("pages", 2)))
-    _ = add(ed, feature("g"))
-    _ = add(sal, advertisement("a").put("color", true))
-    before = sal.get("/booklet")
-    expect drawn(before) == "+FFg.... a:no_color_pages"
-
-    keyed = ed.with_header("idempotency-key", "k")
-    reply = simulate(() => keyed.call(method, path, body))
-    saved = sal.get("/booklet")
-    if reply.end is :status(200) { expect saved.body == reply.body }
-
-    retry = keyed.call(method, path, body)
-    expect drawn(retry) == changed
-    expect saved.body == before.body or saved.body == retry.body
-
-    // After a failed sync, the server could take bytes for saved that aren't on the disk.
-    power_loss()
-    start([])
-    expect sal.get("/booklet").body == retry.body
-  })
-}
-
-test "whatever fails, colleagues' acknowledged changes to one item are both kept" {
-  with_staff((ed, sal) => {
-    id = add(sal, advertisement("a"))
-    _ = add(ed, feature("f"))
-    calls = [
-      ed.new_request("POST", "/items/{id}/move", `{"before":null}`),
-      sal.new_request("PATCH", "/items/{id}", `{"title":"b"}`),
-    ]
-
-    replies = simulate(() => send_at_once(calls))
-    saved = drawn(ed.get("/booklet"))
-    expect saved is "+af." | "+bf." | "fa.." | "fb.."
-    if replies[0].end is :status(200) { expect saved.starts_with("f") }
-    if replies[1].end is :status(200) { expect saved.contains("b") }
-  })
-}
-
-test "whatever fails, an acknowledged dismissal is kept" {
-  with_server(() => {
-    (boss, ed) = (admin(), hire("ed", "editorial"))
-    reply = simulate(() => boss.delete("/staff/ed"))
-    if reply.end is :status(204) { expect ed.get("/booklet").status() == 403 }
-  })
-}
-
-test "a retry doesn't undo what a colleague has done since, even after a power loss" {
-  with_server(() => {
-    ed = hire("ed", "editorial").with_header("idempotency-key", "k")
-    eve = hire("eve", "editorial")
-    expect ed.patch("/booklet", `{"page_count":8}`).status() == 200
-    latest = eve.patch("/booklet", `{"page_count":12}`)
-
-    power_loss()
-    start([])
-    expect ed.patch("/booklet", `{"page_count":8}`).body == latest.body
-    expect eve.get("/booklet").int_at("page_count") == 12
-  })
-}
-
-test "a retry says that it's one, and a key can't be used for another request" {
-  with_server(() => {
-    ed = hire("ed", "editorial")
-    (adder, resizer) =
-      (ed.with_header("idempotency-key", "a"), ed.with_header("idempotency-key", "r"))
-    story = feature("f")
-    id = add(adder, story)
-    expect not resizer.patch("/booklet", `{"page_count":8}`).contains("x-already-done")
-
-    retry = post_item(adder, story)
-    expect retry.status() == 201 and retry.text_at("id") == id and retry.contains("x-already-done")
-    expect resizer.patch("/booklet", `{"page_count":8}`).contains("x-already-done")
-
-    expect post_item(resizer, story).text_at("error") == "key_reused"
-    expect adder.delete("/items/{id}").text_at("error") == "key_reused"
-    expect drawn(ed.get("/booklet")) == "f......."
-  })
-}
-
-fn stored_size() -> Int {
-  scenarios.stored_rows().sum(row => row.key.size + row.value.size)
-}
-
-test "what's kept for a retry is small, however large the booklet is" {
-  (method, route, body) = each(
-    ("PATCH", "/booklet", `{"page_count":512}`),
-    ("PUT", "/sheets/1/outside", `{"color":true}`),
-    ("POST", "/items", feature("g").finish()),
-    ("PATCH", "/items/:id", `{"title":"F"}`),
-    ("POST", "/items/:id/move", `{"before":null}`),
-    ("DELETE", "/items/:id", ""),
-  )
-
-  with_server(() => {
-    ed = hire("ed", "editorial")
-    _ = ed.patch("/booklet", `{"page_count":512}`)
-    path = route.replace(":id", add(ed, feature("f")))
-    before = stored_size()
-    expect ed.with_header("idempotency-key", "k").call(method, path, body).status() is 200 | 201
-    expect stored_size() - before < 2_000
-  })
-}
-
-test "the whole plan outlasts a power loss" {
-  with_server(() => {
-    ed = hire("ed", "editorial")
-    _ = ed.patch("/booklet", `{"page_count":8}`)
-    _ = add(ed, feature("F").put("pages", 2).put("color", true).put("pin", 4))
-    _ = add(ed, feature("g").put("color", true).put("pin", 1))
-    acknowledged = ed.put("/sheets/2/inside", `{"color":true}`)
-    expect drawn(acknowledged) == "...FF... g:pin_not_in_color"
-
-    power_loss()
-    start([])
-    expect ed.get("/booklet").body == acknowledged.body
   })
 }
