@@ -64,6 +64,11 @@ pub fn drawn(reply: Reply) -> Text {
   pages.join("") + plan.waiting.map(each => " {each.title}:{each.reason.name}").join("")
 }
 
+// Returns these fields of an item in the plan, as JSON with spaces between them.
+pub fn fields(plan: Reply, at: Int, names: [Str]) -> Text {
+  names.map(name => plan.json_at("items.{at}.{name}")).join(" ")
+}
+
 pub fn send_at_once(calls: [Call]) -> List<Reply> {
   tasks.map_index(calls.size, at => calls[at].send())
 }
