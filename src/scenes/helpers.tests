@@ -32,7 +32,7 @@ pub fn with_staff(scene: fn(TestClient, TestClient)) {
 }
 
 // These begin an item's JSON. Give it its other fields with `put`.
-pub fn new_item(kind: Str, title: Str) -> json.Writer {
+fn new_item(kind: Str, title: Str) -> json.Writer {
   json.object().put("kind", kind).put("title", title)
 }
 

@@ -1,8 +1,8 @@
 // Adding, changing, moving and removing items, and the limits on their fields.
 import json
-import server/scenarios { TestClient }
+import server/scenarios { Reply }
 import ../main { with_server }
-import ./helpers { add, advertisement, drawn, feature, hire, move, new_item, post_item, with_staff }
+import ./helpers { add, advertisement, drawn, feature, hire, move, post_item }
 
 with scenarios
 
@@ -59,54 +59,29 @@ test "a PATCH changes the fields that it has, and no others" {
   })
 }
 
-test "a feature has up to 32 pages, and an advertisement up to 2" {
-  with_staff((ed, sal) => {
-    feature_id = add(ed, feature("L").put("pages", 32))
-    expect post_item(ed, feature("L").put("pages", 33)).status() == 400
+fn expect_bad_request(refusal: Reply, message: Str) {
+  expect refusal.status() == 400 and refusal.text_at("message") == message
+}
 
-    advertisement_id = add(sal, advertisement("L").put("pages", 2))
+test "a feature has 1 to 32 pages" {
+  with_server(() => {
+    ed = hire("ed", "editorial")
+    id = add(ed, feature("L").put("pages", each(1, 32)))
     before = ed.get("/booklet")
-    for refusal in [
-      post_item(sal, advertisement("L").put("pages", 3)),
-      sal.patch("/items/{advertisement_id}", `{"pages":3}`),
-    ] {
-      expect refusal.status() == 400 and refusal.text_at("message") == "pages: must be 1 to 2"
+    for pages in [0, 33] {
+      added = post_item(ed, feature("L").put("pages", pages))
+      changed = ed.patch("/items/{id}", json.object().put("pages", pages).finish())
+      for refusal in [added, changed] { expect_bad_request(refusal, "pages: must be 1 to 32") }
     }
 
     expect ed.get("/booklet").body == before.body
-    expect before.json_at("waiting.0")
-      == json.object()
-        .put("id", feature_id)
-        .put("title", "L")
-        .put("reason", "too_long")
-        .put("short_by", 28)
-        .finish()
   })
 }
 
-test "an advertisement is told its own limit on pages, and a feature its own" {
-  with_staff((ed, sal) => {
-    cases: List<(TestClient, Str, List<Int>, Str)> = [
-      (sal, "advertisement", [-1, 0, 3, 33], "pages: must be 1 to 2"),
-      (ed, "feature", [0, 33], "pages: must be 1 to 32"),
-    ]
-
-    for (client, kind, lengths, message) in cases {
-      path = "/items/{add(client, new_item(kind, "L").put("pages", 1))}"
-      for pages in lengths {
-        for refusal in [
-          post_item(client, new_item(kind, "L").put("pages", pages)),
-          client.patch(path, json.object().put("pages", pages).finish()),
-        ] {
-          expect refusal.status() == 400 and refusal.text_at("message") == message
-        }
-      }
-    }
-  })
-}
-
-// The other fields are ones that could be refused first.
+// The other fields are ones that could be refused first. These bodies are written by hand, since
+// the builder won't repeat a field.
 test "every whole number but 1 or 2 gets an advertisement's limit, whatever is sent with it" {
+  (length, pin) = each((1, "null"), (2, "null"), (1, `"inside_back_cover"`))
   others = each(
     "",
     `,"pin":"back_cover"`,
@@ -116,7 +91,7 @@ test "every whole number but 1 or 2 gets an advertisement's limit, whatever is s
   )
   with_server(() => {
     sal = hire("sal", "sales")
-    path = "/items/{add(sal, advertisement("P").put("pin", "inside_back_cover"))}"
+    path = "/items/{add(sal, advertisement("P").put("pages", length).raw("pin", pin))}"
     before = sal.get("/booklet")
     small = List.filled_by(40, at => "{at - 4}").filter(pages => pages != "1" and pages != "2")
     large = [18, 19, 400].map(digits => "9".repeat(digits))
@@ -125,7 +100,7 @@ test "every whole number but 1 or 2 gets an advertisement's limit, whatever is s
       title = if others.contains("title") { "" } else { `,"title":"Q"` }
       added = sal.post("/items", "\{{fields}{title},\"kind\":\"advertisement\"}")
       for refusal in [added, sal.patch(path, "\{{fields}}")] {
-        expect refusal.status() == 400 and refusal.text_at("message") == "pages: must be 1 to 2"
+        expect_bad_request(refusal, "pages: must be 1 to 2")
       }
     }
 

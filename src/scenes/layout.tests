@@ -116,6 +116,20 @@ test "an item that would wait is shown on a filler page, until there's room in i
   })
 }
 
+test "the waiting list says how many pages to cut from a feature that's too long" {
+  with_server(() => {
+    ed = hire("ed", "editorial")
+    id = add(ed, feature("L").put("pages", 32))
+    expect ed.get("/booklet").json_at("waiting.0")
+      == json.object()
+        .put("id", id)
+        .put("title", "L")
+        .put("reason", "too_long")
+        .put("short_by", 28)
+        .finish()
+  })
+}
+
 test "a long feature stays together as it grows, and after a restart" {
   with_staff((ed, sal) => {
     _ = ed.patch("/booklet", `{"page_count":12}`)
