@@ -1,6 +1,6 @@
 // Compares the plan that clients are sent with a plain model, which is written from README.md and
 // calls none of the code that it checks.
-import random
+import random { Rng }
 import ./item { Cover, Details }
 import ./paper { Side }
 
@@ -244,60 +244,73 @@ test "the plan matches a plain model" (
   }))
 }
 
+// Tries one booklet of each size. `draw_wishes` is given its page count.
+fn expect_match_at_every_page_count(
+  draw_ink: fn(edit Rng) -> Bool,
+  draw_wishes: fn(edit Rng, Int) -> List<Wish>,
+) {
+  sheet_count = each(1..=128)
+  var rng = random.new(sheet_count)
+  inks = List.filled_by(2 * sheet_count, _ => draw_ink(edit rng))
+  expect_plan_to_match_model(sheet_count, inks, draw_wishes(edit rng, 4 * sheet_count))
+}
+
+// One item in five has a pin, which may be a little past the end.
+fn draw_pin(edit rng: Rng, page_count: Int) -> Pin? {
+  if rng.below(5) == 0 { :page(1 + rng.below(min(page_count + 4, 512))) } else { none }
+}
+
 // There are about as many items as fit, so some booklets have pages left and some overflow.
 test "the plan matches the model at every page count" {
-  sheet_count = each(1..=128)
-  page_count = 4 * sheet_count
-  var rng = random.new(sheet_count)
-  inks = List.filled_by(2 * sheet_count, _ => rng.below(3) == 0)
-  wishes = List.filled_by(page_count / 2 + rng.below(page_count / 2), _ => Wish {
-    kind: Kind.all[rng.below(2)],
-    pages: if rng.below(3) == 0 { 2 } else { 1 },
-    color: rng.below(4) == 0,
-    pin: if rng.below(5) == 0 { :page(1 + rng.below(min(page_count + 4, 512))) } else { none },
-  })
-
-  expect_plan_to_match_model(sheet_count, inks, wishes)
+  expect_match_at_every_page_count(
+    rng => rng.below(3) == 0,
+    (rng, page_count) => {
+      List.filled_by(page_count / 2 + rng.below(page_count / 2), _ => Wish {
+        kind: Kind.all[rng.below(2)],
+        pages: if rng.below(3) == 0 { 2 } else { 1 },
+        color: rng.below(4) == 0,
+        pin: draw_pin(edit rng, page_count),
+      })
+    },
+  )
 }
 
 // Most sides are in color, or few long features in color would get any pages.
 test "the plan matches the model with long features, at every page count" {
-  sheet_count = each(1..=128)
-  page_count = 4 * sheet_count
-  var rng = random.new(sheet_count)
-  inks = List.filled_by(2 * sheet_count, _ => rng.below(8) != 0)
-  wishes = List.filled_by(4 + page_count / 8 + rng.below(page_count / 4), _ => Wish {
-    kind: Kind.all[rng.below(2)],
-    pages: 1 + rng.below([1, 2, 6, 32][rng.below(4)]),
-    color: rng.below(3) == 0,
-    opens_facing: rng.below(2) == 0,
-    pin: if rng.below(5) == 0 { :page(1 + rng.below(min(page_count + 4, 512))) } else { none },
-  })
-
-  expect_plan_to_match_model(sheet_count, inks, wishes)
+  expect_match_at_every_page_count(
+    rng => rng.below(8) != 0,
+    (rng, page_count) => {
+      List.filled_by(4 + page_count / 8 + rng.below(page_count / 4), _ => Wish {
+        kind: Kind.all[rng.below(2)],
+        pages: 1 + rng.below([1, 2, 6, 32][rng.below(4)]),
+        color: rng.below(3) == 0,
+        opens_facing: rng.below(2) == 0,
+        pin: draw_pin(edit rng, page_count),
+      })
+    },
+  )
 }
 
 // The named pins come first, so that it's the numbered ones that are refused if they clash.
 test "the plan matches the model with both covers pinned by name, at every page count" {
-  sheet_count = each(1..=128)
-  page_count = 4 * sheet_count
-  var rng = random.new(sheet_count)
-  inks = List.filled_by(2 * sheet_count, _ => rng.below(2) == 0)
-  covers = Cover.all.map(cover => Wish {
-    kind: Kind.all[rng.below(2)],
-    pages: 1,
-    color: rng.below(2) == 0,
-    pin: :cover(cover),
-  })
+  expect_match_at_every_page_count(
+    rng => rng.below(2) == 0,
+    (rng, page_count) => {
+      covers = Cover.all.map(cover => Wish {
+        kind: Kind.all[rng.below(2)],
+        pages: 1,
+        color: rng.below(2) == 0,
+        pin: :cover(cover),
+      })
 
-  rest = List.filled_by(page_count / 2, _ => Wish {
-    kind: :feature,
-    pages: 1 + rng.below([1, 2, 6][rng.below(3)]),
-    color: rng.below(4) == 0,
-    pin: if rng.below(8) == 0 { :page(page_count - rng.below(4)) } else { none },
-  })
-
-  expect_plan_to_match_model(sheet_count, inks, covers + rest)
+      covers + List.filled_by(page_count / 2, _ => Wish {
+        kind: :feature,
+        pages: 1 + rng.below([1, 2, 6][rng.below(3)]),
+        color: rng.below(4) == 0,
+        pin: if rng.below(8) == 0 { :page(page_count - rng.below(4)) } else { none },
+      })
+    },
+  )
 }
 
 // Cuts the item by this many pages, as its editor would, and returns its status in the new plan.
