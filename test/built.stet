@@ -1,4 +1,4 @@
-// What the scripts need to start the built server and call it.
+// What the scripts need to start the built server, call it and stop it.
 import exec
 import json { Json }
 import settings
@@ -27,6 +27,10 @@ pub fn start() -> exec.Child {
   :started(server) = exec.start(program, options) else panic("the server didn't start")
   if Exec.stream(server, :output)?.next() is none { panic("the server didn't start") }
   server
+}
+
+pub fn stop(server: exec.Child) {
+  if exec.stop(server, :term, 10s) is not :exited(0) { panic("the server didn't stop cleanly") }
 }
 
 // Fails unless the server answers with a 2xx.

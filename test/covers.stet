@@ -1,11 +1,10 @@
 // Resizes a booklet of 1,000 items to every page count on the built server, with both covers pinned
 // by name.
-import exec
 import json
-import ./built { Plan, log_in_as_editor, send, start }
+import ./built { Plan, log_in_as_editor, send, start, stop }
 
 fn main() {
-  var server = start()
+  server = start()
   api = log_in_as_editor()
   for _ in 0..998 {
     send(api, "POST", "/items", `{"kind":"feature","title":"f"}`)
@@ -19,11 +18,14 @@ fn main() {
 
     // The covers are last in the running order, and the others fill the pages in front of them.
     plan = api.get_json<Plan>("/booklet")
-    if plan.items.filter_map(each => each.page) != List.filled_by(page_count, at => at + 1)
-        or plan.items[998..].any(each => each.status != "pinned") {
-      panic("the plan is wrong")
+    if plan.items.filter_map(each => each.page) != List.filled_by(page_count, at => at + 1) {
+      panic("in {page_count} pages, the items aren't one to a page with the covers last")
+    }
+
+    if plan.items[998..].any(each => each.status != "pinned") {
+      panic("in {page_count} pages, a cover isn't shown as pinned")
     }
   }
 
-  if exec.stop(server, :term, 10s) is not :exited(0) { panic("the server didn't stop cleanly") }
+  stop(server)
 }

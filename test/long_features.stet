@@ -1,10 +1,9 @@
 // Fills the largest booklet on the built server with 1,000 color features of 32 pages each.
-import exec
 import json
-import ./built { Plan, log_in_as_editor, send, start }
+import ./built { Plan, log_in_as_editor, send, start, stop }
 
 fn main() {
-  var server = start()
+  server = start()
   api = log_in_as_editor()
   send(api, "PATCH", "/booklet", `{"page_count":512}`)
 
@@ -23,6 +22,9 @@ fn main() {
   for sheet in 16..128 by 16 { send(api, "PUT", "/sheets/{sheet}/inside", `{"color":true}`) }
   plan = api.get_json<Plan>("/booklet")
   starts = List.filled_by(14, at => if at < 7 { 1 + 32 * at } else { 258 + 32 * (at - 7) })
-  if plan.items.filter_map(each => each.page) != starts { panic("the plan is wrong") }
-  if exec.stop(server, :term, 10s) is not :exited(0) { panic("the server didn't stop cleanly") }
+  if plan.items.filter_map(each => each.page) != starts {
+    panic("each half of the booklet should hold seven features in a row")
+  }
+
+  stop(server)
 }

@@ -4,7 +4,7 @@
 import exec
 import json
 import web
-import ./built { Listed, Plan, Planned, log_in_as_editor, send, start }
+import ./built { Listed, Plan, Planned, log_in_as_editor, send, start, stop }
 
 const page_count = 512
 const item_count = 1_000
@@ -66,7 +66,7 @@ fn main() {
   // The pinned spread and the center spread have pages, and the rest wait.
   plan = api.get_json<Plan>("/booklet")
   if plan.items.size != item_count - 1 or plan.waiting.size != item_count - 3 {
-    panic("the plan is wrong")
+    panic("all but two of the spreads that are left should be waiting")
   }
 
   // Each even page in front of the spread is given out, from the lowest up, and the cover isn't.
@@ -82,5 +82,5 @@ fn main() {
 
   // The start has ended the admin's earlier token.
   if log_in_as_editor().get_json<Plan>("/booklet") != crowded { panic("the booklet is lost") }
-  if exec.stop(server, :term, 10s) is not :exited(0) { panic("the server didn't stop cleanly") }
+  stop(server)
 }
