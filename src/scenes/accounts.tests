@@ -2,7 +2,7 @@
 import shlex
 import server/scenarios { anonymous, as_user, kill, power_loss, start }
 import ../main { with_server }
-import ./helpers { add, admin, feature, hire, join, log_in }
+import ./helpers { add, admin, expect_refusal, feature, hire, join, log_in }
 
 with scenarios
 
@@ -23,11 +23,19 @@ test "a member can join and log in with a form, as well as with JSON" {
   })
 }
 
-test "an email address is refused as a name, since an admin couldn't give it a desk" {
+test "logging out ends just that token" {
   with_server(() => {
-    refusal = join("ed@example.com")
-    expect refusal.status() == 400 and refusal.text_at("error") == "bad_name"
+    _ = hire("ed", "editorial")
+    first = as_user("ed").with_login(log_in("ed"))
+    second = as_user("ed").with_login(log_in("ed"))
+    expect first.post("/logout", "").status() == 204
+    expect first.get("/booklet").status() == 401
+    expect second.get("/booklet").status() == 200
   })
+}
+
+test "an email address is refused as a name, since an admin couldn't give it a desk" {
+  with_server(() => { expect_refusal(join("ed@example.com"), 400, "bad_name") })
 }
 
 test "whoever can join can be given a desk, and dismissed, by the name that they chose" {

@@ -4,7 +4,8 @@ import server/request_search
 import server/scenarios { anonymous, as_user }
 import ../main { with_server }
 import ./helpers {
-  add, admin, advertisement, drawn, feature, hire, join, move, post_item, with_staff,
+  add, admin, advertisement, drawn, expect_refusal, feature, hire, join, move, post_item,
+  with_staff,
 }
 
 with scenarios
@@ -49,7 +50,9 @@ test "only the admin gives out desks" {
 test "only those with a desk see the booklet" {
   with_server(() => {
     (boss, ed) = (admin(), hire("ed", "editorial").with_header("idempotency-key", "k"))
+    expect anonymous().get("/healthz").status() == 200
     expect anonymous().get("/booklet").status() == 401
+    expect_refusal(boss.get("/booklet"), 403, "no_desk")
     expect as_user("stranger").with_login(join("stranger")).get("/booklet").text_at("error")
       == "no_desk"
     expect ed.patch("/booklet", `{"page_count":8}`).status() == 200

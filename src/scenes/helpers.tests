@@ -69,6 +69,10 @@ pub fn fields(plan: Reply, at: Int, names: [Str]) -> Text {
   names.map(name => plan.json_at("items.{at}.{name}")).join(" ")
 }
 
+pub fn expect_refusal(reply: Reply, status: Int, code: Str) {
+  expect reply.status() == status and reply.text_at("error") == code
+}
+
 pub fn send_at_once(calls: [Call]) -> List<Reply> {
   tasks.map_index(calls.size, at => calls[at].send())
 }

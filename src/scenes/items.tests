@@ -1,8 +1,10 @@
 // Adding, changing, moving and removing items, and the limits on their fields.
 import json
-import server/scenarios { Reply }
+import server/scenarios { Reply, as_user }
 import ../main { with_server }
-import ./helpers { add, advertisement, drawn, feature, hire, move, post_item }
+import ./helpers {
+  add, advertisement, drawn, expect_refusal, feature, hire, join, move, post_item, with_staff,
+}
 
 with scenarios
 
@@ -105,5 +107,46 @@ test "every whole number but 1 or 2 gets an advertisement's limit, whatever is s
     }
 
     expect sal.get("/booklet").body == before.body
+  })
+}
+
+test "a change's desk and item are checked before its pages, but a new item's pages come first" {
+  with_staff((ed, sal) => {
+    path = "/items/{add(sal, advertisement("P"))}"
+    stranger = as_user("stranger").with_login(join("stranger"))
+    expect_refusal(ed.patch(path, `{"pages":33}`), 403, "wrong_desk")
+    expect_refusal(stranger.patch(path, `{"pages":33}`), 403, "no_desk")
+    expect sal.patch("/items/missing", `{"pages":33}`).status() == 404
+
+    expect_bad_request(post_item(ed, advertisement("Q").put("pages", 3)), "pages: must be 1 to 2")
+    expect_refusal(post_item(ed, advertisement("Q").put("pages", 2)), 403, "wrong_desk")
+  })
+}
+
+test "an advertisement's pages have to be a whole number, however that's written" {
+  with_staff((_, sal) => {
+    path = "/items/{add(sal, advertisement("P"))}"
+    for pages in ["1.5", `"2"`] {
+      added = post_item(sal, advertisement("Q").raw("pages", pages))
+      changed = sal.patch(path, json.object().raw("pages", pages).finish())
+      for refusal in [added, changed] {
+        expect_bad_request(refusal, "pages: must be a whole number")
+      }
+    }
+
+    _ = add(sal, advertisement("Q").raw("pages", "2.0"))
+    expect drawn(sal.patch(path, `{"pages":2.0}`)) == "+PP. Q:no_facing_pages"
+  })
+}
+
+test "a title has up to 200 characters, and may be all spaces" {
+  with_server(() => {
+    ed = hire("ed", "editorial")
+    _ = add(ed, feature("é".repeat(200)))
+    too_long = post_item(ed, feature("é".repeat(201)))
+    expect_bad_request(too_long, "title: must have 1 to 200 characters")
+
+    _ = add(ed, feature("   "))
+    expect ed.get("/booklet").text_at("items.1.title") == "   "
   })
 }

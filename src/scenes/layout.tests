@@ -91,8 +91,9 @@ test "an advertisement waits if only the front cover is empty, and leaves it to 
       _ = add(ed, feature(title).put("pin", pin))
     }
 
-    _ = add(sal, advertisement("P"))
-    expect drawn(ed.get("/booklet")) == ".abc P:no_room"
+    path = "/items/{add(sal, advertisement("P").put("pages", 2))}"
+    expect drawn(ed.get("/booklet")) == ".abc P:no_facing_pages"
+    expect drawn(sal.patch(path, `{"pages":1}`)) == ".abc P:no_room"
     _ = add(ed, feature("d"))
     expect drawn(ed.get("/booklet")) == "dabc P:no_room"
   })

@@ -4,14 +4,16 @@ import random
 import server/scenarios { Reply, power_loss, start }
 import ../main { with_server }
 import ../plan { Plan }
-import ./helpers { add, advertisement, drawn, feature, fields, hire, post_item, with_staff }
+import ./helpers {
+  add, advertisement, drawn, expect_refusal, feature, fields, hire, post_item, with_staff,
+}
 
 with scenarios
 
 const pin_fields: [Str] = ["pin", "status", "page", "on_pages"]
 
 fn held_by(refusal: Reply) -> List<Text> {
-  expect refusal.status() == 409 and refusal.text_at("error") == "page_pinned"
+  expect_refusal(refusal, 409, "page_pinned")
   json.decode<List<Text>>(refusal.json_at("held_by"))
 }
 
@@ -63,12 +65,12 @@ test "a pinned long feature keeps other pins out, and opens facing only from an 
     expect fields(ed.get("/booklet"), 0, ["status", "on_pages"]) == `"pinned" [5,6,7,8]`
 
     overlap = post_item(sal, advertisement("P").put("pin", 8))
-    expect overlap.status() == 409 and overlap.text_at("error") == "page_pinned"
+    expect_refusal(overlap, 409, "page_pinned")
     _ = add(sal, advertisement("P").put("pin", 9).put("opens_facing", true))
 
     before = ed.get("/booklet")
     grown = ed.patch(path, `{"pages":5}`)
-    expect grown.status() == 409 and grown.text_at("error") == "page_pinned"
+    expect_refusal(grown, 409, "page_pinned")
     for body in [`{"pages":2}`, `{"opens_facing":true}`] {
       expect ed.patch(path, body).status() == 400
     }
@@ -79,6 +81,17 @@ test "a pinned long feature keeps other pins out, and opens facing only from an 
 
     expect drawn(ed.patch(path, `{"color":true}`)) == "........P... L:pin_not_in_color"
     expect drawn(ed.patch("/booklet", `{"page_count":4}`)) == ".... L:pin_past_end P:pin_past_end"
+  })
+}
+
+test "opening facing starts to matter when a pinned item becomes a long feature" {
+  with_server(() => {
+    ed = hire("ed", "editorial")
+    _ = ed.patch("/booklet", `{"page_count":8}`)
+    path = "/items/{add(ed, feature("a").put("opens_facing", true).put("pin", 3))}"
+    expect drawn(ed.get("/booklet")) == "..a....."
+    expect ed.patch(path, `{"pages":3}`).status() == 400
+    expect drawn(ed.patch(path, `{"pages":3,"pin":null}`)) == "+aaa...."
   })
 }
 
@@ -185,7 +198,7 @@ test "a resize that would promise a cover to two items is refused, until one pin
     path = "/items/{add(sal, advertisement("Q").put("pin", 8))}"
     before = ed.get("/booklet")
     for refusal in [ed.patch("/booklet", `{"page_count":8}`), sal.patch(path, `{"pin":12}`)] {
-      expect refusal.status() == 409 and refusal.text_at("error") == "page_pinned"
+      expect_refusal(refusal, 409, "page_pinned")
     }
 
     expect ed.get("/booklet").body == before.body
@@ -209,6 +222,21 @@ test "page_pinned says which items hold the pages" {
     expect held_by(late) == [feature_id]
     expect late.text_at("message") == "Another item is pinned to that page."
     expect ed.get("/booklet").body == before.body
+  })
+}
+
+test "a resize is refused even if both of the pins that would meet are waiting" {
+  with_staff((ed, sal) => {
+    _ = ed.patch("/booklet", `{"page_count":8}`)
+    spread = add(sal, advertisement("Q").put("pages", 2).put("pin", 12))
+    back = add(sal, advertisement("P").put("color", true).put("pin", "back_cover"))
+    expect drawn(ed.get("/booklet")) == "........ Q:pin_past_end P:pin_not_in_color"
+
+    refusal = ed.patch("/booklet", `{"page_count":12}`)
+    expect held_by(refusal) == [spread, back]
+    expect refusal.text_at("message")
+      == "An item that's pinned to a cover would move to a page that another item is pinned to."
+    expect drawn(ed.patch("/booklet", `{"page_count":16}`)) == "...........QQ... P:pin_not_in_color"
   })
 }
 

@@ -1,7 +1,7 @@
 // Requests that are sent again under the same idempotency key.
 import server/scenarios { power_loss, start }
 import ../main { with_server }
-import ./helpers { add, drawn, feature, hire, post_item }
+import ./helpers { add, admin, drawn, expect_refusal, feature, hire, post_item }
 
 with scenarios
 
@@ -39,6 +39,20 @@ test "a retry says that it's one, and a key can't be used for another request" {
     expect post_item(resizer, story).text_at("error") == "key_reused"
     expect adder.delete("/items/{id}").text_at("error") == "key_reused"
     expect drawn(ed.get("/booklet")) == "f......."
+  })
+}
+
+test "a retry from before a dismissal gets no plan, even with the desk given back" {
+  with_server(() => {
+    (boss, ed) = (admin(), hire("ed", "editorial"))
+    keyed = ed.with_header("idempotency-key", "k")
+    _ = add(keyed, feature("a"))
+    expect boss.delete("/staff/ed").status() == 204
+    expect_refusal(post_item(keyed, feature("a")), 409, "already_done")
+
+    expect boss.put("/staff/ed", `{"desk":"editorial"}`).status() == 204
+    expect_refusal(post_item(keyed, feature("a")), 409, "already_done")
+    expect drawn(ed.get("/booklet")) == "a..."
   })
 }
 
