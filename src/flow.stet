@@ -134,7 +134,7 @@ pub fn take_turns(booklet: Booklet) -> Layout {
     if each.details.pin is none
         and each.details.pages >= 2
         and result.spots[at].outcome is :waiting(_) {
-      has_no_row_with_filler(booklet, result.pages, at, each.details)
+      has_no_row_with_filler(booklet, result.pages, at, each)
     }
   }
 
@@ -215,7 +215,8 @@ pub fn take_turns(booklet: Booklet) -> Layout {
       details = booklet.items[done].details
       if details.pin is none and spots[done].outcome is :waiting(_) {
         has_nowhere_to_go(booklet, pages, done, booklet.items[done])
-          and (details.pages == 1 or has_no_row_with_filler(booklet, pages, done, details))
+          and (details.pages == 1
+            or has_no_row_with_filler(booklet, pages, done, booklet.items[done]))
       }
     }
 
@@ -232,7 +233,7 @@ pub fn take_turns(booklet: Booklet) -> Layout {
 
     prove if each.details.pin is none and spot.outcome is :waiting(_) {
       has_nowhere_to_go(booklet, pages, at, each)
-        and (each.details.pages == 1 or has_no_row_with_filler(booklet, pages, at, each.details))
+        and (each.details.pages == 1 or has_no_row_with_filler(booklet, pages, at, each))
     } by {
       filler_would_not_help(booklet, spots, pages, empty, each)
     }
@@ -243,12 +244,11 @@ pub fn take_turns(booklet: Booklet) -> Layout {
     spots.push(spot)
     prove is_kept_together(booklet, spots, pages, at)
     prove every done in 0..at {
-      details = booklet.items[done].details
       (if has_nowhere_to_go(booklet, was, done, booklet.items[done]) {
         has_nowhere_to_go(booklet, pages, done, booklet.items[done])
       })
-        and if has_no_row_with_filler(booklet, was, done, details) {
-          has_no_row_with_filler(booklet, pages, done, details)
+        and if has_no_row_with_filler(booklet, was, done, booklet.items[done]) {
+          has_no_row_with_filler(booklet, pages, done, booklet.items[done])
         }
     } by {
       taking_pages_makes_no_room(booklet, was, pages, done, booklet.items[done])
@@ -290,22 +290,24 @@ fn place_pins(booklet: Booklet) -> List<Content> {
   pages
 }
 
-fn pinned_spot(sheets: Paper, details: Details, pin: Page) -> Spot {
-  require details.pinned_page(sheets.page_count()) == pin
-  claim honors(sheets, details, result)
-  claim every page in 1..sheets.page_count() + 1 {
-    includes(result.pages, page) == pin_covers(sheets, details, page)
+fn pinned_spot(paper: Paper, details: Details, pin: Page) -> Spot {
+  require details.pinned_page(paper.page_count()) == pin
+  claim honors(paper, details, result)
+  claim every page in 1..paper.page_count() + 1 {
+    includes(result.pages, page) == pin_covers(paper, details, page)
   }
 
-  if pin + details.pages - 1 > sheets.page_count() { return waits(:pin_past_end) }
+  if pin + details.pages - 1 > paper.page_count() { return waits(:pin_past_end) }
   run = List<Page>.filled_by(details.pages, at => pin + at)
-  if not has_ink(sheets, details, run) { return waits(:pin_not_in_color) }
+  if not has_ink(paper, details, run) { return waits(:pin_not_in_color) }
   Spot { outcome: :pinned, pages: run }
 }
 
 fn waits(reason: Reason) -> Spot { Spot { outcome: :waiting(reason) } }
 
-// A spread can't open on the front cover anyway, and its reason for waiting still counts that page.
+// Returns the empty pages that the item may have, which for an advertisement leaves out the front
+// cover. A spread keeps it, since it can't open there anyway, and so waits with `no_facing_pages`
+// and not `no_room` if that's the only empty page.
 fn offered_to(movable: Item, empty: [Page]) -> [Page] {
   proved require is_ascending(empty)
   claim result == open_to(movable, empty) and is_ascending(result)
@@ -317,12 +319,12 @@ fn offered_to(movable: Item, empty: [Page]) -> [Page] {
 }
 
 // `empty` lists the empty pages in order, so the ones that an item takes are next to each other in
-// it.
-fn find_spot(sheets: Paper, empty: [Page], details: Details) -> Spot {
+// it. An opening is the index in that list of a page that the item could start on.
+fn find_spot(paper: Paper, empty: [Page], details: Details) -> Spot {
   require details.pin is none
-  proved require is_ascending(empty) and every page in empty { page <= sheets.page_count() }
-  claim honors(sheets, details, result)
-  claim is_first_fit(sheets, empty, details, result)
+  proved require is_ascending(empty) and every page in empty { page <= paper.page_count() }
+  claim honors(paper, details, result)
+  claim is_first_fit(paper, empty, details, result)
   claim every page in result.pages { includes(empty, page) }
 
   // It steps over no empty page, and passes one in its turn only if that's not half of an empty
@@ -341,34 +343,35 @@ fn find_spot(sheets: Paper, empty: [Page], details: Details) -> Spot {
   }
 
   claim if result.outcome is :waiting(_) {
-    every start in 1..sheets.page_count() + 1 { not could_go_at(sheets, empty, details, start) }
+    every start in 1..paper.page_count() + 1 { not could_go_at(paper, empty, details, start) }
   }
 
-  proof a_row_is_a_fit(sheets, empty, details)
+  proof a_row_is_a_fit(paper, empty, details)
   if empty.is_empty() { return waits(:no_room) }
-  turn =
+  first_opening =
     first_in(0, empty.size, at => can_open(empty, details, at)) else return waits(:no_facing_pages)
 
-  if turn + details.pages > empty.size {
-    short_by = fewest_to_cut(sheets, empty, details, turn) else return waits(:no_color_pages)
+  if first_opening + details.pages > empty.size {
+    short_by =
+      fewest_to_cut(paper, empty, details, first_opening) else return waits(:no_color_pages)
     return Spot { outcome: :waiting(:too_long), short_by }
   }
 
-  opening = find_opening(sheets, empty, details, turn) else return waits(:no_color_pages)
+  opening = find_opening(paper, empty, details, first_opening) else return waits(:no_color_pages)
   Spot {
-    outcome: if opening == turn { :in_order } else { :moved_for_color },
+    outcome: if opening == first_opening { :in_order } else { :moved_for_color },
     pages: copy empty[opening..opening + details.pages],
   }
 }
 
 // Each length is tried, since a shorter one may not fit where a longer one does: a spread needs a
 // facing pair.
-fn fewest_to_cut(sheets: Paper, empty: [Page], details: Details, turn: Size) -> Length? {
+fn fewest_to_cut(paper: Paper, empty: [Page], details: Details, first_opening: Size) -> Length? {
   require details.pin is none
-  proved require is_first_opening(empty, details, turn)
-  proved require every page in empty { page <= sheets.page_count() }
-  claim if result is some(cut) { fits_if_cut(sheets, empty, details, cut) }
-  claim every cut in 1..(result else details.pages) { not fits_if_cut(sheets, empty, details, cut) }
+  proved require is_first_opening(empty, details, first_opening)
+  proved require every page in empty { page <= paper.page_count() }
+  claim if result is some(cut) { fits_if_cut(paper, empty, details, cut) }
+  claim every cut in 1..(result else details.pages) { not fits_if_cut(paper, empty, details, cut) }
   claim result is not none or details.color or details.pages == 1
 
   var shorter = copy details
@@ -376,8 +379,8 @@ fn fewest_to_cut(sheets: Paper, empty: [Page], details: Details, turn: Size) -> 
     shorter.pages = details.pages - cut
 
     // A single page needs no facing pair, so it may go in front of the first one.
-    first = if shorter.pages == 1 { 0 } else { turn }
-    if find_opening(sheets, empty, shorter, first) is not none { return cut }
+    first = if shorter.pages == 1 { 0 } else { first_opening }
+    if find_opening(paper, empty, shorter, first) is not none { return cut }
   }
 
   none
@@ -385,18 +388,18 @@ fn fewest_to_cut(sheets: Paper, empty: [Page], details: Details, turn: Size) -> 
 
 // A color item can't get past a black-and-white page from any opening in front of it, so the search
 // goes on from the last such page that the item would have had.
-fn find_opening(sheets: Paper, empty: [Page], details: Details, first: Size) -> Size? {
+fn find_opening(paper: Paper, empty: [Page], details: Details, first: Size) -> Size? {
   proved require every at in 0..first { not is_opening(empty, details, at) }
-  proved require every page in empty { page <= sheets.page_count() }
-  claim if result is some(at) { fits_from(sheets, empty, details, at) }
-  claim every at in 0..(result else empty.size) { not fits_from(sheets, empty, details, at) }
+  proved require every page in empty { page <= paper.page_count() }
+  claim if result is some(at) { fits_from(paper, empty, details, at) }
+  claim every at in 0..(result else empty.size) { not fits_from(paper, empty, details, at) }
 
   var at: Int = first
   while at + details.pages <= empty.size {
     if can_open(empty, details, at) {
       if not details.color { return at }
       run = empty[at..at + details.pages]
-      at += run.find_last_where(page => not sheets.is_color_page(page)) else return at
+      at += run.find_last_where(page => not paper.is_color_page(page)) else return at
     }
 
     at += 1
@@ -417,24 +420,24 @@ fn empty_pages(pages: [Content]) -> List<Page> {
 }
 
 // Page 1 is the front cover, so it's never given out.
-fn find_filler(sheets: Paper, pages: [Content], details: Details) -> Page? {
-  require pages.size == sheets.page_count()
-  claim if result is some(page) { could_fill(sheets, pages, details, page) }
+fn find_filler(paper: Paper, pages: [Content], details: Details) -> Page? {
+  require pages.size == paper.page_count()
+  claim if result is some(page) { could_fill(paper, pages, details, page) }
   claim every page in 1..(result else pages.size + 1) {
-    not could_fill(sheets, pages, details, page)
+    not could_fill(paper, pages, details, page)
   }
 
   if details.pages != 1 or details.pin is not none { return none }
   first_in(
     2,
     pages.size + 1,
-    page => pages[page - 1] is :filler and has_ink(sheets, details, [page]),
+    page => pages[page - 1] is :filler and has_ink(paper, details, [page]),
   )
 }
 
 // Only the center spread is on one sheet, so an item's pages are tested one by one.
-fn has_ink(sheets: Paper, details: Details, run: [Page]) -> Bool {
-  not details.color or run.all(page => sheets.is_color_page(page))
+fn has_ink(paper: Paper, details: Details, run: [Page]) -> Bool {
+  not details.color or run.all(page => paper.is_color_page(page))
 }
 
 fn first_in(start: Int, end: Int, suits: fn(Int) -> Bool) -> Int? {

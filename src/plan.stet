@@ -501,15 +501,15 @@ fn planned_item(shown: Item, spot: Spot) -> PlannedItem {
   }
 }
 
-fn planned_sheets(sheets: Paper) -> List<PlannedSheet> {
-  List.filled_by(sheets.sheet_count(), at => PlannedSheet {
+fn planned_sheets(paper: Paper) -> List<PlannedSheet> {
+  List.filled_by(paper.sheet_count(), at => PlannedSheet {
     sheet: at + 1,
-    outside: planned_side(sheets, SheetSide { sheet: at + 1, side: :outside }),
-    inside: planned_side(sheets, SheetSide { sheet: at + 1, side: :inside }),
+    outside: planned_side(paper, SheetSide { sheet: at + 1, side: :outside }),
+    inside: planned_side(paper, SheetSide { sheet: at + 1, side: :inside }),
   })
 }
 
-fn planned_side(sheets: Paper, place: SheetSide) -> PlannedSide {
-  (left, right) = sheets.pages_on(place)
-  PlannedSide { left, right, color: sheets.is_color_side(place) }
+fn planned_side(paper: Paper, place: SheetSide) -> PlannedSide {
+  (left, right) = paper.pages_on(place)
+  PlannedSide { left, right, color: paper.is_color_side(place) }
 }

@@ -12,10 +12,10 @@ proof fn row_is_together(empty: [Int], at: Int, count: Int) {
   if count > 1 { row_is_together(empty, at, count - 1) }
 }
 
-proof fn a_row_is_a_fit(sheets: Paper, empty: [Int], details: Details) {
+proof fn a_row_is_a_fit(paper: Paper, empty: [Int], details: Details) {
   require is_ascending(empty)
   claim every at, start in empty {
-    if could_go_at(sheets, empty, details, start) { fits_from(sheets, empty, details, at) }
+    if could_go_at(paper, empty, details, start) { fits_from(paper, empty, details, at) }
   } by {
     row_is_together(empty, at, details.pages)
   }
@@ -98,7 +98,7 @@ proof fn filler_would_not_help(
   require has_no_gap_in_order(spots, pages)
 
   claim has_nowhere_to_go(booklet, pages, spots.size, movable)
-  claim details.pages == 1 or has_no_row_with_filler(booklet, pages, spots.size, details)
+  claim details.pages == 1 or has_no_row_with_filler(booklet, pages, spots.size, movable)
 
   // Filler faces an item, and an item comes between it and the first empty page. So a row of
   // several pages with no item in it has no filler either.
@@ -126,7 +126,7 @@ proof fn taking_pages_makes_no_room(
     has_nowhere_to_go(booklet, now, position, movable)
   }
 
-  claim if has_no_row_with_filler(booklet, was, position, movable.details) {
-    has_no_row_with_filler(booklet, now, position, movable.details)
+  claim if has_no_row_with_filler(booklet, was, position, movable) {
+    has_no_row_with_filler(booklet, now, position, movable)
   }
 }

@@ -13,14 +13,14 @@ pub spec fn is_ascending(run: [Int]) -> Bool {
 }
 
 // Whether the page is in the booklet, and in color if the item is.
-spec fn can_print(sheets: Paper, details: Details, page: Int) -> Bool {
-  1 <= page <= sheets.page_count() and (not details.color or sheets.is_color_page(page))
+spec fn can_print(paper: Paper, details: Details, page: Int) -> Bool {
+  1 <= page <= paper.page_count() and (not details.color or paper.is_color_page(page))
 }
 
 // Whether the item may have the pages in a row from this one. A facing pair starts on the left.
-pub spec fn is_printable(sheets: Paper, details: Details, start: Int) -> Bool {
+pub spec fn is_printable(paper: Paper, details: Details, start: Int) -> Bool {
   (not details.needs_facing_pair() or start % 2 == 0)
-    and every page in start..start + details.pages { can_print(sheets, details, page) }
+    and every page in start..start + details.pages { can_print(paper, details, page) }
 }
 
 // Whether the item could open on the page at this index, and go on to the next one in the list.
@@ -31,27 +31,27 @@ spec fn is_opening(run: [Int], details: Details, at: Int) -> Bool {
 }
 
 // Whether these pages would print the whole item, in order.
-spec fn prints_whole(sheets: Paper, details: Details, run: [Int]) -> Bool {
+spec fn prints_whole(paper: Paper, details: Details, run: [Int]) -> Bool {
   run.size == details.pages
     and is_ascending(run)
     and is_opening(run, details, 0)
-    and every page in run { can_print(sheets, details, page) }
+    and every page in run { can_print(paper, details, page) }
 }
 
 // Whether the spot honors what was asked for. A pinned item waits only if its pin can't be printed.
-spec fn honors(sheets: Paper, details: Details, spot: Spot) -> Bool {
-  (spot.outcome is :waiting(_) or prints_whole(sheets, details, spot.pages))
+spec fn honors(paper: Paper, details: Details, spot: Spot) -> Bool {
+  (spot.outcome is :waiting(_) or prints_whole(paper, details, spot.pages))
     and (spot.short_by is not none) == (spot.outcome is :waiting(:too_long))
     and match spot.outcome {
-      :pinned => details.pinned_page(sheets.page_count()) is some(pin)
+      :pinned => details.pinned_page(paper.page_count()) is some(pin)
         and every at, page in spot.pages { page == pin + at }
       :in_order => details.pin is none
       :moved_for_color => details.pin is none and details.color
       :moved_for_room => details.pin is none and details.pages == 1 and spot.pages[0] != 1
       :waiting(reason) => spot.pages.is_empty()
-        and if details.pinned_page(sheets.page_count()) is some(pin) {
-          is_past_end = pin + details.pages - 1 > sheets.page_count()
-          not is_printable(sheets, details, pin)
+        and if details.pinned_page(paper.page_count()) is some(pin) {
+          is_past_end = pin + details.pages - 1 > paper.page_count()
+          not is_printable(paper, details, pin)
             and reason == if is_past_end { :pin_past_end } else { :pin_not_in_color }
         } else {
           true
@@ -59,14 +59,14 @@ spec fn honors(sheets: Paper, details: Details, spot: Spot) -> Bool {
     }
 }
 
-spec fn could_go_at(sheets: Paper, empty: [Int], details: Details, start: Int) -> Bool {
-  is_printable(sheets, details, start)
+spec fn could_go_at(paper: Paper, empty: [Int], details: Details, start: Int) -> Bool {
+  is_printable(paper, details, start)
     and every page in start..start + details.pages { includes(empty, page) }
 }
 
-spec fn pin_covers(sheets: Paper, details: Details, page: Int) -> Bool {
-  details.pinned_page(sheets.page_count()) is some(pin)
-    and is_printable(sheets, details, pin)
+spec fn pin_covers(paper: Paper, details: Details, page: Int) -> Bool {
+  details.pinned_page(paper.page_count()) is some(pin)
+    and is_printable(paper, details, pin)
     and pin <= page < pin + details.pages
 }
 
@@ -113,10 +113,10 @@ spec fn facing_page(page: Int) -> Int {
 }
 
 // Whether the item could have the open page at this index and the next ones, with none left out.
-spec fn fits_from(sheets: Paper, open: [Int], details: Details, at: Int) -> Bool {
+spec fn fits_from(paper: Paper, open: [Int], details: Details, at: Int) -> Bool {
   is_opening(open, details, at)
     and at + details.pages <= open.size
-    and every index in at..at + details.pages { can_print(sheets, details, open[index]) }
+    and every index in at..at + details.pages { can_print(paper, details, open[index]) }
 }
 
 spec fn is_first_opening(open: [Int], details: Details, at: Int) -> Bool {
@@ -132,28 +132,28 @@ spec fn runs_out(open: [Int], details: Details) -> Bool {
 }
 
 // Whether a movable item would get open pages if it were this many pages shorter.
-spec fn fits_if_cut(sheets: Paper, open: [Int], details: Details, cut: Int) -> Bool {
+spec fn fits_if_cut(paper: Paper, open: [Int], details: Details, cut: Int) -> Bool {
   details.pin is none and 1 <= cut < details.pages and any at in 0..open.size {
-    fits_from(sheets, open, Details { ..details, pages: details.pages - cut }, at)
+    fits_from(paper, open, Details { ..details, pages: details.pages - cut }, at)
   }
 }
 
 // Whether a movable item got the first open pages that suit it, or there are none and it waits for
 // the right reason.
-spec fn is_first_fit(sheets: Paper, open: [Int], details: Details, spot: Spot) -> Bool {
+spec fn is_first_fit(paper: Paper, open: [Int], details: Details, spot: Spot) -> Bool {
   opaque
   if spot.outcome is :waiting(reason) {
-    (every at in 0..open.size { not fits_from(sheets, open, details, at) }) and match reason {
+    (every at in 0..open.size { not fits_from(paper, open, details, at) }) and match reason {
       :no_room => open.is_empty()
       :no_facing_pages => not open.is_empty()
         and every at in 0..open.size { not is_opening(open, details, at) }
       :too_long => runs_out(open, details)
         and spot.short_by is some(short_by)
-        and fits_if_cut(sheets, open, details, short_by)
-        and every cut in 1..short_by { not fits_if_cut(sheets, open, details, cut) }
+        and fits_if_cut(paper, open, details, short_by)
+        and every cut in 1..short_by { not fits_if_cut(paper, open, details, cut) }
       :no_color_pages => details.color
         and if runs_out(open, details) {
-          every cut in 1..details.pages { not fits_if_cut(sheets, open, details, cut) }
+          every cut in 1..details.pages { not fits_if_cut(paper, open, details, cut) }
         } else {
           any at in 0..open.size {
             is_opening(open, details, at) and open.size - at >= details.pages
@@ -163,8 +163,8 @@ spec fn is_first_fit(sheets: Paper, open: [Int], details: Details, spot: Spot) -
     }
   } else {
     any at in 0..open.size {
-      fits_from(sheets, open, details, at)
-        and (every earlier in 0..at { not fits_from(sheets, open, details, earlier) })
+      fits_from(paper, open, details, at)
+        and (every earlier in 0..at { not fits_from(paper, open, details, earlier) })
         and spot.pages == open[at..at + details.pages]
         and spot.outcome
           == if is_first_opening(open, details, at) { :in_order } else { :moved_for_color }
@@ -183,6 +183,8 @@ pub spec fn is_left_after(booklet: Booklet, pages: [Content], position: Int, pag
   }
 }
 
+// Whether no row of pages that suits the item is left, even with those of the movable items behind
+// it.
 spec fn has_nowhere_to_go(
   booklet: Booklet,
   pages: [Content],
@@ -202,11 +204,11 @@ spec fn has_no_row_with_filler(
   booklet: Booklet,
   pages: [Content],
   position: Int,
-  details: Details,
+  movable: Item,
 ) -> Bool {
   every start in 1..pages.size {
-    not (is_printable(booklet.paper, details, start)
-      and every page in start..start + details.pages {
+    not (is_printable(booklet.paper, movable.details, start)
+      and every page in start..start + movable.details.pages {
         pages.get(page - 1) is some(:filler) or is_left_after(booklet, pages, position, page)
       })
   }
@@ -274,11 +276,11 @@ spec fn is_kept_together(booklet: Booklet, spots: [Spot], pages: [Content], at: 
 }
 
 // Whether the item may be given this page, if it would wait otherwise.
-spec fn could_fill(sheets: Paper, pages: [Content], details: Details, page: Int) -> Bool {
+spec fn could_fill(paper: Paper, pages: [Content], details: Details, page: Int) -> Bool {
   details.pin is none
     and details.pages == 1
     and page != 1
-    and can_print(sheets, details, page)
+    and can_print(paper, details, page)
     and pages.get(page - 1) is some(:filler)
 }
 
