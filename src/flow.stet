@@ -1,14 +1,16 @@
-// Decides which pages each item gets. Pinned items go first. Then, in running order, each of the
-// others takes the first empty pages that suit it, and any empty pages that it passes over become
-// filler, so that nothing behind it gets ahead. A long feature steps over pages that other items
-// have, but never over an empty one.
+// Decides which pages each item gets, in three steps.
 //
-// A color item whose turn falls on a black-and-white page is the exception. It moves on to the next
-// color pages and leaves no filler, so that the items behind it flow around it as they do a pin.
+// 1. `place_pins` puts the pinned items on their pages.
+// 2. `take_turns` goes through the running order, and gives each of the others the first empty
+//    pages that suit it. Any that it passes over become filler, so that nothing behind it gets
+//    ahead. A long feature steps over pages that other items have, but never over an empty one.
+// 3. `give_out_filler` gives the filler to the one-page items that would wait.
 //
-// The front cover has to be sold, so an advertisement gets page 1 only by a pin.
+// A color item whose turn falls on a black-and-white page moves on to the next color pages. It
+// leaves no filler, so that the items behind it flow around it as they do a pin. And the front
+// cover has to be sold, so an advertisement gets page 1 only by a pin.
 //
-// Once every item has had its turn, the filler is given out to those that would wait.
+// The terms in the claims are in specs/flow.stet, and their proof is in proofs/flow.stet.
 part specs/flow, proofs/flow
 
 import json { Json }
@@ -45,242 +47,21 @@ pub data Layout {
 }
 
 pub fn lay_out(booklet: Booklet) -> Layout {
-  claim result.spots.size == booklet.items.size and result.pages.size == booklet.paper.page_count()
-  claim every at, each in booklet.items { honors(booklet.paper, each.details, result.spots[at]) }
-  claim keeps_advertisements_off_cover(booklet, result.spots)
-  claim every at, spot in result.spots {
-    every index, content in result.pages {
-      (content == :item(at)) == includes(spot.pages, index + 1)
-    }
-  }
-
-  claim every at in 0..booklet.items.size {
-    is_kept_together(booklet, result.spots, result.pages, at)
-  }
-
-  claim keeps_running_order(result.spots)
-
-  // Nothing that had pages moves, and those that waited take the lowest filler in running order.
+  claim result.spots.size == booklet.items.size and follows_the_rules(booklet, result)
   claim only_gives_out_filler(take_turns(booklet), result)
-  claim every at, spot in take_turns(booklet).spots {
-    if spot.outcome is :waiting(_) {
-      has_lowest_filler_left(booklet, take_turns(booklet), result, at)
-    }
-  }
-
-  // An item that still waits couldn't use the pages that were given to those behind it, either.
-  claim every at, each in booklet.items {
-    if each.details.pin is none and result.spots[at].outcome is :waiting(_) {
-      has_nowhere_to_go(booklet, result.pages, at, each)
-    }
-  }
-
-  claim every index, content in result.pages {
-    if content is :filler {
-      is_needed_as_filler(booklet, result.spots, result.pages, index + 1)
-    }
-  }
+  claim gives_lowest_filler_first(booklet, take_turns(booklet), result, booklet.items.size)
 
   var layout = take_turns(booklet)
-  spec turns = layout
-  if not layout.pages.has(:filler) { return layout }
-  for at, each in booklet.items {
-    invariant only_gives_out_filler(turns, layout)
-
-    // Filler is only ever taken, so a page that was the lowest one left stays so.
-    invariant every done in 0..at {
-      if turns.spots[done].outcome is :waiting(_) {
-        has_lowest_filler_left(booklet, turns, layout, done)
-      }
-    }
-
-    if layout.spots[at].outcome is :waiting(_)
-        and find_filler(booklet.paper, layout.pages, each.details) is some(page) {
-      layout.pages[page - 1] = :item(at)
-      layout.spots[at] = Spot { outcome: :moved_for_room, pages: [page] }
-    }
-  }
-
+  give_out_filler(booklet, edit layout)
   layout
 }
 
-// The layout before any filler is given out.
-pub fn take_turns(booklet: Booklet) -> Layout {
-  claim result.spots.size == booklet.items.size and result.pages.size == booklet.paper.page_count()
-  claim every at, each in booklet.items { honors(booklet.paper, each.details, result.spots[at]) }
-  claim keeps_advertisements_off_cover(booklet, result.spots)
-
-  // The reading order shows each item on its own pages and no others, so no two share a page.
-  claim every at, spot in result.spots {
-    every index, content in result.pages {
-      (content == :item(at)) == includes(spot.pages, index + 1)
-    }
-  }
-
-  claim every at in 0..booklet.items.size {
-    is_kept_together(booklet, result.spots, result.pages, at)
-  }
-
-  // A movable item waits only if it couldn't go on empty pages, even with those of the movable
-  // items behind it.
-  claim every at, each in booklet.items {
-    if each.details.pin is none and result.spots[at].outcome is :waiting(_) {
-      has_nowhere_to_go(booklet, result.pages, at, each)
-    }
-  }
-
-  // So that still holds of an item of several pages once the filler has gone to items behind it.
-  claim every at, each in booklet.items {
-    if each.details.pin is none
-        and each.details.pages >= 2
-        and result.spots[at].outcome is :waiting(_) {
-      has_no_row_with_filler(booklet, result.pages, at, each)
-    }
-  }
-
-  claim keeps_running_order(result.spots)
-
-  // Each movable item takes the first pages that it can, and only those that are left are empty.
-  claim every at, each in booklet.items {
-    if each.details.pin is none {
-      open = open_to(each, open_pages(booklet, result.spots[..at]))
-      is_first_fit(booklet.paper, open, each.details, result.spots[at])
-    }
-  }
-
-  claim every spot in result.spots { spot.outcome is not :moved_for_room }
-  claim every index, content in result.pages {
-    (content is :empty) == is_open(booklet, result.spots, index + 1)
-  }
-
-  claim every index, content in result.pages {
-    if content is :filler {
-      is_needed_as_filler(booklet, result.spots, result.pages, index + 1)
-    }
-  }
-
-  var pages = place_pins(booklet), empty = empty_pages(pages), spots = List<Spot>()
-  for at, each in booklet.items {
-    invariant spots.size == at and pages.size == booklet.paper.page_count()
-
-    invariant every done in 0..at {
-      every index, content in pages {
-        (content == :item(done)) == includes(spots[done].pages, index + 1)
-      }
-    }
-
-    invariant every done in 0..at {
-      honors(booklet.paper, booklet.items[done].details, spots[done])
-    }
-
-    invariant every done in 0..at { is_kept_together(booklet, spots, pages, done) }
-
-    // An item that's still to come has only the pages that it's pinned to.
-    invariant every left in at..booklet.items.size {
-      every index, content in pages {
-        (content == :item(left))
-          == pin_covers(booklet.paper, booklet.items[left].details, index + 1)
-      }
-    }
-
-    // No page is left empty in front of an item that's in order, so no later item can get there.
-    invariant every done in 0..at {
-      if spots[done].outcome is :in_order {
-        every page in spots[done].pages {
-          every index in 0..page { pages[index] is not :empty }
-        }
-      }
-    }
-
-    invariant only_fixed_items_are_behind_a_gap(booklet, spots, pages)
-
-    invariant lists_empty_pages(empty, pages)
-
-    // So `find_spot`, which looks for empty pages, finds the first fit among the open ones.
-    invariant every index, content in pages {
-      (content is :empty) == is_open(booklet, spots, index + 1)
-    }
-
-    // What was open in an item's turn depends only on those ahead of it, so it stays the first fit.
-    invariant every done in 0..at {
-      details = booklet.items[done].details
-      if details.pin is none {
-        open = open_to(booklet.items[done], open_pages(booklet, spots[..done]))
-        is_first_fit(booklet.paper, open, details, spots[done])
-      }
-    }
-
-    // Later items only take pages, so one that had nowhere to go still has nowhere.
-    invariant every done in 0..at {
-      details = booklet.items[done].details
-      if details.pin is none and spots[done].outcome is :waiting(_) {
-        has_nowhere_to_go(booklet, pages, done, booklet.items[done])
-          and (details.pages == 1
-            or has_no_row_with_filler(booklet, pages, done, booklet.items[done]))
-      }
-    }
-
-    invariant every index, content in pages {
-      if content is :filler { is_needed_as_filler(booklet, spots, pages, index + 1) }
-    }
-
-    proof empty_pages_are_the_open_ones(booklet, spots, pages, empty)
-    spec was = pages
-    spot = match each.details.pinned_page(booklet.paper.page_count()) {
-      some(pin) => pinned_spot(booklet.paper, each.details, pin)
-      none => find_spot(booklet.paper, offered_to(each, empty), each.details)
-    }
-
-    prove if each.details.pin is none and spot.outcome is :waiting(_) {
-      has_nowhere_to_go(booklet, pages, at, each)
-        and (each.details.pages == 1 or has_no_row_with_filler(booklet, pages, at, each))
-    } by {
-      filler_would_not_help(booklet, spots, pages, empty, each)
-    }
-
-    if each.details.pin is none { occupy(edit pages, spot.pages, at) }
-    if spot.outcome is :in_order { add_filler(edit pages, before: spot.pages[0]) }
-    if not spot.pages.is_empty() { empty.retain(page => pages[page - 1] is :empty) }
-    spots.push(spot)
-    prove is_kept_together(booklet, spots, pages, at)
-    prove every done in 0..at {
-      (if has_nowhere_to_go(booklet, was, done, booklet.items[done]) {
-        has_nowhere_to_go(booklet, pages, done, booklet.items[done])
-      })
-        and if has_no_row_with_filler(booklet, was, done, booklet.items[done]) {
-          has_no_row_with_filler(booklet, pages, done, booklet.items[done])
-        }
-    } by {
-      taking_pages_makes_no_room(booklet, was, pages, done, booklet.items[done])
-    }
-  }
-
-  Layout { spots, pages }
-}
-
 fn place_pins(booklet: Booklet) -> List<Content> {
-  claim result.size == booklet.paper.page_count()
-  claim every at, each in booklet.items {
-    every index, content in result {
-      (content == :item(at)) == pin_covers(booklet.paper, each.details, index + 1)
-    }
-  }
-
-  claim every index, content in result {
-    (content is :empty)
-      == every each in booklet.items { not pin_covers(booklet.paper, each.details, index + 1) }
-  }
-
-  claim every content in result { content is not :filler }
+  claim has_only_pins(booklet, result, booklet.items.size)
 
   var pages = List.filled(booklet.paper.page_count(), Content.empty)
   for at, each in booklet.items {
-    invariant every other in 0..booklet.items.size {
-      every index, content in pages {
-        (content == :item(other))
-          == (other < at and pin_covers(booklet.paper, booklet.items[other].details, index + 1))
-      }
-    }
+    invariant has_only_pins(booklet, pages, at)
 
     if each.details.pinned_page(booklet.paper.page_count()) is some(pin) {
       occupy(edit pages, pinned_spot(booklet.paper, each.details, pin).pages, at)
@@ -290,12 +71,58 @@ fn place_pins(booklet: Booklet) -> List<Content> {
   pages
 }
 
+// The layout once the pins are placed and every item has had its turn. A pinned item has its pages
+// already, so its turn only records its spot.
+pub fn take_turns(booklet: Booklet) -> Layout {
+  claim result.spots.size == booklet.items.size and follows_the_rules(booklet, result)
+  claim took_first_fits(booklet, result)
+
+  var layout = Layout { spots: [], pages: place_pins(booklet) }, empty = empty_pages(layout.pages)
+  for at, each in booklet.items {
+    invariant layout.spots.size == at and is_between_turns(booklet, layout, empty)
+
+    spec (was, was_empty) = (layout, empty)
+    spot = match each.details.pinned_page(booklet.paper.page_count()) {
+      some(pin) => pinned_spot(booklet.paper, each.details, pin)
+      none => find_spot(booklet.paper, offered_to(each, empty), each.details)
+    }
+
+    if each.details.pin is none { occupy(edit layout.pages, spot.pages, at) }
+    if spot.outcome is :in_order { add_filler(edit layout.pages, before: spot.pages[0]) }
+    if not spot.pages.is_empty() { empty.retain(page => layout.pages[page - 1] is :empty) }
+    layout.spots.push(spot)
+    proof a_turn_keeps_the_rules(booklet, was, was_empty, layout, empty)
+  }
+
+  layout
+}
+
+// In running order, each item that waits takes the lowest filler page that it may have, if any.
+fn give_out_filler(booklet: Booklet, edit layout: Layout) {
+  proved require layout.spots.size == booklet.items.size and follows_the_rules(booklet, layout)
+  proved require took_first_fits(booklet, layout)
+  claim follows_the_rules(booklet, layout) and only_gives_out_filler(old layout, layout)
+  claim gives_lowest_filler_first(booklet, old layout, layout, booklet.items.size)
+
+  spec turns = layout
+  if not layout.pages.has(:filler) { return }
+  for at, each in booklet.items {
+    invariant only_gives_out_filler(turns, layout) and fills_with_what_suits(booklet, turns, layout)
+    invariant gives_lowest_filler_first(booklet, turns, layout, at)
+
+    if layout.spots[at].outcome is :waiting(_)
+        and find_filler(booklet.paper, layout.pages, each.details) is some(page) {
+      layout.pages[page - 1] = :item(at)
+      layout.spots[at] = Spot { outcome: :moved_for_room, pages: [page] }
+    }
+  }
+
+  proof filler_keeps_the_rules(booklet, turns, layout)
+}
+
 fn pinned_spot(paper: Paper, details: Details, pin: Page) -> Spot {
   require details.pinned_page(paper.page_count()) == pin
-  claim honors(paper, details, result)
-  claim every page in 1..paper.page_count() + 1 {
-    includes(result.pages, page) == pin_covers(paper, details, page)
-  }
+  claim honors(paper, details, result) and is_under_its_pin(paper, details, result)
 
   if pin + details.pages - 1 > paper.page_count() { return waits(:pin_past_end) }
   run = List<Page>.filled_by(details.pages, at => pin + at)
@@ -323,28 +150,7 @@ fn offered_to(movable: Item, empty: [Page]) -> [Page] {
 fn find_spot(paper: Paper, empty: [Page], details: Details) -> Spot {
   require details.pin is none
   proved require is_ascending(empty) and every page in empty { page <= paper.page_count() }
-  claim honors(paper, details, result)
-  claim is_first_fit(paper, empty, details, result)
-  claim every page in result.pages { includes(empty, page) }
-
-  // It steps over no empty page, and passes one in its turn only if that's not half of an empty
-  // pair.
-  claim every page in empty {
-    if result.outcome is not :waiting(_)
-        and result.pages[0] <= page <= result.pages[details.pages - 1] {
-      includes(result.pages, page)
-    }
-  }
-
-  claim every page in empty {
-    if result.outcome is :in_order and page < result.pages[0] {
-      details.needs_facing_pair() and not includes(empty, facing_page(page))
-    }
-  }
-
-  claim if result.outcome is :waiting(_) {
-    every start in 1..paper.page_count() + 1 { not could_go_at(paper, empty, details, start) }
-  }
+  claim honors(paper, details, result) and is_found_among(paper, empty, details, result)
 
   proof a_row_is_a_fit(paper, empty, details)
   if empty.is_empty() { return waits(:no_room) }

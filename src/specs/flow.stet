@@ -2,6 +2,33 @@
 // them.
 part of flow
 
+// What holds both after the turns and once the filler is given out. It's only about the items that
+// have a spot, so it holds partway through the turns as well.
+pub spec fn follows_the_rules(booklet: Booklet, layout: Layout) -> Bool {
+  Layout { spots, pages } = layout
+  spots.size <= booklet.items.size
+    and pages.size == booklet.paper.page_count()
+    and (every at, spot in spots { honors(booklet.paper, booklet.items[at].details, spot) })
+    and keeps_advertisements_off_cover(booklet, spots)
+    and shows_each_on_its_pages(layout)
+    and (every at in 0..spots.size { is_kept_together(booklet, spots, pages, at) })
+    and keeps_running_order(spots)
+    and waits_only_without_room(booklet, layout)
+    and has_only_needed_filler(booklet, layout)
+}
+
+// What holds only until the filler is given out.
+pub spec fn took_first_fits(booklet: Booklet, layout: Layout) -> Bool {
+  Layout { spots, pages } = layout
+  spots.size <= booklet.items.size
+    and (every spot in spots { spot.outcome is not :moved_for_room })
+    and (every at in 0..spots.size { took_its_first_fit(booklet, spots, at) })
+    and (every index, content in pages {
+      (content is :empty) == is_open(booklet, spots, index + 1)
+    })
+    and no_row_waits_beside_filler(booklet, layout)
+}
+
 pub spec fn includes(run: [Int], page: Int) -> Bool {
   any each in run { each == page }
 }
@@ -68,6 +95,29 @@ spec fn pin_covers(paper: Paper, details: Details, page: Int) -> Bool {
   details.pinned_page(paper.page_count()) is some(pin)
     and is_printable(paper, details, pin)
     and pin <= page < pin + details.pages
+}
+
+spec fn is_under_its_pin(paper: Paper, details: Details, spot: Spot) -> Bool {
+  every page in 1..paper.page_count() + 1 {
+    includes(spot.pages, page) == pin_covers(paper, details, page)
+  }
+}
+
+// Whether the pages have the pins of the first `count` items, and are otherwise empty.
+spec fn has_only_pins(booklet: Booklet, pages: [Content], count: Int) -> Bool {
+  pages.size == booklet.paper.page_count()
+    and (every at, each in booklet.items {
+      every index, content in pages {
+        (content == :item(at))
+          == (at < count and pin_covers(booklet.paper, each.details, index + 1))
+      }
+    })
+    and every index, content in pages {
+      content is not :filler
+        and (content is :empty) == every at in 0..count {
+          not pin_covers(booklet.paper, booklet.items[at].details, index + 1)
+        }
+    }
 }
 
 // Whether the page is still to be had once the first items of the running order have these spots:
@@ -172,6 +222,30 @@ spec fn is_first_fit(paper: Paper, open: [Int], details: Details, spot: Spot) ->
   }
 }
 
+// Whether the spot is the first fit among these empty pages. It steps over none of them, and passes
+// one in its turn only if that's not half of an empty pair.
+spec fn is_found_among(paper: Paper, empty: [Int], details: Details, spot: Spot) -> Bool {
+  is_first_fit(paper, empty, details, spot)
+    and (every page in spot.pages { includes(empty, page) })
+    and if spot.outcome is :waiting(_) {
+      every start in 1..paper.page_count() + 1 { not could_go_at(paper, empty, details, start) }
+    } else {
+      every page in empty {
+        (if spot.pages[0] <= page <= spot.pages[details.pages - 1] { includes(spot.pages, page) })
+          and if spot.outcome is :in_order and page < spot.pages[0] {
+            details.needs_facing_pair() and not includes(empty, facing_page(page))
+          }
+      }
+    }
+}
+
+// What was open in an item's turn depends only on the items ahead of it.
+spec fn took_its_first_fit(booklet: Booklet, spots: [Spot], at: Int) -> Bool {
+  each = booklet.items[at]
+  open = open_to(each, open_pages(booklet, spots[..at]))
+  each.details.pin is not none or is_first_fit(booklet.paper, open, each.details, spots[at])
+}
+
 // Whether the page is empty, or has a movable item that's behind this position in the running
 // order.
 pub spec fn is_left_after(booklet: Booklet, pages: [Content], position: Int, page: Int) -> Bool {
@@ -214,6 +288,25 @@ spec fn has_no_row_with_filler(
   }
 }
 
+spec fn waits_only_without_room(booklet: Booklet, layout: Layout) -> Bool {
+  every at, spot in layout.spots {
+    each = booklet.items[at]
+    if each.details.pin is none and spot.outcome is :waiting(_) {
+      has_nowhere_to_go(booklet, layout.pages, at, each)
+    }
+  }
+}
+
+// This is why such an item still has nowhere to go once the filler has gone to items behind it.
+spec fn no_row_waits_beside_filler(booklet: Booklet, layout: Layout) -> Bool {
+  every at, spot in layout.spots {
+    each = booklet.items[at]
+    if each.details.pin is none and each.details.pages >= 2 and spot.outcome is :waiting(_) {
+      has_no_row_with_filler(booklet, layout.pages, at, each)
+    }
+  }
+}
+
 // Whether this item is the first one that's in order after the page, and either opens on a facing
 // pair or may not have that page.
 pub spec fn passes_over(booklet: Booklet, spots: [Spot], at: Int, page: Int) -> Bool {
@@ -234,6 +327,23 @@ pub spec fn passes_over(booklet: Booklet, spots: [Spot], at: Int, page: Int) -> 
 spec fn is_needed_as_filler(booklet: Booklet, spots: [Spot], pages: [Content], page: Int) -> Bool {
   pages.get(facing_page(page) - 1) is none | some(:item(_))
     and any at in 0..spots.size { passes_over(booklet, spots, at, page) }
+}
+
+spec fn has_only_needed_filler(booklet: Booklet, layout: Layout) -> Bool {
+  every index, content in layout.pages {
+    if content is :filler {
+      is_needed_as_filler(booklet, layout.spots, layout.pages, index + 1)
+    }
+  }
+}
+
+// Whether the reading order has each item on its own pages and no others, so no two share a page.
+spec fn shows_each_on_its_pages(layout: Layout) -> Bool {
+  every at, spot in layout.spots {
+    every index, content in layout.pages {
+      (content == :item(at)) == includes(spot.pages, index + 1)
+    }
+  }
 }
 
 // Whether no movable item gets ahead of one that's in order, except by being moved for room.
@@ -290,6 +400,20 @@ spec fn has_lowest_filler_left(booklet: Booklet, turns: Layout, finished: Layout
   every page in 1..(finished.spots[at].pages.first() else turns.pages.size + 1) {
     if could_fill(booklet.paper, turns.pages, booklet.items[at].details, page) {
       finished.pages[page - 1] is :item(other) and other < at
+    }
+  }
+}
+
+// Whether that's so of each item that would wait, among the first `count` of the running order.
+spec fn gives_lowest_filler_first(
+  booklet: Booklet,
+  turns: Layout,
+  finished: Layout,
+  count: Int,
+) -> Bool {
+  every at in 0..count {
+    if turns.spots[at].outcome is :waiting(_) {
+      has_lowest_filler_left(booklet, turns, finished, at)
     }
   }
 }
