@@ -1,5 +1,6 @@
-// The page plan, as it's sent to clients. The terms in its claims are in specs/plan.stet.
-part specs/plan
+// The page plan, as it's sent to clients. The terms in its claims are in specs/plan.stet, and their
+// proof is in proofs/plan.stet.
+part specs/plan, proofs/plan
 
 import json { Json }
 import ./booklet { Booklet }
@@ -108,83 +109,12 @@ pub fn Plan.of(booklet: Booklet) -> Plan {
     items,
   }
 
-  // The sheet that `side_with` names is the one that has the page.
-  prove every page in 1..plan.page_count + 1 {
-    every at, sheet in plan.sheets {
-      sheet.times_printed(page) == if at + 1 == booklet.paper.side_with(page).sheet { 1 } else { 0 }
-    }
-  }
-
-  // An item that has a page is found there, and one that hasn't is found in the waiting list.
-  prove every at, each in booklet.items {
-    plan.waiting.any(listed => listed.id == each.id) == (plan.items[at].page is none)
-  }
-
-  // No two items have the same id, so a page's id says whose page it is.
-  prove every at, each in booklet.items {
-    every index, page in plan.reading_order {
-      (page.id == each.id) == plan.items[at].is_on(index + 1)
-    }
-  }
-
-  prove every at, each in booklet.items {
-    if plan.items[at].page is some(start) { plan.reading_order[start - 1].id == each.id }
-  }
-
-  // A page's `part` says where it is in its item's list, which starts at the pin.
-  prove every at, each in booklet.items {
-    every index, page in plan.reading_order {
-      if page.id == each.id {
-        page.part is some(part)
-          and 1 <= part <= each.details.pages
-          and layout.spots[at].pages.get(part - 1) == index + 1
-      }
-    }
-  }
-
-  // A facing pair is the first two pages in that list.
-  prove every at, each in booklet.items {
-    if each.details.needs_facing_pair() and plan.items[at].page is some(start) {
-      start % 2 == 0
-        and layout.spots[at].pages.get(1) == start + 1
-        and plan.reading_order[start].id == each.id
-    }
-  }
-
-  // Only a long feature without a pin can have pages that aren't in a row.
-  prove every each in plan.items {
-    if each.page is some(start) and (each.pages <= 2 or each.pin is not none) {
-      every page in start..start + each.pages { each.on_pages.get(page - start) == page }
-    }
-  }
-
-  // What the layout lets a long feature step over is shown as pinned or moved for color.
-  prove every index, content in layout.pages {
-    if content is :item(at) and flow.may_be_stepped_over(booklet, layout.spots, content) {
-      plan.items[at].status is :pinned | :moved_for_color and plan.items[at].is_on(index + 1)
-    }
-  }
-
-  // The plan and the layout agree on which pages an item could have had.
-  prove every at in 0..plan.items.size {
-    every page in 1..plan.page_count + 1 {
-      if plan.is_left_after(at, page) { flow.is_left_after(booklet, layout.pages, at, page) }
-    }
-  }
-
-  prove every at, each in plan.items {
-    every start in 1..plan.page_count + 1 {
-      if each.suits(plan.reading_order, start) {
-        flow.is_printable(booklet.paper, booklet.items[at].details, start)
-      }
-    }
-  }
-
-  // The item that needs a page of filler is the same one as in the layout.
-  prove every page in 1..plan.page_count + 1 {
-    every at in 0..plan.items.size {
-      if flow.passes_over(booklet, layout.spots, at, page) { plan.passes_over(at, page) }
-    }
+  proof {
+    sheets_are_shown(booklet, plan)
+    items_are_shown(booklet, layout, plan)
+    items_are_well_placed(booklet, layout, plan)
+    only_those_without_room_wait(booklet, layout, plan)
+    items_are_in_order(booklet, layout, plan)
   }
 
   plan
