@@ -4,8 +4,8 @@
 import error
 import server/http { Patch }
 import ./access
-import ./booklet { is_just_before, max_items, Refusal }
-import ./errors
+import ./booklet { is_just_before }
+import ./errors { error_for }
 import ./item { AdvertisementLength, Details, Item, Kind }
 import ./paper { PageCount, SheetSide }
 import ./plan { Plan }
@@ -46,13 +46,7 @@ pub fn resize(edit state: State, member_id: Str, page_count: PageCount) {
   }
 
   access.permit(state, member_id, :change_paper)
-  state.booklet.resize(page_count) catch refusal {
-    :page_pinned(held_by) = refusal else fail error_for(refusal)
-    fail errors.page_pinned(
-      "An item that's pinned to a cover would move to a page that another item is pinned to.",
-      held_by,
-    )
-  }
+  state.booklet.resize(page_count) catch refusal { fail error_for(refusal) }
 }
 
 pub fn set_color(edit state: State, member_id: Str, place: SheetSide, is_color: Bool) {
@@ -159,15 +153,4 @@ pub fn check_length(kind: Kind, pages: Int) {
 fn visible_item(state: State, member_id: Str, id: Str) -> Item {
   access.permit(state, member_id, :see_plan)
   state.booklet.get(id) catch refusal { fail error_for(refusal) }
-}
-
-fn error_for(refusal: Refusal) -> error.Error {
-  match refusal {
-    :no_such_item => error.new(404, "There's no such item.")
-    :no_such_anchor =>
-      error.conflict("The item in `before` isn't in the booklet.", code: "no_such_anchor")
-    :page_pinned(held_by) => errors.page_pinned("Another item is pinned to that page.", held_by)
-    :too_many_items =>
-      error.conflict("A booklet has at most {max_items} items.", code: "too_many_items")
-  }
 }

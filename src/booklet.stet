@@ -24,7 +24,12 @@ pub type Booklet {
 pub Booklet is store.Row
 
 // An anchor is the item that another is to go in front of. `held_by` has ids, in running order.
-pub type Refusal = no_such_item | no_such_anchor | too_many_items | page_pinned(held_by: List<Text>)
+pub type Refusal =
+  | no_such_item
+  | no_such_anchor
+  | too_many_items
+  | page_pinned(held_by: List<Text>)      // an item asks for a page that these others hold
+  | pins_would_meet(held_by: List<Text>)  // after a resize, each of these would meet another
 
 pub fn Booklet.new() -> Booklet { Booklet {} }
 
@@ -43,17 +48,21 @@ fn Booklet.position_before(self, anchor: Str?) -> Size {
   @position(id) else fail Refusal.no_such_anchor
 }
 
-// A pin holds its page even while its item waits, so that the page isn't promised twice.
-fn Booklet.check_pin(self, id: Str, details: Details) {
-  page_count = @paper.page_count()
-  holders = @items.filter(each => each.id != id and each.details.clashes_with(details, page_count))
-  if not holders.is_empty() { fail page_pinned_by(holders) }
+// Returns the ids of the other items whose pins hold a page that this one asks for, in a booklet of
+// this size. A pin holds its pages even while its item waits, so that none is promised twice.
+fn Booklet.holders(self, id: Str, details: Details, page_count: PageCount) -> List<Text> {
+  @items
+    .filter(each => each.id != id and each.details.clashes_with(details, page_count))
+    .map(each => copy each.id)
 }
 
-fn page_pinned_by(holders: [Item]) -> Refusal { :page_pinned(holders.map(each => copy each.id)) }
+fn Booklet.check_pin(self, id: Str, details: Details) {
+  held_by = @holders(id, details, @paper.page_count())
+  if not held_by.is_empty() { fail Refusal.page_pinned(held_by) }
+}
 
 fn Booklet.meets_another_pin(self, one: Item, page_count: PageCount) -> Bool {
-  @items.any(other => other.id != one.id and other.details.clashes_with(one.details, page_count))
+  not @holders(one.id, one.details, page_count).is_empty()
 }
 
 pub spec fn Booklet.has(self, id: Str) -> Bool { @items.any(each => each.id == id) }
@@ -109,9 +118,12 @@ pub fn Booklet.resize(edit self, page_count: PageCount) {
     @paper == old @paper
   }
 
+  // Only a named pin moves, so any new clash has one in it, and there are at most two to test.
+  // Comparing every pair of items is slow, and is only needed to list them all in a refusal.
   for each in @items {
     if each.details.pin is some(:cover(_)) and @meets_another_pin(each, page_count) {
-      fail page_pinned_by(@items.filter(one => @meets_another_pin(one, page_count)))
+      meeting = @items.filter(one => @meets_another_pin(one, page_count))
+      fail Refusal.pins_would_meet(meeting.map(one => copy one.id))
     }
   }
 

@@ -113,7 +113,7 @@ test "a resize is refused only if it would bring a named pin onto another pin's 
     if refused_count == page_count {
       was = booklet.paper
       both = booklet.items.map(each => copy each.id)
-      expect booklet.resize(page_count) fails :page_pinned(both)
+      expect booklet.resize(page_count) fails :pins_would_meet(both)
       expect booklet.paper == was
     } else {
       booklet.resize(page_count)
@@ -127,5 +127,5 @@ test "a refused resize lists each item once, even one that both covers would mee
   booklet.revise("b", pinned(:page(6), pages: 3))
   booklet.revise("c", pinned(:page(5)))
   booklet.revise("d", pinned(:cover(:inside_back_cover)))
-  expect booklet.resize(8) fails :page_pinned(["a", "b", "d"])
+  expect booklet.resize(8) fails :pins_would_meet(["a", "b", "d"])
 }
