@@ -2,11 +2,11 @@
 // do, and is applied to the booklet as it is by then, so it keeps what colleagues have done
 // meanwhile.
 import error
-import server/http { Patch }
 import ./access
 import ./booklet { is_just_before }
 import ./errors { error_for }
-import ./item { AdvertisementLength, Details, Item, Kind }
+import ./item { Item, Kind }
+import ./item_body { Revision }
 import ./paper { PageCount, SheetSide }
 import ./plan { Plan }
 import ./state { Desk, State }
@@ -74,17 +74,9 @@ pub fn add_item(edit state: State, member_id: Str, take new: Item, anchor: Str?)
   state.booklet.add(new, anchor) catch refusal { fail error_for(refusal) }
 }
 
-// `sent_pages` is the patch's `pages`, if that's a whole number. It only chooses the words of
-// a 400.
-pub fn revise_item(
-  edit state: State,
-  member_id: Str,
-  id: Str,
-  patch: Patch<Details>,
-  sent_pages: Int?,
-) {
+pub fn revise_item(edit state: State, member_id: Str, id: Str, revision: Revision) {
   claim if (old state).booklet.get(id) returns was
-      and patch.applied_to(was.details) returns details {
+      and revision.patch.applied_to(was.details) returns details {
     succeeds
         == (looks_after(old state, member_id, was.kind)
           and (was.kind is :feature or details.pages <= 2)
@@ -101,12 +93,7 @@ pub fn revise_item(
 
   current = visible_item(state, member_id, id)
   access.permit(state, member_id, :change(current.kind))
-  details = patch.applied_to(current.details) catch unfit {
-    if sent_pages is some(pages) { check_length(current.kind, pages) }
-    fail unfit
-  }
-
-  check_length(current.kind, details.pages)
+  details = revision.applied_to(current)
   state.booklet.revise(id, details) catch refusal { fail error_for(refusal) }
 }
 
@@ -140,14 +127,6 @@ pub fn remove_item(edit state: State, member_id: Str, id: Str) {
 
   access.permit(state, member_id, :change(visible_item(state, member_id, id).kind))
   state.booklet.remove(id) catch refusal { fail error_for(refusal) }
-}
-
-// Fails with 400 if an advertisement can't have so many pages. Reading Details tests a feature's
-// limits, so call this when that fails too, or an advertisement would be told those.
-pub fn check_length(kind: Kind, pages: Int) {
-  if kind is :advertisement {
-    _ = error.check_field("pages", AdvertisementLength.of(pages), "must be 1 to 2")
-  }
 }
 
 fn visible_item(state: State, member_id: Str, id: Str) -> Item {

@@ -10,7 +10,8 @@ pub type Title = Text where 1 <= it.char_count() <= 200
 
 // An item of two pages is a spread, and one of more is a long feature.
 pub type Length = Int where 1 <= it <= 32
-pub type AdvertisementLength = Int where 1 <= it <= 2
+
+pub const max_advertisement_pages = 2
 
 pub type Cover = back_cover | inside_back_cover
 
@@ -79,7 +80,7 @@ data DetailsV1 {
 pub DetailsV1 is store.Row
 
 pub data Item { id: Text, kind: Kind, details: Details }
-  where kind is :feature or details.pages <= 2
+  where kind is :feature or details.pages <= max_advertisement_pages
 
 // Whether its first two pages have to face each other.
 pub spec fn Details.needs_facing_pair(self) -> Bool {

@@ -1,9 +1,9 @@
 // Proves that someone without a desk learns nothing about the booklet. Nothing calls this code.
 import error
-import server/http { Patch }
 import ./actions
 import ./booklet { Booklet }
-import ./item { Details, Item }
+import ./item { Item }
+import ./item_body { Revision }
 import ./paper { PageCount, SheetSide }
 import ./state { State }
 
@@ -13,7 +13,7 @@ pub type Ask =
   | resize(PageCount)
   | set_color(place: SheetSide, is_color: Bool)
   | add_item(new: Item, anchor: Text?)
-  | revise_item(id: Text, patch: Patch<Details>, sent_pages: Int?)
+  | revise_item(id: Text, revision: Revision)
   | move_item(id: Text, anchor: Text?)
   | remove_item(id: Text)
 
@@ -25,8 +25,7 @@ fn carry_out(edit state: State, member_id: Str, ask: Ask) {
     :resize(page_count) => actions.resize(edit state, member_id, page_count)
     :set_color(place, is_color) => actions.set_color(edit state, member_id, place, is_color)
     :add_item(new, anchor) => actions.add_item(edit state, member_id, new, anchor)
-    :revise_item(id, patch, sent_pages) =>
-      actions.revise_item(edit state, member_id, id, patch, sent_pages)
+    :revise_item(id, revision) => actions.revise_item(edit state, member_id, id, revision)
     :move_item(id, anchor) => actions.move_item(edit state, member_id, id, anchor)
     :remove_item(id) => actions.remove_item(edit state, member_id, id)
   }

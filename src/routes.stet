@@ -4,12 +4,12 @@
 // The response that a change returns is stored for a day, in case of a retry. So that's only a
 // receipt, and the plan is read once the change is saved.
 import error
-import format
 import json { Json }
-import server/http { Created, Later, Patch, Reply, Request, Response, SignedIn }
+import server/http { Body, Created, Later, Patch, Reply, Request, Response, SignedIn }
 import server/verbs { Verbs }
 import ./actions
-import ./item { Details, Item, Kind }
+import ./item { Details, Item }
+import ./item_body { NewItem, Revision }
 import ./paper { PageCount, SheetSide, Side }
 import ./plan { Plan }
 import ./state { database }
@@ -73,42 +73,16 @@ fn set_color(
   reply_with_plan(caller, request, receipt)
 }
 
-data NewItem is Json { kind: Kind, details: format.Flat<Details>, before: Text? = none }
 data NewId is Json { id: Text }
 data Added is Json { id: Text, plan: Plan }
-
-// Enough of a body to tell an advertisement its own limit, when the whole doesn't fit its type.
-data Glance is Json { kind: Kind? = none, pages: json.Number? = none }
-
-// If even this can't be read, the body's own reader says why.
-fn Glance.of(body: http.Body) -> Glance {
-  json.decode<Glance>(body.bytes) catch _ { Glance {} }
-}
-
-// Returns `pages` if it's a whole number. One that's too large for an Int becomes one of its
-// limits.
-fn Glance.whole_pages(self) -> Int? {
-  pages = (try @pages).float() else F64.infinity()
-  if pages != pages.floor() { return none }
-  pages.to_int_clamped(Int.min_value(), Int.max_value())
-}
 
 fn add_item(
   caller: SignedIn<Text>,
   request: Request,
-  sent: http.Body,
-  body: Later<NewItem>,
+  body: Body,
+  fields: Later<NewItem>,
 ) -> Response {
-  new = body.read() catch unfit {
-    glance = Glance.of(sent)
-    if glance.kind is some(kind) and glance.whole_pages() is some(pages) {
-      actions.check_length(kind, pages)
-    }
-
-    fail unfit
-  }
-
-  actions.check_length(new.kind, new.details.value.pages)
+  new = item_body.read_new(fields, body)
   receipt = database.write(request, caller, (state, tx) => {
     id = tx.new_id()
     added = Item { id, kind: new.kind, details: new.details.value }
@@ -125,12 +99,11 @@ fn revise_item(
   caller: SignedIn<Text>,
   request: Request,
   id: Str,
-  sent: http.Body,
+  body: Body,
   patch: Patch<Details>,
 ) -> Response {
-  sent_pages = Glance.of(sent).whole_pages()
   receipt = database.write(request, caller, (state, tx) => {
-    actions.revise_item(edit state, tx.user_id, id, patch, sent_pages)
+    actions.revise_item(edit state, tx.user_id, id, Revision { patch, body })
     http.empty(204)
   })
 
