@@ -12,7 +12,7 @@ import ./item { Details, Item }
 import ./item_body { NewItem, Revision }
 import ./paper { PageCount, SheetSide, Side }
 import ./plan { Plan }
-import ./state { database }
+import ./state { database, State }
 
 pub fn add_routes(edit router: http.Router<Text>) {
   router.read("GET /booklet", show_plan)
@@ -35,7 +35,17 @@ fn plan_after_change(caller: SignedIn<Text>, request: Request) -> Plan {
   }
 }
 
-fn reply_with_plan(caller: SignedIn<Text>, request: Request, receipt: Response) -> Response {
+// Saves a change that's made for the member with this id, and replies with the new plan.
+fn save_and_show(
+  caller: SignedIn<Text>,
+  request: Request,
+  change: fn(edit State, Str) fails error.Error,
+) -> Response {
+  receipt = database.write(request, caller, (state, tx) => {
+    change(edit state, tx.user_id)
+    http.empty(204)
+  })
+
   in_place_of(receipt, http.json_of(200, plan_after_change(caller, request)))
 }
 
@@ -44,15 +54,12 @@ fn in_place_of(receipt: Response, take reply: Response) -> Response {
   if receipt.is_repeat { reply.as_repeat() } else { reply }
 }
 
-data Length is Json { page_count: PageCount }
+data NewSize is Json { page_count: PageCount }
 
-fn resize(caller: SignedIn<Text>, request: Request, length: Length) -> Response {
-  receipt = database.write(request, caller, (state, tx) => {
-    actions.resize(edit state, tx.user_id, length.page_count)
-    http.empty(204)
+fn resize(caller: SignedIn<Text>, request: Request, size: NewSize) -> Response {
+  save_and_show(caller, request, (state, member_id) => {
+    actions.resize(edit state, member_id, size.page_count)
   })
-
-  reply_with_plan(caller, request, receipt)
 }
 
 data Ink is Json { color: Bool }
@@ -64,13 +71,9 @@ fn set_color(
   side: Side,
   ink: Ink,
 ) -> Response {
-  receipt = database.write(request, caller, (state, tx) => {
-    place = SheetSide { sheet, side }
-    actions.set_color(edit state, tx.user_id, place, ink.color)
-    http.empty(204)
+  save_and_show(caller, request, (state, member_id) => {
+    actions.set_color(edit state, member_id, SheetSide { sheet, side }, ink.color)
   })
-
-  reply_with_plan(caller, request, receipt)
 }
 
 data NewId is Json { id: Text }
@@ -90,9 +93,15 @@ fn add_item(
     Created(NewId { id }).respond()
   })
 
+  added = Added { id: id_in(receipt), plan: plan_after_change(caller, request) }
+  in_place_of(receipt, Created(added).respond())
+}
+
+// A retry doesn't make the change again, so its receipt is the only place that has the id.
+fn id_in(receipt: Response) -> Text {
   saved = receipt.bytes() else panic("a receipt has a body")
   NewId { id } = json.decode<NewId>(saved) catch _ { panic("a receipt has the new id") }
-  in_place_of(receipt, Created(Added { id, plan: plan_after_change(caller, request) }).respond())
+  id
 }
 
 fn revise_item(
@@ -102,12 +111,10 @@ fn revise_item(
   body: Body,
   patch: Patch<Details>,
 ) -> Response {
-  receipt = database.write(request, caller, (state, tx) => {
-    actions.revise_item(edit state, tx.user_id, id, Revision { patch, body })
-    http.empty(204)
+  revision = Revision { patch, body }
+  save_and_show(caller, request, (state, member_id) => {
+    actions.revise_item(edit state, member_id, id, revision)
   })
-
-  reply_with_plan(caller, request, receipt)
 }
 
 // `before` has to be sent, and null is the end of the running order.
@@ -115,19 +122,13 @@ data Destination is Json { before: Text?? }
 
 fn move_item(caller: SignedIn<Text>, request: Request, id: Str, to: Destination) -> Response {
   anchor = error.check_field("before", to.before, "is needed")
-  receipt = database.write(request, caller, (state, tx) => {
-    actions.move_item(edit state, tx.user_id, id, anchor)
-    http.empty(204)
+  save_and_show(caller, request, (state, member_id) => {
+    actions.move_item(edit state, member_id, id, anchor)
   })
-
-  reply_with_plan(caller, request, receipt)
 }
 
 fn remove_item(caller: SignedIn<Text>, request: Request, id: Str) -> Response {
-  receipt = database.write(request, caller, (state, tx) => {
-    actions.remove_item(edit state, tx.user_id, id)
-    http.empty(204)
+  save_and_show(caller, request, (state, member_id) => {
+    actions.remove_item(edit state, member_id, id)
   })
-
-  reply_with_plan(caller, request, receipt)
 }
