@@ -1,4 +1,5 @@
-// Signing up and logging in. A new member can do nothing until an admin gives them a desk.
+// Joining, logging in and out, and resetting an admin's password as the server starts. A new member
+// can do nothing until an admin gives them a desk.
 import error
 import settings
 import unicode

@@ -241,7 +241,8 @@ fn find_filler(paper: Paper, pages: [Content], details: Details) -> Page? {
   )
 }
 
-// Only the center spread is on one sheet, so an item's pages are tested one by one.
+// Pages that follow each other are on different sides of the paper, except at the center, so each
+// is tested.
 fn has_ink(paper: Paper, details: Details, run: [Page]) -> Bool {
   not details.color or run.all(page => paper.is_color_page(page))
 }

@@ -1,5 +1,5 @@
 // Compares the plan that clients are sent with a plain model, which is written from README.md and
-// calls none of the code that it checks.
+// NOTES.md, and calls none of the code that it checks.
 import random { Rng }
 import ./item { Cover, Details }
 import ./paper { Side }
@@ -63,7 +63,7 @@ fn Model.put(edit self, placed: Item, pages: [Int]) {
   for page in pages { @pages[page - 1] = placed.id }
 }
 
-// These two return what became of the item: its status, or the reason that it waits.
+// This and `flow` return what became of the item: its status, or the reason that it waits.
 fn Model.pin(edit self, pinned: Item, pin: Pin) -> Text {
   page: Int = match pin {
     :page(number) => number

@@ -24,7 +24,9 @@ fn dismiss(admin: Staff<Text>, request: Request, name: Str) -> Response {
   database.write(request, admin, (state, tx) => {
     member = error.found(tx.members.by_name(name))
     state.desks.remove(member.id)
-    tx.withhold_stored_responses(member.id)  // Otherwise a repeated write would show them a plan.
+
+    // A retry of an earlier change then gets 409 `already_done`, even if they get a desk again.
+    tx.withhold_stored_responses(member.id)
     http.empty(204)
   })
 }

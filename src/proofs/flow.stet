@@ -1,4 +1,4 @@
-// Lemmas for the claims in flow.stet.
+// The invariants of the loops in flow.stet, and the lemmas that carry its claims through them.
 part of flow
 
 // The invariant of `take_turns`, where the items that have had their turn are those with a spot.

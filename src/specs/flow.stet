@@ -18,7 +18,7 @@ pub spec fn follows_the_rules(booklet: Booklet, layout: Layout) -> Bool {
 }
 
 // What holds only until the filler is given out.
-pub spec fn took_first_fits(booklet: Booklet, layout: Layout) -> Bool {
+spec fn took_first_fits(booklet: Booklet, layout: Layout) -> Bool {
   Layout { spots, pages } = layout
   spots.size <= booklet.items.size
     and (every spot in spots { spot.outcome is not :moved_for_room })
@@ -140,7 +140,7 @@ spec fn open_pages(booklet: Booklet, spots: [Spot]) -> [Int] {
 }
 
 // The lowest page that counts as empty for an item without a pin.
-pub spec fn lowest_page_for(movable: Item) -> Int {
+spec fn lowest_page_for(movable: Item) -> Int {
   if movable.kind is :advertisement and movable.details.pages == 1 { 2 } else { 1 }
 }
 
