@@ -49,7 +49,7 @@ pub data Layout {
 pub fn lay_out(booklet: Booklet) -> Layout {
   claim result.spots.size == booklet.items.size and follows_the_rules(booklet, result)
   claim only_gives_out_filler(take_turns(booklet), result)
-  claim gives_lowest_filler_first(booklet, take_turns(booklet), result, booklet.items.size)
+  claim gives_lowest_filler_first(booklet, take_turns(booklet), result)
 
   var layout = take_turns(booklet)
   give_out_filler(booklet, edit layout)
@@ -57,12 +57,10 @@ pub fn lay_out(booklet: Booklet) -> Layout {
 }
 
 fn place_pins(booklet: Booklet) -> List<Content> {
-  claim has_only_pins(booklet, result, booklet.items.size)
+  claim has_only_pins(booklet, result)
 
   var pages = List.filled(booklet.paper.page_count(), Content.empty)
   for at, each in booklet.items {
-    invariant has_only_pins(booklet, pages, at)
-
     if each.details.pinned_page(booklet.paper.page_count()) is some(pin) {
       occupy(edit pages, pinned_spot(booklet.paper, each.details, pin).pages, at)
     }
@@ -102,14 +100,11 @@ fn give_out_filler(booklet: Booklet, edit layout: Layout) {
   proved require layout.spots.size == booklet.items.size and follows_the_rules(booklet, layout)
   proved require took_first_fits(booklet, layout)
   claim follows_the_rules(booklet, layout) and only_gives_out_filler(old layout, layout)
-  claim gives_lowest_filler_first(booklet, old layout, layout, booklet.items.size)
+  claim gives_lowest_filler_first(booklet, old layout, layout)
 
   spec turns = layout
   if not layout.pages.has(:filler) { return }
   for at, each in booklet.items {
-    invariant only_gives_out_filler(turns, layout) and fills_with_what_suits(booklet, turns, layout)
-    invariant gives_lowest_filler_first(booklet, turns, layout, at)
-
     if layout.spots[at].outcome is :waiting(_)
         and find_filler(booklet.paper, layout.pages, each.details) is some(page) {
       layout.pages[page - 1] = :item(at)

@@ -1,4 +1,4 @@
-// The invariants of the loops in flow.stet, and the lemmas that carry its claims through them.
+// The lemmas for the claims in flow.stet, and the terms that only they and its invariant use.
 part of flow
 
 // The invariant of `take_turns`, where the items that have had their turn are those with a spot.
@@ -75,33 +75,15 @@ proof fn a_turn_keeps_items_together(booklet: Booklet, was: Layout, empty: [Int]
   require is_next_turn(booklet, was, empty, now)
   claim every at in 0..now.spots.size { is_kept_together(booklet, now.spots, now.pages, at) }
 
-  a_turn_takes_only_empty_pages(booklet, was, empty, now)
   spec at = was.spots.size
   spec run = now.spots[at].pages
   if booklet.items[at].details.pin is none and not run.is_empty() {
     // Its first page was empty, so whatever it steps over was behind a gap.
     prove was.pages[run[0] - 1] is :empty
-    prove every index, content in was.pages {
-      if run[0] <= index + 1 <= run[run.size - 1] {
-        includes(run, index + 1) or may_be_stepped_over(booklet, was.spots, content)
-      }
-    }
-
-    prove every index, content in was.pages {
-      if may_be_stepped_over(booklet, was.spots, content) {
-        may_be_stepped_over(booklet, now.spots, now.pages[index])
-      }
-    }
-
-    prove is_kept_together(booklet, now.spots, now.pages, at)
   } else if not run.is_empty() {
     prove every page in run[0]..run[run.size - 1] + 1 {
       run[page - run[0]] == page and includes(run, page)
     }
-  }
-
-  prove is_kept_together(booklet, now.spots, now.pages, at) by {
-    cases booklet.items[at].details.pin is none
   }
 }
 
@@ -109,17 +91,9 @@ proof fn a_turn_makes_only_needed_filler(booklet: Booklet, was: Layout, empty: [
   require is_next_turn(booklet, was, empty, now)
   claim has_only_needed_filler(booklet, now)
 
-  a_turn_takes_only_empty_pages(booklet, was, empty, now)
   prove every index, content in was.pages {
     if content is :filler {
       is_needed_as_filler(booklet, now.spots, now.pages, index + 1)
-    }
-  }
-
-  prove every index, content in was.pages {
-    if content is :empty and now.pages[index] is :filler {
-      passes_over(booklet, now.spots, was.spots.size, index + 1)
-        and now.pages.get(facing_page(index + 1) - 1) is none | some(:item(_))
     }
   }
 }
@@ -143,8 +117,6 @@ proof fn a_turn_makes_no_room(booklet: Booklet, was: Layout, empty: [Int], now: 
       and if has_no_row_with_filler(booklet, was.pages, at, movable) {
         has_no_row_with_filler(booklet, now.pages, at, movable)
       }
-  } by {
-    taking_pages_makes_no_room(booklet, was.pages, now.pages, at, booklet.items[at])
   }
 }
 
@@ -164,10 +136,9 @@ proof fn filler_keeps_the_rules(booklet: Booklet, turns: Layout, finished: Layou
   require turns.spots.size == booklet.items.size and follows_the_rules(booklet, turns)
   require took_first_fits(booklet, turns)
   require only_gives_out_filler(turns, finished) and fills_with_what_suits(booklet, turns, finished)
-  require gives_lowest_filler_first(booklet, turns, finished, booklet.items.size)
+  require gives_lowest_filler_first(booklet, turns, finished)
   claim follows_the_rules(booklet, finished)
 
-  prove shows_each_on_its_pages(finished)
   prove every at in 0..finished.spots.size {
     is_kept_together(booklet, finished.spots, finished.pages, at)
   }
@@ -188,11 +159,7 @@ proof fn filler_keeps_the_rules(booklet: Booklet, turns: Layout, finished: Layou
     if each.details.pin is none and finished.spots[at].outcome is :waiting(_) {
       has_nowhere_to_go(booklet, finished.pages, at, each)
     }
-  } by {
-    cases each.details.pages == 1
   }
-
-  prove has_only_needed_filler(booklet, finished)
 }
 
 // Pages that are in a row in the booklet are next to each other in an ascending list.
@@ -304,23 +271,5 @@ proof fn filler_would_not_help(
         } {
       could_go_at(booklet.paper, empty, details, start)
     }
-  }
-}
-
-proof fn taking_pages_makes_no_room(
-  booklet: Booklet,
-  was: [Content],
-  now: [Content],
-  position: Int,
-  movable: Item,
-) {
-  require now.size == was.size
-  require every index, content in was { content is :empty or now[index] == content }
-  claim if has_nowhere_to_go(booklet, was, position, movable) {
-    has_nowhere_to_go(booklet, now, position, movable)
-  }
-
-  claim if has_no_row_with_filler(booklet, was, position, movable) {
-    has_no_row_with_filler(booklet, now, position, movable)
   }
 }

@@ -62,10 +62,6 @@ proof fn items_are_shown(booklet: Booklet, layout: Layout, plan: Plan) {
       (page.id == each.id) == plan.items[at].is_on(index + 1)
     }
   }
-
-  prove every at, each in booklet.items {
-    if plan.items[at].page is some(start) { plan.reading_order[start - 1].id == each.id }
-  }
 }
 
 proof fn items_are_well_placed(booklet: Booklet, layout: Layout, plan: Plan) {

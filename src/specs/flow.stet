@@ -103,20 +103,18 @@ spec fn is_under_its_pin(paper: Paper, details: Details, spot: Spot) -> Bool {
   }
 }
 
-// Whether the pages have the pins of the first `count` items, and are otherwise empty.
-spec fn has_only_pins(booklet: Booklet, pages: [Content], count: Int) -> Bool {
+// Whether the pages have the pinned items that can be printed, and are otherwise empty.
+spec fn has_only_pins(booklet: Booklet, pages: [Content]) -> Bool {
   pages.size == booklet.paper.page_count()
     and (every at, each in booklet.items {
       every index, content in pages {
-        (content == :item(at))
-          == (at < count and pin_covers(booklet.paper, each.details, index + 1))
+        (content == :item(at)) == pin_covers(booklet.paper, each.details, index + 1)
       }
     })
     and every index, content in pages {
       content is not :filler
-        and (content is :empty) == every at in 0..count {
-          not pin_covers(booklet.paper, booklet.items[at].details, index + 1)
-        }
+        and (content is :empty)
+          == every each in booklet.items { not pin_covers(booklet.paper, each.details, index + 1) }
     }
 }
 
@@ -404,17 +402,10 @@ spec fn has_lowest_filler_left(booklet: Booklet, turns: Layout, finished: Layout
   }
 }
 
-// Whether that's so of each item that would wait, among the first `count` of the running order.
-spec fn gives_lowest_filler_first(
-  booklet: Booklet,
-  turns: Layout,
-  finished: Layout,
-  count: Int,
-) -> Bool {
-  every at in 0..count {
-    if turns.spots[at].outcome is :waiting(_) {
-      has_lowest_filler_left(booklet, turns, finished, at)
-    }
+// Whether the items that would wait took the lowest filler pages, in running order.
+spec fn gives_lowest_filler_first(booklet: Booklet, turns: Layout, finished: Layout) -> Bool {
+  every at, spot in turns.spots {
+    if spot.outcome is :waiting(_) { has_lowest_filler_left(booklet, turns, finished, at) }
   }
 }
 
